@@ -1,0 +1,83 @@
+// A rough size that's never negative, with 30 bits of mantissa and an exponent as wide as an Int.
+// Errors are measured in these, so arithmetic on them rounds up unless its name says otherwise.
+
+const mantissa_bits = 30
+
+// The value is mantissa * 2^exponent. A mantissa that isn't 0 has its top bit set.
+pub type Bound { mantissa: Int, exponent: Int }
+
+pub const zero = Bound { mantissa: 0, exponent: 0 }
+
+pub fn power_of_two(exponent: Int) -> Bound { at_most(1, exponent) }
+
+// Rounds count * 2^exponent down.
+pub fn at_most(count: Int, exponent: Int) -> Bound {
+  require count >= 0
+
+  if count == 0 { return zero }
+  excess = u64(count).bit_width() - mantissa_bits
+  mantissa = if excess > 0 { count >> excess } else { count << -excess }
+  Bound { mantissa, exponent: exponent + excess }
+}
+
+// Rounds count * 2^exponent up.
+pub fn at_least(count: Int, exponent: Int) -> Bound {
+  require count >= 0
+
+  excess = u64(count).bit_width() - mantissa_bits
+  if excess <= 0 { return at_most(count, exponent) }
+  at_most(((count - 1) >> excess) + 1, exponent + excess)
+}
+
+pub fn larger(a: Bound, b: Bound) -> Bound {
+  if a.is_below(b) { b } else { a }
+}
+
+pub fn smaller(a: Bound, b: Bound) -> Bound {
+  if a.is_below(b) { a } else { b }
+}
+
+pub fn Bound.is_zero(self) -> Bool { @mantissa == 0 }
+
+// For a bound that isn't zero, returns the n for which 2^(n - 1) <= self < 2^n.
+pub fn Bound.top_bit(self) -> Int { @exponent + mantissa_bits }
+
+pub fn Bound.is_below(self, other: Bound) -> Bool {
+  if @is_zero() or other.is_zero() or @exponent == other.exponent {
+    return @mantissa < other.mantissa
+  }
+
+  @exponent < other.exponent
+}
+
+// Multiplies by 2^bits, exactly.
+pub fn Bound.shifted(self, bits: Int) -> Bound {
+  if @is_zero() { zero } else { Bound { mantissa: @mantissa, exponent: @exponent + bits } }
+}
+
+pub fn Bound.plus(self, other: Bound) -> Bound {
+  (large, small) = if @is_below(other) { (other, self) } else { (self, other) }
+  if small.is_zero() { return large }
+  gap = large.exponent - small.exponent
+  if gap > mantissa_bits { return at_least(large.mantissa + 1, large.exponent) }
+  at_least((large.mantissa << gap) + small.mantissa, small.exponent)
+}
+
+// Returns zero if `other` is the larger.
+pub fn Bound.minus_rounding_down(self, other: Bound) -> Bound {
+  if other.is_zero() { return self }
+  if not other.is_below(self) { return zero }
+  gap = @exponent - other.exponent
+  if gap > mantissa_bits { return at_most(@mantissa - 1, @exponent) }
+  at_most((@mantissa << gap) - other.mantissa, other.exponent)
+}
+
+pub fn Bound.times(self, other: Bound) -> Bound {
+  at_least(@mantissa * other.mantissa, @exponent + other.exponent)
+}
+
+pub fn Bound.over(self, divisor: Bound) -> Bound {
+  require not divisor.is_zero()
+
+  at_least((@mantissa << 32).ceil_div(divisor.mantissa), @exponent - divisor.exponent - 32)
+}
