@@ -4,7 +4,7 @@
 const mantissa_bits = 30
 
 // The value is mantissa * 2^exponent. A mantissa that isn't 0 has its top bit set.
-pub type Bound { mantissa: Int, exponent: Int }
+pub type Bound { pub readonly mantissa: Int, pub readonly exponent: Int }
 
 pub const zero = Bound { mantissa: 0, exponent: 0 }
 
