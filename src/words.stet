@@ -62,7 +62,10 @@ pub fn divide(dividend: [u64], divisor: [u64]) -> (List<u64>, Bool) {
   require 0 < divisor.size <= dividend.size, divisor[divisor.size - 1] != 0
 
   size = divisor.size
-  if size == 1 { return divide_by_word(dividend, divisor[0]) }
+  if size == 1 {
+    (quotient, remainder) = divide_by_word(dividend, divisor[0])
+    return (quotient, remainder == 0)
+  }
 
   // With the divisor's top bit set, a guess at a word of the quotient is at most 2 too large.
   scale = [u64(1) << divisor[size - 1].leading_zeros()]
@@ -91,7 +94,8 @@ pub fn divide(dividend: [u64], divisor: [u64]) -> (List<u64>, Bool) {
   (quotient, rest[..size].all(word => word == 0))
 }
 
-fn divide_by_word(dividend: [u64], divisor: u64) -> (List<u64>, Bool) {
+// Returns the quotient and the remainder.
+pub fn divide_by_word(dividend: [u64], divisor: u64) -> (List<u64>, u64) {
   require divisor > 0
 
   var quotient = copy dividend, remainder = u64(0)
@@ -101,7 +105,7 @@ fn divide_by_word(dividend: [u64], divisor: u64) -> (List<u64>, Bool) {
     remainder = left
   }
 
-  (quotient, remainder == 0)
+  (quotient, remainder)
 }
 
 // Adds `row * factor` to `total`, and returns the word that's carried out.
