@@ -23,6 +23,11 @@ pub fn Ball.may_be_zero(self) -> Bool { @least_size().is_zero() }
 pub fn Ball.is_positive(self) -> Bool { not @middle.is_negative and not @may_be_zero() }
 pub fn Ball.is_negative(self) -> Bool { @middle.is_negative and not @may_be_zero() }
 
+// Returns none unless this is exactly an integer of at most 63 bits.
+pub fn Ball.to_int(self) -> Int? {
+  if @radius.is_zero() { @middle.to_int() } else { none }
+}
+
 pub fn Ball.greatest_size(self) -> Bound { @middle.size_rounded_up().plus(@radius) }
 pub fn Ball.least_size(self) -> Bound { @middle.size_rounded_down().minus_rounding_down(@radius) }
 
