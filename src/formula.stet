@@ -1,0 +1,70 @@
+// A formula in x, and its value as a ball.
+import ./ball { Ball }
+import ./decimal
+import ./elementary
+import ./float { Float, Precision }
+
+// The steps are in postfix order, and run on a stack.
+pub data Formula { steps: List<Step> }
+
+pub type Step =
+  | number(digits: Float, power_of_ten: Int)  // 0.1 is kept exactly, for any precision to use.
+  | x
+  | negate
+  | call(Function)
+  | combine(Operator)
+
+pub type Operator = add | subtract | multiply | divide | power
+pub type Function = abs | sqrt | cbrt | exp | expm1 | log | ln | log1p
+
+// Near an endpoint that isn't 0, x is a long number: the endpoint, and far below it the distance.
+// Arithmetic is cheap, and is done at that length, so that 1 - x^2 gets the distance back whole.
+// Functions are costly, and only get the precision that the answer needs.
+pub data Precisions { arithmetic: Precision, functions: Precision }
+
+pub fn Formula.evaluate(self, x: Ball, precisions: Precisions) -> Ball {
+  var stack = List<Ball>()
+  for step in @steps {
+    value = match step {
+      :number(digits, power) => decimal.scaled(ball.exact(digits), power, precisions.arithmetic)
+      :x => x
+      :negate => pop(edit stack).negated()
+      :call(function) => call(function, pop(edit stack), precisions.functions)
+      :combine(operator) => {
+        right = pop(edit stack)
+        combine(operator, pop(edit stack), right, precisions)
+      }
+    }
+
+    stack.push(value.in_range())
+  }
+
+  pop(edit stack)
+}
+
+fn pop(edit stack: List<Ball>) -> Ball {
+  stack.pop() else panic("the parser puts each step after its operands")
+}
+
+fn combine(operator: Operator, left: Ball, right: Ball, precisions: Precisions) -> Ball {
+  match operator {
+    :add => left.add(right, precisions.arithmetic)
+    :subtract => left.subtract(right, precisions.arithmetic)
+    :multiply => left.multiply(right, precisions.arithmetic)
+    :divide => left.divide(right, precisions.arithmetic)
+    :power if right.to_int() is some(whole) => left.to_power(whole, precisions.arithmetic)
+    :power => elementary.power(left, right, precisions.functions)
+  }
+}
+
+fn call(function: Function, x: Ball, precision: Precision) -> Ball {
+  match function {
+    :abs => x.abs()
+    :sqrt => elementary.sqrt(x, precision)
+    :cbrt => elementary.cbrt(x, precision)
+    :exp => elementary.exp(x, precision)
+    :expm1 => elementary.expm1(x, precision)
+    :log | :ln => elementary.log(x, precision)
+    :log1p => elementary.log1p(x, precision)
+  }
+}

@@ -1,0 +1,49 @@
+import ./parser { parse_formula }
+import ./reference { exactly, is_tight }
+
+fn at_three(text: Str) -> Text {
+  precisions = Precisions { arithmetic: 2, functions: 2 }
+  decimal.text(parse_formula(text).evaluate(exactly(3.0), precisions).middle, 8)
+}
+
+test at_three {
+  "1 + 2*x"          => "7.0000000"
+  "10 - x - 2"       => "5.0000000"
+  "36 / x / 2"       => "6.0000000"
+  "-x^2"             => "-9.0000000"
+  "2^x^2"            => "512.00000"
+  "2**-x * +4"       => "0.50000000"
+  "(1 - x)^3.0"      => "-8.0000000"
+  " .5 + 5. + 1E+1 " => "15.500000"
+  "12.5e-400"        => "1.2500000e-399"
+  "e"                => "2.7182818"
+  "2 * e^x"          => "40.171074"
+  "x^x^-1"           => "1.4422496"
+  "abs(1 - x)"       => "2.0000000"
+  "sqrt(x)"          => "1.7320508"
+  "cbrt(-x)"         => "-1.4422496"
+  "exp(x)"           => "20.085537"
+  "expm1(x)"         => "19.085537"
+  "log(x)"           => "1.0986123"
+  "ln(x)"            => "1.0986123"
+  "log1p(x)"         => "1.3862944"
+}
+
+test "where a formula has no value" {
+  expect at_three("1 / (x - 3)") fails ball.Trouble.undefined
+  expect at_three("1 / (x - 0.1 - 2.9)") fails ball.Trouble.unclear
+  expect at_three("1e100000000000^x * 1e100000000000") fails ball.Trouble.too_large
+}
+
+test "a distance from 1 comes through arithmetic and logarithms whole" {
+  distance = exactly(1.0).divide_by_int(3, 2).shifted(-3000)
+  x = exactly(1.0).subtract(distance, 50)
+  for text in ["1 - x", "(1 - x^2)^-0.9", "log(x)", "exp(x) / sqrt(1/x - 1)"] {
+    value = parse_formula(text).evaluate(x, Precisions { arithmetic: 50, functions: 2 })
+    expect is_tight(value, 2)
+  }
+}
+
+test "a long formula needs no deep recursion" {
+  expect at_three("x" + "+x".repeat(49_999)) == "150000.00"
+}
