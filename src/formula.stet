@@ -3,6 +3,7 @@ import ./ball { Ball }
 import ./decimal
 import ./elementary
 import ./float { Float, Precision }
+import ./trig
 
 // The steps are in postfix order, and run on a stack.
 pub data Formula { steps: List<Step> }
@@ -10,26 +11,49 @@ pub data Formula { steps: List<Step> }
 pub type Step =
   | number(digits: Float, power_of_ten: Int)  // 0.1 is kept exactly, for any precision to use.
   | x
+  | pi
   | negate
   | call(Function)
   | combine(Operator)
 
 pub type Operator = add | subtract | multiply | divide | power
-pub type Function = abs | sqrt | cbrt | exp | expm1 | log | ln | log1p
+
+pub type Function =
+  | abs
+  | sqrt
+  | cbrt
+  | exp
+  | expm1
+  | log
+  | ln
+  | log1p
+  | sin
+  | cos
+  | tan
+  | asin
+  | acos
+  | atan
+  | sinh
+  | cosh
+  | tanh
 
 // Near an endpoint that isn't 0, x is a long number: the endpoint, and far below it the distance.
 // Arithmetic is cheap, and is done at that length, so that 1 - x^2 gets the distance back whole.
 // Functions are costly, and only get the precision that the answer needs.
 pub data Precisions { arithmetic: Precision, functions: Precision }
 
-pub fn Formula.evaluate(self, x: Ball, precisions: Precisions) -> Ball {
+pub fn Formula.uses_pi(self) -> Bool { @steps.any(step => step is :pi | :call(:sin | :cos | :tan)) }
+
+// If the formula uses pi, `known_pi` should be as long as its arithmetic.
+pub fn Formula.evaluate(self, x: Ball, known_pi: Ball, precisions: Precisions) -> Ball {
   var stack = List<Ball>()
   for step in @steps {
     value = match step {
       :number(digits, power) => decimal.scaled(ball.exact(digits), power, precisions.arithmetic)
       :x => x
+      :pi => known_pi.rounded(precisions.arithmetic)
       :negate => pop(edit stack).negated()
-      :call(function) => call(function, pop(edit stack), precisions.functions)
+      :call(function) => call(function, pop(edit stack), known_pi, precisions.functions)
       :combine(operator) => {
         right = pop(edit stack)
         combine(operator, pop(edit stack), right, precisions)
@@ -57,7 +81,7 @@ fn combine(operator: Operator, left: Ball, right: Ball, precisions: Precisions) 
   }
 }
 
-fn call(function: Function, x: Ball, precision: Precision) -> Ball {
+fn call(function: Function, x: Ball, known_pi: Ball, precision: Precision) -> Ball {
   match function {
     :abs => x.abs()
     :sqrt => elementary.sqrt(x, precision)
@@ -66,5 +90,14 @@ fn call(function: Function, x: Ball, precision: Precision) -> Ball {
     :expm1 => elementary.expm1(x, precision)
     :log | :ln => elementary.log(x, precision)
     :log1p => elementary.log1p(x, precision)
+    :sin => trig.sine_and_cosine(x, known_pi, precision).sine
+    :cos => trig.sine_and_cosine(x, known_pi, precision).cosine
+    :tan => trig.tan(x, known_pi, precision)
+    :asin => trig.asin(x, precision)
+    :acos => trig.acos(x, precision)
+    :atan => trig.atan(x, precision)
+    :sinh => trig.sinh(x, precision)
+    :cosh => trig.cosh(x, precision)
+    :tanh => trig.tanh(x, precision)
   }
 }

@@ -3,7 +3,7 @@ import ./reference { exactly, is_tight }
 
 fn at_three(text: Str) -> Text {
   precisions = Precisions { arithmetic: 2, functions: 2 }
-  decimal.text(parse_formula(text).evaluate(exactly(3.0), precisions).middle, 8)
+  decimal.text(parse_formula(text).evaluate(exactly(3.0), trig.pi(2), precisions).middle, 8)
 }
 
 test at_three {
@@ -27,6 +27,16 @@ test at_three {
   "log(x)"           => "1.0986123"
   "ln(x)"            => "1.0986123"
   "log1p(x)"         => "1.3862944"
+  "pi"               => "3.1415927"
+  "sin(x)"           => "0.14112001"
+  "cos(x)"           => "-0.98999250"
+  "tan(x)"           => "-0.14254654"
+  "asin(1/x)"        => "0.33983691"
+  "acos(1/x)"        => "1.2309594"
+  "atan(x)"          => "1.2490458"
+  "sinh(x)"          => "10.017875"
+  "cosh(x)"          => "10.067662"
+  "tanh(x)"          => "0.99505475"
 }
 
 test "where a formula has no value" {
@@ -39,7 +49,7 @@ test "a distance from 1 comes through arithmetic and logarithms whole" {
   distance = exactly(1.0).divide_by_int(3, 2).shifted(-3000)
   x = exactly(1.0).subtract(distance, 50)
   for text in ["1 - x", "(1 - x^2)^-0.9", "log(x)", "exp(x) / sqrt(1/x - 1)"] {
-    value = parse_formula(text).evaluate(x, Precisions { arithmetic: 50, functions: 2 })
+    value = parse_formula(text).evaluate(x, trig.pi(2), Precisions { arithmetic: 50, functions: 2 })
     expect is_tight(value, 2)
   }
 }

@@ -84,6 +84,7 @@ fn Parser.atom(edit self) {
     "" => fail @input.error("expected a number, a name or (")
     "x" if @may_use_x => @steps.push(:x)
     "x" => fail @input.error_at(start, "a limit can't depend on x")
+    "pi" => @steps.push(:pi)
     "e" => @steps.append(steps_for_e())
     else => {
       function = Function.from_name(name) else fail @input.error_at(start, "unknown name {name}")
