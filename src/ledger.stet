@@ -1,0 +1,51 @@
+// Every sample that has been taken, and at what precision. The formula is only evaluated for a
+// Request, and only a Ledger can make one, so this module alone decides what's repeated.
+import ./ball { Ball, Trouble }
+import ./float { Precision }
+
+// A sample's place on the t axis, in steps of the finest possible level. So it has the same
+// position at every level. The middle of the interval is 0, and the upper end is positive.
+pub type Position = Int
+
+pub const finest_level = 30
+
+// The distance between the positions of a level, whose spacing in t is 2^-level.
+pub fn spacing(level: Int) -> Position { 1 << (finest_level - level) }
+
+// A known sample holds its term of the sum: the formula's value times the sample's weight.
+pub type Outcome = known(Ball) | failed(Trouble)
+
+pub type Request { pub readonly position: Position, pub readonly precision: Precision }
+
+pub type Ledger {
+  first_precision: Precision,
+  precisions: Map<Position, Precision> = Map(),
+  outcomes: Map<Position, Outcome> = Map(),
+}
+  // Nothing makes it forget the precision that a sample has been given.
+  claim every method {
+    every position: Position { @precision_at(position) >= (old self).precision_at(position) }
+  }
+
+pub fn Ledger.new(first_precision: Precision) -> Ledger { Ledger { first_precision } }
+
+// Returns the precision of the latest request for a position, or 0 if there has been none.
+pub fn Ledger.precision_at(self, position: Position) -> Int { @precisions.get(position) else 0 }
+
+pub fn Ledger.outcome_at(self, position: Position) -> read Outcome? { @outcomes.get(position) }
+pub fn Ledger.sample_count(self) -> Size { @outcomes.size }
+
+// Asks for a sample for the first time, or again at twice the precision.
+pub fn Ledger.request(edit self, position: Position) -> Request {
+  claim result.position == position
+  claim (old self).precision_at(position) < result.precision
+  claim @precision_at(position) == result.precision
+
+  precision = if @precisions.get(position) is some(last) { 2 * last } else { @first_precision }
+  @precisions[position] = precision
+  Request { position, precision }
+}
+
+pub fn Ledger.record(edit self, request: Request, take outcome: Outcome) {
+  @outcomes[request.position] = outcome
+}
