@@ -1,0 +1,103 @@
+// The interval of integration. Its ends are formulas, such as pi/2, and each is worked out again to
+// more words whenever a sample comes nearer to it than its last word.
+import ./ball { Ball, Trouble }
+import ./bound { Bound }
+import ./float { Precision }
+import ./formula { Formula, Precisions }
+import ./trig
+
+pub type Side = lower | upper
+pub type BadLimit { pub readonly trouble: Trouble }
+
+pub type Interval { lower: End, upper: End, max_length: Precision }
+
+type End { formula: Formula, value: Ball, precision: Precision }
+
+// An Interval always runs upward, whichever way its limits were given.
+pub type Span =
+  | forward(Interval)
+  | backward(Interval)
+  | empty       // The limits are equal.
+  | indistinct  // They may be equal, as log(4) and 2*log(2) are, but no precision can show it.
+
+// An x that's strictly inside the interval, and the precision that holds all of it.
+pub type Point { pub readonly x: Ball, pub readonly length: Precision }
+
+// Limits are compared at up to `max_precision` words. A point may lie up to `max_length` words
+// below the top of the end that it's near.
+pub fn between(
+  from: Formula,
+  to: Formula,
+  max_precision: Precision,
+  max_length: Precision,
+) -> Span {
+  var start = End.new(from, 2, max_precision), stop = End.new(to, 2, max_precision)
+  if from == to { return :empty }
+
+  var precision = 2
+  loop {
+    width = stop.value.subtract(start.value, max_length)
+    if width.is_zero() { return :empty }
+    if width.is_positive() {
+      return :forward(Interval { lower: start, upper: stop, max_length })
+    }
+
+    if width.is_negative() {
+      return :backward(Interval { lower: stop, upper: start, max_length })
+    }
+
+    if precision >= max_precision { return :indistinct }
+
+    precision *= 2
+    start = End.new(from, precision, max_precision)
+    stop = End.new(to, precision, max_precision)
+  }
+}
+
+// Evaluates a limit at this precision, or at more if that's too little to give it a value.
+fn End.new(formula: Formula, least: Precision, most: Precision) -> End {
+  var precision = least
+  loop {
+    unused = ball.from_int(0)
+    known_pi = if formula.uses_pi() { trig.pi(precision) } else { unused }
+    precisions = Precisions { arithmetic: precision, functions: precision }
+    value = formula.evaluate(unused, known_pi, precisions) catch trouble {
+      if trouble is not :unclear or precision >= most { fail BadLimit { trouble } }
+      precision *= 2
+      continue
+    }
+
+    return End { formula, value, precision }
+  }
+}
+
+pub fn Interval.width(self) -> Ball { @upper.value.subtract(@lower.value, @max_length) }
+
+// Works an end out until it's good to within `error`, or as long as it may get.
+pub fn Interval.sharpen(edit self, side: Side, error: Bound) {
+  most = @max_length
+  edit end = if side is :lower { @lower } else { @upper }
+  while error.is_below(end.value.radius) and end.precision < most {
+    end = End.new(end.formula, min(2 * end.precision, most), most)
+  }
+}
+
+// Returns the point at a distance from one end. It's long enough to hold the end and all of the
+// distance's own words, so subtracting the end gives the distance back. Returns none if that would
+// be too long, or if the point can't be told from an endpoint.
+pub fn Interval.point(self, side: Side, distance: Ball, precision: Precision) -> Point? {
+  end = if side is :lower { @lower.value } else { @upper.value }
+  gap = end.greatest_size().top_bit() - distance.greatest_size().top_bit()
+  length = if end.is_zero() { precision } else { precision + max(gap.ceil_div(64), 0) }
+  if length > @max_length { return none }
+
+  inward = if side is :lower { distance } else { distance.negated() }
+  x = end.add(inward, length).in_range() catch _ { return none }
+  if @surrounds(x, length) { Point { x, length } } else { none }
+}
+
+// Whether every value that x may have is strictly between any that the ends may have.
+fn Interval.surrounds(self, x: Ball, precision: Precision) -> Bool {
+  x.subtract(@lower.value, precision).is_positive()
+    and @upper.value.subtract(x, precision).is_positive()
+}

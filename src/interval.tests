@@ -1,0 +1,50 @@
+import ./parser { parse_limit }
+import ./reference { exactly, is_tight, overlap }
+
+fn span(from: Str, to: Str) -> Span { between(parse_limit(from), parse_limit(to), 16, 64) }
+
+fn interval(from: Str, to: Str) -> Interval {
+  :forward(found) = span(from, to) else panic("the test's limits are in order")
+  found
+}
+
+test "limits are put in order, however close they are" {
+  expect span("pi", "pi + 1e-200") is :forward(_)
+  expect span("pi + 1e-200", "pi") == :backward(interval("pi", "pi + 1e-200"))
+  expect span("pi", "pi") is :empty
+  expect span("0.5", "1/2") is :empty
+  expect span("log(4)", "2*log(2)") is :indistinct
+}
+
+test "a limit needs a value" {
+  expect span("0", "1/0") fails BadLimit { trouble: :undefined }
+  expect span("tan(pi/2)", "0") fails BadLimit { trouble: :unclear }
+  expect span("0", "1/(1 + 1e-100 - 1)") is :forward(_)
+}
+
+test "a point near either end gives its distance back" {
+  var range = interval("-1/3", "pi/2")
+  distance = exactly(1.0).divide_by_int(7, 2).shifted(-2000)
+  for side in Side.all {
+    expect range.point(side, distance, 2) is none
+    range.sharpen(side, distance.greatest_size().shifted(-128))
+    point = range.point(side, distance, 2) else panic("the end is sharp enough now")
+    end = if side is :lower { range.lower.value } else { range.upper.value }
+    back = point.x.subtract(end, point.length).abs()
+    expect overlap(back, distance) and is_tight(back, 2)
+  }
+}
+
+test "a point is never at an endpoint or beyond one" {
+  range = interval("0", "1")
+  for side in Side.all {
+    for distance in [0.0, 1.0, -0.5, 1.5] { expect range.point(side, exactly(distance), 2) is none }
+    expect range.point(side, exactly(1.0).shifted(-2 * ball.max_exponent), 2) is none
+  }
+}
+
+test "only an end that isn't 0 limits how near a point can be" {
+  distance = exactly(1.0).shifted(-1_000_000)
+  expect interval("0", "1").point(:lower, distance, 2)?.x == distance
+  expect interval("0", "1").point(:upper, distance, 2) is none
+}
