@@ -91,9 +91,16 @@ pub fn Interval.point(self, side: Side, distance: Ball, precision: Precision) ->
   length = if end.is_zero() { precision } else { precision + max(gap.ceil_div(64), 0) }
   if length > @max_length { return none }
 
-  inward = if side is :lower { distance } else { distance.negated() }
-  x = end.add(inward, length).in_range() catch _ { return none }
+  x = @offset(side, distance, length).in_range() catch _ { return none }
   if @surrounds(x, length) { Point { x, length } } else { none }
+}
+
+// Moves inward from one end.
+pub fn Interval.offset(self, side: Side, distance: Ball, precision: Precision) -> Ball {
+  match side {
+    :lower => @lower.value.add(distance, precision)
+    :upper => @upper.value.subtract(distance, precision)
+  }
 }
 
 // Whether every value that x may have is strictly between any that the ends may have.

@@ -1,0 +1,111 @@
+// Takes samples for the tanh-sinh rule, a batch at a time, on all cores.
+//
+// The rule puts x = lower + width / (1 + e^(-pi sinh t)), and integrates over all t. That's
+// tanh(pi/2 sinh t), scaled to the interval. Working x out in that form would round it to an
+// endpoint, so a node holds the distance from the nearer end instead.
+import parallel
+import ./ball { Ball }
+import ./elementary { exp }
+import ./float { Precision }
+import ./formula { Formula, Precisions }
+import ./interval { Interval, Point, Side }
+import ./ledger { Outcome, Position, Request }
+import ./trig
+
+pub type Sampler { formula: Formula, interval: Interval, known_pi: Ball, pi_precision: Precision }
+
+// The weight is dx/dt.
+data Node { distance: Ball, weight: Ball }
+
+pub fn Sampler.new(take formula: Formula, take interval: Interval) -> Sampler {
+  Sampler { formula, interval, known_pi: trig.pi(1), pi_precision: 1 }
+}
+
+// Returns the outcome of each request, in order.
+pub fn Sampler.measure(edit self, requests: [Request]) -> List<Outcome> {
+  nodes = @nodes_for(requests)
+  for i, request in requests {
+    error = nodes[i].distance.greatest_size().shifted(-64 * request.precision)
+    @interval.sharpen(side_of(request.position), error)
+  }
+
+  points = parallel.filled_by(requests.size, i => {
+    @interval.point(side_of(requests[i].position), nodes[i].distance, requests[i].precision)
+  })
+
+  if @formula.uses_pi() and points.filter_map(point => point?.length).max() is some(longest) {
+    @lengthen_pi(longest)
+  }
+
+  parallel.filled_by(requests.size, i => {
+    point = points[i] else return Outcome.failed(:unclear)
+    @weigh(point, nodes[i].weight, requests[i].precision)
+  })
+}
+
+// Returns roughly where a position is, for a message. It doesn't evaluate the formula.
+pub fn Sampler.locate(self, position: Position) -> Ball {
+  distance = node(position.abs(), @interval.width(), @known_pi, 2).distance
+  @interval.offset(side_of(position), distance, 2)
+}
+
+// This is the only place where the formula is given an x, and a Point is never an endpoint.
+fn Sampler.weigh(self, point: Point, weight: Ball, precision: Precision) -> Outcome {
+  precisions = Precisions { arithmetic: point.length, functions: precision }
+  term = (@formula.evaluate(point.x, @known_pi, precisions)
+      .multiply(weight, precision)
+      .in_range()) catch trouble {
+    return :failed(trouble)
+  }
+
+  :known(term)
+}
+
+// The two sides mirror each other, so a node is worked out once for both.
+fn Sampler.nodes_for(edit self, requests: [Request]) -> List<Node> {
+  precision = requests.map(request => request.precision).max() else return []
+  @lengthen_pi(precision)
+  for side in Side.all {
+    @interval.sharpen(side, @interval.width().least_size().shifted(-64 * precision))
+  }
+
+  var keys = Map<(Position, Precision), Size>()
+  slots = requests.map(request => {
+    next = keys.size
+    keys.get_or_insert((request.position.abs(), request.precision), next)
+  })
+
+  width = @interval.width()
+  distinct = parallel.map(keys.keys(), key => node(key.0, width, @known_pi, key.1))
+  slots.map(slot => distinct[slot])
+}
+
+fn Sampler.lengthen_pi(edit self, precision: Precision) {
+  if precision <= @pi_precision { return }
+
+  // With some to spare, a tail that creeps outward doesn't need a new pi at each step.
+  @pi_precision = precision + precision / 2
+  @known_pi = trig.pi(@pi_precision)
+}
+
+fn side_of(position: Position) -> Side {
+  if position < 0 { :lower } else { :upper }
+}
+
+// With q = e^(-pi sinh t), the distance is width q / (1 + q), and the weight is that distance
+// times pi cosh(t) / (1 + q).
+fn node(position: Position, width: Ball, known_pi: Ball, precision: Precision) -> Node {
+  one = ball.from_int(1)
+  {
+    growth = exp(ball.from_int(position).shifted(-ledger.finest_level), precision)
+    decay = one.divide(growth, precision)
+    pi_sinh = growth.subtract(decay, precision).multiply(known_pi, precision).shifted(-1)
+    pi_cosh = growth.add(decay, precision).multiply(known_pi, precision).shifted(-1)
+    q = exp(pi_sinh.negated(), precision)
+    share = one.divide(one.add(q, precision), precision)
+    distance = width.multiply(q, precision).multiply(share, precision)
+    Node { distance, weight: distance.multiply(pi_cosh, precision).multiply(share, precision) }
+  } catch _ {
+    panic("a tail ends where q underflows, long before e^t could overflow")
+  }
+}
