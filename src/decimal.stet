@@ -43,6 +43,7 @@ pub fn exponent_above(bits: Int) -> Int { power_of_ten_near(bits, 0.01) + 1 }
 // Returns the digits of a positive number, and the power of ten that the first one stands for.
 fn significant_digits(value: Float, count: Int) -> (Text, Int) {
   precision = count / word_digits + 3
+  exact = ball.exact(value)
 
   // The exponent starts too low if anything, so that the first one that fits is the right one.
   var exponent = power_of_ten_near(value.top_bit() - 1, -0.01)
