@@ -35,6 +35,13 @@ pub fn Ledger.precision_at(self, position: Position) -> Int { @precisions.get(po
 pub fn Ledger.outcome_at(self, position: Position) -> read Outcome? { @outcomes.get(position) }
 pub fn Ledger.sample_count(self) -> Size { @outcomes.size }
 
+// How far from the middle the samples go, in a direction that's 1 or -1.
+pub fn Ledger.farthest(self, direction: Int) -> Position {
+  var reach = 0
+  for position, _ in @outcomes { reach = max(reach, direction * position) }
+  reach
+}
+
 // Asks for a sample for the first time, or again at twice the precision.
 pub fn Ledger.request(edit self, position: Position) -> Request {
   claim result.position == position

@@ -1,0 +1,120 @@
+// Reads the ledger at one level: which samples it still needs, and what they add up to.
+//
+// The t axis has no ends, so each side is cut off where its terms stop mattering. That's found from
+// the terms themselves, because a formula that shoots upward needs a much longer tail.
+import ./ball { Ball, Trouble }
+import ./bound { Bound }
+import ./float { Float, Precision }
+import ./ledger { Ledger, Position }
+import ./verdict { Evidence }
+
+// A tail grows by this level's spacing, and the first estimate is made at it. A longer step could
+// land so near an endpoint that the sample would be costly, and not needed.
+pub const first_level = 3
+
+pub data Survey {
+  level: Int,
+  tolerance: Bound,          // A term or an error that's no larger than this doesn't matter.
+  least_reach: Position,     // A tail goes at least this far, however small its terms are.
+  max_precision: Precision,  // A sample that has this much isn't taken again.
+}
+
+// A place where the formula couldn't be evaluated, at any precision that's allowed.
+pub data Obstacle { position: Position, trouble: Trouble }
+
+pub data Totals { estimate: Float, evidence: Evidence, open_tail: Obstacle? }
+
+// Returns the samples that this level lacks, and those that need more precision. Fails with an
+// Obstacle if there's one that isn't out in a tail.
+pub fn Survey.wanted(self, book: Ledger) -> List<Position> {
+  var positions = List<Position>()
+  for position in @end(book, -1)..=@end(book, 1) by @spacing() {
+    is_wanted = match book.outcome_at(position) {
+      none => true
+      some(:known(term)) => @tolerance.is_below(term.radius) and @may_retry(book, position)
+      some(:failed(_)) => @obstacle_at(book, position) is none
+    }
+
+    if is_wanted { positions.push(position) }
+  }
+
+  positions
+}
+
+// Adds up a level that wants no more samples. Every second position belongs to the level before it,
+// and every fourth to the one before that, so all three sums come from the same terms.
+pub fn Survey.totals(self, book: Ledger) -> Totals {
+  precision = @max_precision
+  (first, last) = (@end(book, -1), @end(book, 1))
+  var newest = ball.from_int(0), newer = ball.from_int(0), oldest = ball.from_int(0)
+  var mass = bound.zero
+  for position in first..=last by @spacing() {
+    some(:known(term)) = book.outcome_at(position) else continue  // An open tail's end has no term.
+    index = position / @spacing()
+    edit part = if index % 2 != 0 { newest } else if index % 4 != 0 { newer } else { oldest }
+    part = part.add(term, precision)
+    mass = mass.plus(term.least_size())
+  }
+
+  earlier = oldest.add(newer, precision)
+  estimate = earlier.add(newest, precision).shifted(-@level)
+  open_tail = @obstacle_at(book, first) else @obstacle_at(book, last)
+  evidence = Evidence {
+    least: estimate.least_size(),
+    greatest: estimate.greatest_size(),
+    mass: mass.shifted(-@level),
+    last_change: newest.subtract(earlier, precision).greatest_size().shifted(-@level),
+    earlier_change: newer.subtract(oldest, precision).greatest_size().shifted(1 - @level),
+    noise: estimate.radius.plus(@leftover(book, first)).plus(@leftover(book, last)),
+    has_open_tail: open_tail is not none,
+  }
+
+  Totals { estimate: estimate.middle, evidence, open_tail }
+}
+
+// Returns where one side ends: at the first sample past all the terms that matter, or at an
+// obstacle before it. The direction is 1 or -1.
+fn Survey.end(self, book: Ledger, direction: Int) -> Position {
+  var last_that_matters = 0
+  for reach in 0..=book.farthest(direction) by @spacing() {
+    if book.outcome_at(direction * reach) is some(:known(term))
+        and @tolerance.is_below(term.least_size()) {
+      last_that_matters = reach
+    }
+  }
+
+  var reach = 0
+  loop {
+    position = direction * reach
+    if @obstacle_at(book, position) is some(obstacle) {
+      is_in_tail = reach > last_that_matters or reach >= @least_reach
+      if not is_in_tail or obstacle.trouble is :undefined { fail obstacle }
+      return position
+    }
+
+    // Ending at a sample that's been taken lets each level cut the tail a little closer.
+    may_end = book.outcome_at(position) is not none or reach % ledger.spacing(first_level) == 0
+    if may_end and reach > last_that_matters and reach >= @least_reach { return position }
+    reach += @spacing()
+  }
+}
+
+// Terms fall off so fast that all those past a tail's end add up to less than its last one. For an
+// open tail, that's only a guess.
+fn Survey.leftover(self, book: Ledger, end: Position) -> Bound {
+  last = if @obstacle_at(book, end) is none { end } else { end - end.sign() * @spacing() }
+  some(:known(term)) = book.outcome_at(last) else panic("the level has all of its samples")
+  term.greatest_size()
+}
+
+fn Survey.obstacle_at(self, book: Ledger, position: Position) -> Obstacle? {
+  some(:failed(trouble)) = book.outcome_at(position) else return none
+  if trouble is :unclear and @may_retry(book, position) { return none }
+  Obstacle { position, trouble }
+}
+
+fn Survey.may_retry(self, book: Ledger, position: Position) -> Bool {
+  book.precision_at(position) < @max_precision
+}
+
+fn Survey.spacing(self) -> Position { ledger.spacing(@level) }

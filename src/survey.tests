@@ -1,0 +1,70 @@
+const eighth = 1 << (ledger.finest_level - 3)
+
+fn survey(level: Int) -> Survey {
+  Survey { level, tolerance: bound.power_of_two(-10), least_reach: 2 * eighth, max_precision: 4 }
+}
+
+// Returns a ledger with these outcomes at level 3, the middle one at 0.
+fn book_of(outcomes: [ledger.Outcome]) -> Ledger {
+  var book = Ledger(2)
+  for i, outcome in outcomes {
+    book.record(book.request((i - outcomes.size / 2) * eighth), outcome)
+  }
+
+  book
+}
+
+fn term(n: Int) -> ledger.Outcome { :known(ball.from_int(n)) }
+
+// Returns the wanted positions in sixteenths.
+fn wanted_at(level: Int, book: Ledger) -> List<Int> {
+  survey(level).wanted(book).map(position => position / (eighth / 2))
+}
+
+test "a new level wants only the positions between the old ones" {
+  book = book_of([term(0), term(1), term(2), term(1), term(0)])
+  expect wanted_at(3, Ledger(2)) == [-4, -2, 0, 2, 4]
+  expect wanted_at(3, book) == []
+  expect wanted_at(4, book) == [-3, -1, 1, 3]
+}
+
+test "a tail grows while its last term matters" {
+  expect wanted_at(3, book_of([term(0), term(0), term(2), term(0), term(1)])) == [6]
+}
+
+test "a wide or unclear sample is wanted again, until it has the most precision" {
+  wide = ledger.Outcome.known(ball.around_zero(bound.power_of_two(0)))
+  var book = book_of([term(0), wide, term(2), :failed(:unclear), term(0)])
+  expect wanted_at(3, book) == [-2, 2]
+
+  book.record(book.request(-eighth), wide)
+  book.record(book.request(eighth), :failed(:unclear))
+  expect wanted_at(3, book) == []
+  expect survey(3).totals(book).open_tail == Obstacle { position: eighth, trouble: :unclear }
+}
+
+test "no sample is skipped among the terms that matter" {
+  expect wanted_at(3, book_of([
+    term(1),
+    :failed(:too_large),
+    term(2),
+    term(1),
+    term(0),
+  ])) fails Obstacle { trouble: :too_large, .. }
+  expect wanted_at(3, book_of([
+    term(0),
+    term(0),
+    term(2),
+    term(0),
+    :failed(:undefined),
+  ])) fails Obstacle { trouble: :undefined, .. }
+}
+
+test "three levels are added up from the same terms" {
+  // The levels' sums are 16/2 = 8, (16 + 16)/4 = 8 and (16 + 16 + 8)/8 = 5.
+  terms = [0, 1, 8, 3, 16, 4, 8, 0, 0].map(n => term(n))
+  totals = survey(3).totals(book_of(terms))
+  expect totals.estimate == float.from_int(5)
+  expect totals.evidence.last_change == float.from_int(3).size_rounded_up()
+  expect totals.evidence.earlier_change.is_zero() and totals.open_tail is none
+}
