@@ -88,7 +88,7 @@ fn Sampler.lengthen_pi(edit self, precision: Precision) {
   @known_pi = trig.pi(@pi_precision)
 }
 
-fn side_of(position: Position) -> Side {
+pub fn side_of(position: Position) -> Side {
   if position < 0 { :lower } else { :upper }
 }
 

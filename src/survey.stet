@@ -22,7 +22,12 @@ pub data Survey {
 // A place where the formula couldn't be evaluated, at any precision that's allowed.
 pub data Obstacle { position: Position, trouble: Trouble }
 
-pub data Totals { estimate: Float, evidence: Evidence, open_tail: Obstacle? }
+pub data Totals {
+  estimate: Float,
+  evidence: Evidence,
+  open_tail: Obstacle?,
+  is_drowned: Bool,  // Some terms ran out of precision, and their errors hide the last change.
+}
 
 // Returns the samples that this level lacks, and those that need more precision. Fails with an
 // Obstacle if there's one that isn't out in a tail.
@@ -69,7 +74,10 @@ pub fn Survey.totals(self, book: Ledger) -> Totals {
     has_open_tail: open_tail is not none,
   }
 
-  Totals { estimate: estimate.middle, evidence, open_tail }
+  // With every term within the tolerance, and t within 32 of 0, the radius couldn't be this large.
+  is_drowned = @tolerance.shifted(7).is_below(estimate.radius)
+    and evidence.last_change.is_below(estimate.radius.shifted(2))
+  Totals { estimate: estimate.middle, evidence, open_tail, is_drowned }
 }
 
 // Returns where one side ends: at the first sample past all the terms that matter, or at an

@@ -68,13 +68,11 @@ spec fn is_dwarfed(error: Bound, size: Bound, digits: Int) -> Bool {
       and 10_000_000 * (size.exponent - error.exponent - 3) >= 33_219_281 * digits)
 }
 
-// How small a term or its rounding error must be not to matter. While the estimate has no agreed
-// digit it may be zero, so then this is fine enough to show that.
+// How small a term or its rounding error must be not to matter. While the estimate is no larger
+// than its own doubt, the integral may be zero, so then this is fine enough to show that.
 pub fn tolerance(evidence: Evidence, digits: Digits) -> Bound {
-  if evidence.agreed(evidence.least, 1) == 1 {
-    return evidence.least.shifted(-working_bits(digits))
-  }
-
+  doubt = evidence.last_change.plus(evidence.noise)
+  if doubt.is_below(evidence.least) { return evidence.least.shifted(-working_bits(digits)) }
   evidence.mass.shifted(-working_bits(zero_digits(digits)))
 }
 

@@ -1,0 +1,146 @@
+// Integrates a formula, halving the spacing at each level until the levels agree.
+import math
+import ./ball { Ball, Trouble }
+import ./bound
+import ./float { Float, Precision }
+import ./formula { Formula }
+import ./interval { Interval, Side }
+import ./ledger { Ledger, Outcome, Position, Request }
+import ./sampler { Sampler }
+import ./survey { Obstacle, Survey, Totals }
+import ./verdict { Digits, Evidence, Verdict }
+
+// Coarser levels have so few samples that they could all miss a feature, and agree.
+const least_level = 5
+
+pub type Level = Int where least_level <= it <= ledger.finest_level
+pub data Goal { digits: Digits, max_level: Level }
+
+// Each level about doubles the digits, so this is some 16 times the work that a smooth formula
+// needs.
+pub fn default_max_level(digits: Digits) -> Level { max(u64(digits).bit_width() + 4, 12) }
+
+pub data Integral { estimate: Float, digits: Int, status: Status, level: Int, sample_count: Size }
+
+pub type Status = resolved | zero(power_of_ten: Int) | unresolved(Reason)
+
+pub type Reason = still_changing | rounding | open_tail(Side, Trouble) | indistinct_limits
+
+// The formula couldn't be evaluated at a sample that the integral needs.
+pub data NoValue { x: Ball, trouble: Trouble }
+
+pub fn integrate(formula: Formula, from: Formula, to: Formula, goal: Goal) -> Integral {
+  match interval.between(from, to, goal.max_precision(), goal.max_length()) {
+    :forward(range) => integrate_upward(formula, range, goal)
+    :backward(range) => integrate_upward(formula, range, goal).negated()
+    :empty => without_samples(goal.digits, :resolved)
+    :indistinct => without_samples(0, :unresolved(:indistinct_limits))
+  }
+}
+
+fn without_samples(digits: Int, status: Status) -> Integral {
+  Integral { estimate: float.zero(), digits, status, level: 0, sample_count: 0 }
+}
+
+fn Integral.negated(self) -> Integral { Integral { ..self, estimate: @estimate.negated() } }
+
+fn integrate_upward(formula: Formula, range: Interval, goal: Goal) -> Integral {
+  var source = Sampler(formula, range)
+  refine(goal, requests => source.measure(requests)) catch Obstacle(obstacle) {
+    fail NoValue { x: source.locate(obstacle.position), trouble: obstacle.trouble }
+  }
+}
+
+// Goes from level to level. `measure` returns the outcome of each request.
+fn refine<E>(goal: Goal, measure: fn([Request]) -> List<Outcome> fails E) -> Integral {
+  var book = Ledger(goal.first_precision())
+
+  // Until there's an estimate to compare terms with, none of them is known to matter.
+  var plan = Survey {
+    level: survey.first_level,
+    tolerance: bound.power_of_two(2 * ball.max_exponent),
+    least_reach: goal.least_reach(),
+    max_precision: goal.max_precision(),
+  }
+
+  loop {
+    totals = complete_level(edit plan, edit book, goal.digits, measure)
+    judged = verdict.judge(totals.evidence, goal.digits)
+    is_final = plan.level >= least_level and (judged is not :unsettled(_) or is_stuck(totals))
+    if is_final or plan.level >= goal.max_level {
+      return conclude(totals, judged, goal.digits, plan.level, book.sample_count())
+    }
+
+    plan.level += 1
+  }
+}
+
+// Takes samples until the level wants no more. The tolerance follows the estimate, so if the terms
+// turn out to cancel, earlier samples are taken again at more precision.
+fn complete_level<E>(
+  edit plan: Survey,
+  edit book: Ledger,
+  digits: Digits,
+  measure: fn([Request]) -> List<Outcome> fails E,
+) -> Totals {
+  var wanted = plan.wanted(book)
+  loop {
+    while not wanted.is_empty() {
+      requests = wanted.map(position => book.request(position))
+      for i, outcome in take measure(requests) { book.record(requests[i], outcome) }
+      wanted = plan.wanted(book)
+    }
+
+    totals = plan.totals(book)
+    plan.tolerance = verdict.tolerance(totals.evidence, digits)
+    wanted = plan.wanted(book)
+    if wanted.is_empty() { return totals }
+  }
+}
+
+// Whether what's left is something that more levels can't mend.
+fn is_stuck(totals: Totals) -> Bool { totals.open_tail is not none or totals.is_drowned }
+
+fn conclude(
+  totals: Totals,
+  judged: Verdict,
+  digits: Digits,
+  level: Int,
+  sample_count: Size,
+) -> Integral {
+  claim (result.status is :unresolved(_)) == (judged is :unsettled(_))
+
+  settled = Integral { estimate: totals.estimate, digits, status: :resolved, level, sample_count }
+  match judged {
+    :settled => settled
+    :zero(power) => Integral { ..settled, estimate: float.zero(), digits: 0, status: :zero(power) }
+    :unsettled(agreed) => Integral {
+      ..settled,
+      digits: agreed,
+      status: :unresolved(reason(totals)),
+    }
+  }
+}
+
+fn reason(totals: Totals) -> Reason {
+  if totals.open_tail is some(obstacle) {
+    return :open_tail(sampler.side_of(obstacle.position), obstacle.trouble)
+  }
+
+  if totals.is_drowned { :rounding } else { :still_changing }
+}
+
+// Half a word more than the terms need, for what an ordinary formula loses to rounding.
+fn Goal.first_precision(self) -> Precision { (verdict.working_bits(@digits) + 32).ceil_div(64) }
+
+// A sample that's still unclear at this precision never will be, for all we can afford to know.
+fn Goal.max_precision(self) -> Precision { max(16 * @first_precision(), 64) }
+
+// (1 - x)^-0.99 needs samples that are 100 times as many digits from 1 as the answer has.
+fn Goal.max_length(self) -> Precision { max(128 * @first_precision(), 1024) }
+
+// The t at which the distance from an end, e^(-pi sinh t), stops mattering to a bounded formula.
+fn Goal.least_reach(self) -> Position {
+  t = (F64(verdict.working_bits(@digits)) * F64(2).ln() / math.pi).asinh()
+  t.ldexp(ledger.finest_level).to_int() else panic("t is below 20")
+}

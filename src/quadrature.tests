@@ -1,0 +1,120 @@
+import ./decimal
+import ./parser { parse_formula, parse_limit }
+
+fn integral(text: Str, from: Str, to: Str, digits: Digits = 25) -> Integral {
+  goal = Goal { digits, max_level: 7 }
+  integrate(parse_formula(text), parse_limit(from), parse_limit(to), goal)
+}
+
+fn resolved(text: Str, from: Str, to: Str) -> Text {
+  found = integral(text, from, to)
+  if found.status is :resolved { decimal.text(found.estimate, found.digits) } else { "unresolved" }
+}
+
+// The expected digits are from closed forms, worked in mpmath.
+test resolved {
+  "x^2", "0", "1"              => "0.3333333333333333333333333"
+  "4/(1 + x^2)", "0", "1"      => "3.141592653589793238462643"
+  "log(x)", "0", "1"           => "-1.000000000000000000000000"
+  "1/sqrt(1 - x^2)", "-1", "1" => "3.141592653589793238462643"
+  "(3 - x)^-0.9", "2", "3"     => "10.00000000000000000000000"
+  "x^-0.9999", "0", "1"        => "10000.00000000000000000000"
+  "sqrt(tan(x))", "0", "pi/2"  => "2.221441469079183123507940"
+  "(1 - cos(x))/x^2", "0", "1" => "0.4863853762353227323422899"
+  "x + 1e-40", "-1", "1"       => "2.000000000000000000000000e-40"
+  "1/x", "1e50", "1e50 + 1"    => "1.000000000000000000000000e-50"
+  "exp(-1/x)/x^2", "0", "1"    => "0.3678794411714423215955238"
+  "0", "0", "1"                => "0"
+  "1/0", "pi", "pi"            => "0"
+}
+
+fn status(text: Str, from: Str, to: Str) -> Status { integral(text, from, to, 15).status }
+
+test status {
+  "sin(x)", "0", "2*pi"           => :zero(-49)
+  "abs(x - 0.3)", "0", "1"        => :unresolved(:still_changing)
+  "1/(x - 0.3)", "0", "1"         => :unresolved(:still_changing)
+  "1/x", "0", "1"                 => :unresolved(:open_tail(:lower, :unclear))
+  "1/(1 - x)", "0", "1"           => :unresolved(:open_tail(:upper, :unclear))
+  "exp(1/x)", "0", "1"            => :unresolved(:open_tail(:lower, :too_large))
+  "1e9999 + x - 1e9999", "0", "1" => :unresolved(:rounding)
+  "1", "0.1", "1/10"              => :unresolved(:indistinct_limits)
+}
+
+test "the digits that an unresolved integral agrees on are right" {
+  kinked = integral("abs(x - 0.3)", "0", "1")
+  expect kinked.digits >= 2
+  expect decimal.text(kinked.estimate, kinked.digits) == "0.29" + "0".repeat(kinked.digits - 2)
+}
+
+test "a sample with no value is an error that says where" {
+  expect integral("1/(x - 2)", "1", "3") fails NoValue { trouble: :undefined, .. }
+  expect integral("sqrt(x)", "-1", "3") fails NoValue { trouble: :undefined, .. }
+  _ = integral("sin(x - 1)/(x - 1)", "1 - pi", "1 + pi") catch NoValue(missing) {
+    expect missing.trouble == :unclear and decimal.text(missing.x.middle, 5) == "1.0000"
+    return
+  }
+
+  expect false
+}
+
+table Integrand | text: Str {
+  smooth        | "exp(x)"
+  singular      | "abs(1 - x^2)^-0.25"
+  cancelling    | "(exp(x) - 1 - x)/(x^2 + 1e-90) - 0.5"
+  odd           | "x^3"
+  kinked        | "abs(x - 0.3)"
+}
+
+table Limit | text: Str {
+  minus_one | "-1"
+  zero      | "0"
+  third     | "1/3"
+  one       | "1"
+  root      | "sqrt(2)"
+}
+
+type FewDigits = Int where 1 <= it <= 20
+
+test "reversing the limits changes only the sign" (
+  f: Integrand,
+  a: Limit,
+  b: Limit,
+  digits: FewDigits,
+) {
+  forward = integral(f.text, a.text, b.text, digits)
+  backward = integral(f.text, b.text, a.text, digits)
+  expect backward.estimate.add(forward.estimate, 1000) == (float.zero(), bound.zero)
+  expect Integral { ..backward, estimate: forward.estimate } == forward
+}
+
+// Returns every request that integrating from -1 to 1 makes.
+fn requests_for(text: Str) -> (List<Request>, Integral) {
+  goal = Goal { digits: 20, max_level: 6 }
+  span = interval.between(parse_limit("-1"), parse_limit("1"), 64, 1024)
+  :forward(range) = span else panic("the limits are in order")
+  var source = Sampler(parse_formula(text), range), made = List<Request>()
+  found = refine(goal, requests => {
+    made.extend(requests)
+    source.measure(requests)
+  })
+
+  (made, found)
+}
+
+test "no sample is evaluated twice at the same precision" {
+  (made, found) = requests_for(each(Integrand.all).text)
+  expect Set.of(made.map(request => (request.position, request.precision))).size == made.size
+  expect Set.of(made.map(request => request.position)).size == found.sample_count
+}
+
+test "a formula that doesn't cancel is evaluated once at each sample, over all the levels" {
+  (made, found) = requests_for(each(Integrand.smooth, :singular, :kinked).text)
+  expect made.size == found.sample_count and found.level >= 5
+}
+
+test "the formula is never evaluated at an endpoint" {
+  // At either end, this would fail as undefined.
+  found = integral("1 + 0/((x - 1)*(x - 2))", "1", "2", each(1, 15, 40))
+  expect found.status == :resolved
+}
