@@ -50,11 +50,7 @@ fn significant_digits(value: Float, count: Int) -> (Text, Int) {
   loop {
     // Two steps keep each power of ten in range, however large or small the value is.
     shift = count - 1 - exponent
-    whole = scaled(
-      scaled(ball.exact(value), shift / 2, precision),
-      shift - shift / 2,
-      precision,
-    ) catch _ {
+    whole = scaled(scaled(exact, shift / 2, precision), shift - shift / 2, precision) catch _ {
       panic("half of a float's exponent is in range")
     }
 

@@ -1,0 +1,57 @@
+// Words the results and the errors.
+import scan { ParseError }
+import ./ball { Ball, Trouble }
+import ./decimal
+import ./quadrature { Integral, NoValue, Reason, Status }
+
+// An estimate is shown to its agreed digits only, or to one if it has none.
+pub fn text(integral: Integral) -> Text {
+  """
+    estimate: {decimal.text(integral.estimate, max(integral.digits, 1))}
+    digits:   {integral.digits}
+    status:   {label(integral.status)}
+    levels:   {integral.level} ({integral.sample_count} samples)
+
+    """
+}
+
+fn label(status: Status) -> Text {
+  claim result.starts_with("unresolved") == (status is :unresolved(_))
+
+  match status {
+    :resolved => "resolved"
+    :zero(power) => "resolved as zero, to within 1e{power}"
+    :unresolved(reason) => "unresolved: {explanation(reason)}"
+  }
+}
+
+fn explanation(reason: Reason) -> Text {
+  match reason {
+    :still_changing =>
+      "the levels still disagree. Split the interval at any kink or spike, or raise --max-level"
+    :rounding => "the formula cancels too much for its value to show through the rounding"
+    :open_tail(side, :too_large) => "the formula overflows toward the {side} end"
+    :open_tail(side, _) => "the samples don't die away toward the {side} end, so it may diverge"
+    :indistinct_limits => "the limits are too close to tell apart"
+  }
+}
+
+pub fn no_value(missing: NoValue) -> Text {
+  "the formula {problem(missing.trouble)} near x = {place(missing.x)}"
+}
+
+pub fn bad_limit(trouble: Trouble) -> Text { "a limit {problem(trouble)}" }
+
+pub fn bad_syntax(operand: Str, error: ParseError) -> Text {
+  "{operand}, character {error.offset + 1}: {error.message}"
+}
+
+table problem(trouble: Trouble) -> Str {
+  :undefined => "has no real value"
+  :unclear   => "is singular or lost in rounding"
+  :too_large => "overflows"
+}
+
+fn place(x: Ball) -> Text {
+  if x.may_be_zero() { "0" } else { decimal.text(x.middle, 12) }
+}
