@@ -121,7 +121,8 @@ fn power_of_near_zero(base: Ball, exponent: Ball) -> Ball {
   if base.is_zero() { return base }
 
   ceiling = ball.from_int(1).shifted(base.greatest_size().top_bit())
-  ball.around_zero(power(ceiling, exponent, 1).greatest_size())
+  most = power(ceiling, exponent, 1) catch _ { fail Trouble.unclear }  // It may still be zero.
+  ball.around_zero(most.greatest_size())
 }
 
 fn power_of_negative(base: Ball, exponent: Ball, precision: Precision) -> Ball {

@@ -1,8 +1,9 @@
 // A formula in x, and its value as a ball.
-import ./ball { Ball }
+import ./ball { Ball, Trouble }
 import ./decimal
 import ./elementary
 import ./float { Float, Precision }
+import ./huge { Value }
 import ./trig
 
 // The steps are in postfix order, and run on a stack.
@@ -46,12 +47,13 @@ pub fn Formula.uses_pi(self) -> Bool { @steps.any(step => step is :pi | :call(:s
 
 // If the formula uses pi, `known_pi` should be as long as its arithmetic.
 pub fn Formula.evaluate(self, x: Ball, known_pi: Ball, precisions: Precisions) -> Ball {
-  var stack = List<Ball>()
+  var stack = List<Value>()
   for step in @steps {
     value = match step {
-      :number(digits, power) => decimal.scaled(ball.exact(digits), power, precisions.arithmetic)
-      :x => x
-      :pi => known_pi.rounded(precisions.arithmetic)
+      :number(digits, power) =>
+        huge.in_range(decimal.scaled(ball.exact(digits), power, precisions.arithmetic))
+      :x => Value.finite(x)
+      :pi => Value.finite(known_pi.rounded(precisions.arithmetic))
       :negate => pop(edit stack).negated()
       :call(function) => call(function, pop(edit stack), known_pi, precisions.functions)
       :combine(operator) => {
@@ -60,17 +62,56 @@ pub fn Formula.evaluate(self, x: Ball, known_pi: Ball, precisions: Precisions) -
       }
     }
 
-    stack.push(value.in_range())
+    stack.push(value)
   }
 
-  pop(edit stack)
+  :finite(value) = pop(edit stack) else fail Trouble.too_large
+  value
 }
 
-fn pop(edit stack: List<Ball>) -> Ball {
+fn pop(edit stack: List<Value>) -> Value {
   stack.pop() else panic("the parser puts each step after its operands")
 }
 
-fn combine(operator: Operator, left: Ball, right: Ball, precisions: Precisions) -> Ball {
+fn combine(operator: Operator, left: Value, right: Value, precisions: Precisions) -> Value {
+  if left is :finite(a) and right is :finite(b) {
+    // Only a power can fail as too large here, and it's negative if it's an odd power of a
+    // negative.
+    value = combine_balls(operator, a, b, precisions) catch :too_large {
+      return huge.overflow(a.is_negative() and b.middle.is_odd())
+    }
+
+    return huge.in_range(value)
+  }
+
+  match operator {
+    :add | :multiply if left is :finite(_) => combine(operator, right, left, precisions)
+    :add if left is :huge(large) => large.add(right)
+    :multiply if left is :huge(large) => large.multiply(right)
+    :subtract => combine(:add, left, right.negated(), precisions)
+    :divide => combine(:multiply, left, right.reciprocal(), precisions)
+    :power
+      if left is :huge(base) and right is :finite(exponent) and exponent.to_int() is some(whole) =>
+        base.to_power(whole)
+    else => fail Trouble.too_large
+  }
+}
+
+fn call(function: Function, argument: Value, known_pi: Ball, precision: Precision) -> Value {
+  match argument {
+    :finite(x) => {
+      value = call_on_ball(function, x, known_pi, precision) catch :too_large {
+        return huge.overflow(function is :sinh and x.is_negative())
+      }
+
+      huge.in_range(value)
+    }
+    :huge(large) if function is :exp => large.exp()
+    :huge(_) => fail Trouble.too_large
+  }
+}
+
+fn combine_balls(operator: Operator, left: Ball, right: Ball, precisions: Precisions) -> Ball {
   match operator {
     :add => left.add(right, precisions.arithmetic)
     :subtract => left.subtract(right, precisions.arithmetic)
@@ -81,7 +122,7 @@ fn combine(operator: Operator, left: Ball, right: Ball, precisions: Precisions) 
   }
 }
 
-fn call(function: Function, x: Ball, known_pi: Ball, precision: Precision) -> Ball {
+fn call_on_ball(function: Function, x: Ball, known_pi: Ball, precision: Precision) -> Ball {
   match function {
     :abs => x.abs()
     :sqrt => elementary.sqrt(x, precision)

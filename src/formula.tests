@@ -57,3 +57,27 @@ test "a distance from 1 comes through arithmetic and logarithms whole" {
 test "a long formula needs no deep recursion" {
   expect at_three("x" + "+x".repeat(49_999)) == "150000.00"
 }
+
+// Here exp(1e20*x) overflows, and exp(-exp(…)) shows which sign a huge value was given.
+fn past_overflow(text: Str) -> Text {
+  at_three(text.replace("H", "exp(1e20*x)")) catch ball.Trouble(trouble) { trouble.name }
+}
+
+test past_overflow {
+  "1 + x/(H - 1)"                => "1.0000000"
+  "1 + 1/(2 - H*H - H)"          => "1.0000000"
+  "1 + 1/cosh(1e20) + H^-2"      => "1.0000000"
+  "H^0 + exp(-H)"                => "1.0000000"
+  "1 + exp(H / -x)"              => "1.0000000"
+  "1 + exp((-H)^3)"              => "1.0000000"
+  "1 + exp(sinh(-1e20))"         => "1.0000000"
+  "1 + exp((-x)^10000000000001)" => "1.0000000"
+  "1 + exp((-x)^10000000000000)" => "too_large"
+  "1 + exp((-H)^2)"              => "too_large"
+  "H"                            => "too_large"
+  "H / H"                        => "too_large"
+  "1 / (H - H)"                  => "too_large"
+  "1 / (H * 0)"                  => "too_large"
+  "1 / (H * exp(-7e11))"         => "too_large"
+  "log(H)"                       => "too_large"
+}

@@ -118,3 +118,14 @@ test "the formula is never evaluated at an endpoint" {
   found = integral("1 + 0/((x - 1)*(x - 2))", "1", "2", each(1, 15, 40))
   expect found.status == :resolved
 }
+
+test "a bounded formula may overflow partway through" {
+  goal = Goal { digits: 20, max_level: 9 }
+  found = integrate(
+    parse_formula("1/cosh(x/(1 - x))/(1 - x)^2"),
+    parse_limit("0"),
+    parse_limit("1"),
+    goal,
+  )
+  expect found.status == :resolved and decimal.text(found.estimate, 20) == "1.5707963267948966192"
+}
