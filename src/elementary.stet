@@ -97,7 +97,7 @@ pub fn log1p(x: Ball, precision: Precision) -> Ball {
 // log(1 + x) = 2 atanh(x / (2 + x))
 fn log1p_of_small(x: Ball, precision: Precision) -> Ball {
   u = x.divide(x.add(ball.from_int(2), precision), precision)
-  series.odd_multiple(u, u.multiply(u, precision), precision).shifted(1)
+  series.odd(u, u.multiply(u, precision), precision).shifted(1)
 }
 
 // A negative base needs a whole exponent. As in `sqrt`, one that may be zero is taken not to be

@@ -1,4 +1,4 @@
-// The two kinds of power series behind every function.
+// The two kinds of power series behind the functions.
 //
 // Each is summed from its last term to its first, starting from a ball that covers all the terms
 // that are left out. So the truncation error is in the result's radius, and the late terms, which
@@ -44,27 +44,18 @@ pub fn factorial(z: Ball, precision: Precision, divisor: fn(Int) -> Int) -> Ball
   sum
 }
 
-// Returns 1 + z/3 + z²/5 + …, for |z| < 2^-bits_per_term. That's atanh(u)/u if z is u², and
-// atan(u)/u if z is -u².
-pub fn odd<E>(
-  bits_per_term: Int,
-  precision: Precision,
-  times_z: fn(Ball, Precision) -> Ball fails E,
-) -> Ball {
-  require bits_per_term >= 1
+// Returns u + u z/3 + u z²/5 + …, for |z| < 1/2. That's atanh(u) if z is u², and atan(u) if z is
+// -u².
+pub fn odd(u: Ball, z: Ball, precision: Precision) -> Ball {
+  require z.greatest_size().is_below(bound.power_of_two(-1))
 
+  if z.is_zero() { return u }
+  bits_per_term = -z.greatest_size().top_bit()
   var sum = ball.around_zero(bound.power_of_two(1))
   for k in reverse 0..(64 * precision).ceil_div(bits_per_term) {
     needed = precision + 1 - k * bits_per_term / 64
-    sum = times_z(sum, needed).add(ball.from_int(1).divide_by_int(2 * k + 1, needed), needed)
+    sum = sum.multiply(z, needed).add(ball.from_int(1).divide_by_int(2 * k + 1, needed), needed)
   }
 
-  sum
-}
-
-// Returns u + u z/3 + u z²/5 + …, for |z| < 1/2.
-pub fn odd_multiple(u: Ball, z: Ball, precision: Precision) -> Ball {
-  if u.is_zero() { return u }
-  sum = odd(-z.greatest_size().top_bit(), precision, (rest, needed) => rest.multiply(z, needed))
   u.multiply(sum, precision)
 }

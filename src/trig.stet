@@ -7,19 +7,29 @@ import ./series
 
 pub data SineAndCosine { sine: Ball, cosine: Ball }
 
-// Machin's formula: pi = 16 atan(1/5) - 4 atan(1/239).
+// The Chudnovskys' series, which gains 47 bits with each term. Like those in series.stet, it's
+// summed from its far end, starting with a ball that covers the terms that are left out.
 pub fn pi(precision: Precision) -> Ball {
-  fifth = atan_of_reciprocal(5, precision)
-  fifth.shifted(4).subtract(atan_of_reciprocal(239, precision).shifted(2), precision)
+  term_count = (64 * precision).ceil_div(47) + 1
+  var sum = ball.around_zero(bound.at_least(2 * chudnovsky_factor(term_count), 0))
+  for k in reverse 1..=term_count {
+    top = product([6 * k - 5, 2 * k - 1, 6 * k - 1])
+    bottom = product([k, k, k, 640_320 * 640_320 * 640_320 / 24])
+    rest = sum.multiply(top, precision).divide(bottom, precision) catch _ { panic("k isn't 0") }
+    sum = ball.from_int(chudnovsky_factor(k - 1)).subtract(rest, precision)
+  }
+
+  (sqrt(product([10_005, 426_880, 426_880]), precision).divide(sum, precision)) catch _ {
+    panic("both are positive")
+  }
 }
 
-fn atan_of_reciprocal(n: Int, precision: Precision) -> Ball {
-  bits_per_term = u64(n * n).bit_width() - 1
-  sum = series.odd(bits_per_term, precision, (rest, needed) => {
-    rest.divide_by_int(n * n, needed).negated()
-  })
+fn chudnovsky_factor(k: Int) -> Int { 13_591_409 + 545_140_134 * k }
 
-  sum.divide_by_int(n, precision)
+fn product(factors: [Int]) -> Ball {
+  var total = ball.from_int(1)
+  for factor in factors { total = total.multiply(ball.from_int(factor), factors.size) }
+  total
 }
 
 // Quarter turns are taken off at x's own length, so that the cosine of a long number just below
@@ -93,7 +103,7 @@ pub fn atan(x: Ball, precision: Precision) -> Ball {
 }
 
 fn atan_of_small(x: Ball, precision: Precision) -> Ball {
-  series.odd_multiple(x, x.multiply(x, precision).negated(), precision)
+  series.odd(x, x.multiply(x, precision).negated(), precision)
 }
 
 // asin(x) = 2 atan(x / (1 + sqrt(1 - x) sqrt(1 + x)))

@@ -102,6 +102,6 @@ test "a function of a ball holds the function of each of its points" (x: Blurred
   expect_enclosure(x, tanh)
 }
 
-test "Machin's pi is four times atan(1) to a thousand digits" {
+test "pi is four times atan(1) to a thousand digits" {
   expect overlap(pi(52), atan(exactly(1.0), 52).shifted(2)) and is_tight(pi(52), 52)
 }
