@@ -65,7 +65,7 @@ pub fn Ball.add(self, other: Ball, precision: Precision) -> Ball {
 }
 
 pub fn Ball.subtract(self, other: Ball, precision: Precision) -> Ball {
-  @add(other.negated(), precision)
+  @add((copy other).negated(), precision)
 }
 
 pub fn Ball.multiply(self, other: Ball, precision: Precision) -> Ball {

@@ -85,10 +85,12 @@ pub fn Float.rounded(take self, precision: Precision) -> (Float, Bound) {
 // The precision counts from the top of the larger operand, so the cost doesn't depend on how far
 // apart their exponents are.
 pub fn Float.add(self, other: Float, precision: Precision) -> (Float, Bound) {
-  if @is_zero() { return other.rounded(precision) }
-  if other.is_zero() { return @rounded(precision) }
+  if @is_zero() { return (copy other).rounded(precision) }
+  if other.is_zero() { return (copy self).rounded(precision) }
 
-  (large, small) = if @is_smaller_than(other) { (other, self) } else { (self, other) }
+  is_smaller = @is_smaller_than(other)
+  large = if is_smaller { other } else { self }
+  small = if is_smaller { self } else { other }
   lowest = min(large.scale, small.scale)
   scale = max(lowest, large.top_word() - precision - 1)
   var sum = List.filled(large.top_word() - scale + 1, u64(0))

@@ -88,7 +88,7 @@ fn combine(operator: Operator, left: Value, right: Value, precisions: Precisions
     :add | :multiply if left is :finite(_) => combine(operator, right, left, precisions)
     :add if left is :huge(large) => large.add(right)
     :multiply if left is :huge(large) => large.multiply(right)
-    :subtract => combine(:add, left, right.negated(), precisions)
+    :subtract => combine(:add, left, (copy right).negated(), precisions)
     :divide => combine(:multiply, left, right.reciprocal(), precisions)
     :power
       if left is :huge(base) and right is :finite(exponent) and exponent.to_int() is some(whole) =>

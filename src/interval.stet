@@ -58,10 +58,10 @@ pub fn between(
 fn End.new(formula: Formula, least: Precision, most: Precision) -> End {
   var precision = least
   loop {
-    unused = ball.from_int(0)
-    known_pi = if formula.uses_pi() { trig.pi(precision) } else { unused }
+    unused_x = ball.from_int(0)
+    known_pi = if formula.uses_pi() { trig.pi(precision) } else { ball.from_int(0) }
     precisions = Precisions { arithmetic: precision, functions: precision }
-    value = formula.evaluate(unused, known_pi, precisions) catch trouble {
+    value = formula.evaluate(unused_x, known_pi, precisions) catch trouble {
       if trouble is not :unclear or precision >= most { fail BadLimit { trouble } }
       precision *= 2
       continue
