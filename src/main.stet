@@ -16,7 +16,7 @@ data Options {
   from: cli.AnyText,     // where to start
   to: cli.AnyText,       // where to stop
   digits: Digits = 50,   // how many significant digits to find
-  max_level: Level?,     // give up when the spacing is 2^-N (12 or more, by the digits)
+  max_level: Level?,     // give up when the spacing is 2^-N. The default grows with the digits
 }
 
 Options is cli.Cli {

@@ -8,7 +8,7 @@ fn refused(exit_code: Int, message: Str) -> CommandResult {
 }
 
 test "an integral is printed with the digits that its levels agree on" with scenarios {
-  rest = "digits:   50\nstatus:   resolved\nlevels:   5 (343 samples)\n"
+  rest = "digits:   50\nstatus:   resolved\nlevel:    5 (343 samples)\n"
   pi = "3.1415926535897932384626433832795028841971693993751"
   with_tool(() => {
     expect run_command("'1/sqrt(1-x^2)' -1 1") == CommandResult { stdout: "estimate: {pi}\n{rest}" }

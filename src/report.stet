@@ -10,7 +10,7 @@ pub fn text(integral: Integral) -> Text {
     estimate: {decimal.text(integral.estimate, max(integral.digits, 1))}
     digits:   {integral.digits}
     status:   {label(integral.status)}
-    levels:   {integral.level} ({integral.sample_count} samples)
+    level:    {integral.level} ({integral.sample_count} samples)
 
     """
 }
@@ -29,7 +29,7 @@ fn explanation(reason: Reason) -> Text {
   match reason {
     :still_changing =>
       "the levels still disagree. Split the interval at any kink or spike, or raise --max-level"
-    :rounding => "the formula cancels too much for its value to show through the rounding"
+    :rounding => "rounding or underflow hides the formula's value"
     :open_tail(side, :too_large) => "the formula overflows toward the {side} end"
     :open_tail(side, _) => "the samples don't die away toward the {side} end, so it may diverge"
     :indistinct_limits => "the limits are too close to tell apart"

@@ -1,0 +1,11 @@
+fn status_line(status: Status) -> Text {
+  text(Integral { estimate: ball.from_int(1).middle, digits: 0, status, level: 5, sample_count: 9 })
+    .lines()[2]
+}
+
+test status_line {
+  :unresolved(:rounding)                      => "status:   unresolved: rounding or underflow hides the formula's value"
+  :unresolved(:open_tail(:lower, :too_large)) => "status:   unresolved: the formula overflows toward the lower end"
+  :unresolved(:open_tail(:upper, :unclear))   => "status:   unresolved: the samples don't die away toward the upper end, so it may diverge"
+  :unresolved(:indistinct_limits)             => "status:   unresolved: the limits are too close to tell apart"
+}
