@@ -33,10 +33,6 @@ pub fn larger(a: Bound, b: Bound) -> Bound {
   if a.is_below(b) { b } else { a }
 }
 
-pub fn smaller(a: Bound, b: Bound) -> Bound {
-  if a.is_below(b) { a } else { b }
-}
-
 pub fn Bound.is_zero(self) -> Bool { @mantissa == 0 }
 
 // For a bound that isn't zero, returns the n for which 2^(n - 1) <= self < 2^n.

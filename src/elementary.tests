@@ -77,6 +77,7 @@ test "powers" {
 
 test "exact answers" {
   expect sqrt(exactly(6.25), 3) == exactly(2.5)
+  expect power(exactly(-2.0), exactly(3.0), 3) == exactly(-8.0)
   expect exp(exactly(0.0), 3) == exactly(1.0)
   expect log(exactly(1.0), 3) == exactly(0.0)
   expect power(exactly(0.0), exactly(0.3), 3) == exactly(0.0)
@@ -93,6 +94,7 @@ test "where there's no answer" {
   expect power(exactly(-2.0), exactly(3.0).add(blur, 2), 2) fails :unclear
   expect power(exactly(0.0), exactly(-0.3), 2) fails :undefined
   expect power(blur.shifted(110), exactly(1e30), 2) fails :unclear
+  expect power(exactly(0.0), blur, 2) fails :unclear
   expect exp(exactly(1e12), 2) fails :too_large
   expect exp(exactly(1e300), 2) fails :too_large
   expect exp(exactly(-1e300), 2) == ball.around_zero(bound.power_of_two(-ball.max_exponent))

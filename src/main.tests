@@ -50,6 +50,8 @@ test "each kind of error" with scenarios {
     expect run_command("x 0 1/0") == refused(2, "a limit has no real value")
     expect run_command("x 0 1 -d 0") == refused(2, "--digits must be 1 to 1000000 (see --help)")
     expect run_command("'sin(x)/x' -1 1") == refused(3, "the formula has no real value near x = 0")
+    expect run_command("'tan(x)' 0 pi")
+      == refused(3, "the formula is singular or lost in rounding near x = 1.57079632679")
     expect run_command("'exp(x^2)' 0 3e6")
       == refused(3, "the formula overflows near x = 1500000.00000")
   })

@@ -108,7 +108,10 @@ fn conclude(
   level: Int,
   sample_count: Size,
 ) -> Integral {
+  claim (result.status is :resolved) == (judged is :settled)
   claim (result.status is :unresolved(_)) == (judged is :unsettled(_))
+  claim if judged is :settled { result.digits == digits }
+  claim if judged is :unsettled(agreed) { result.digits == agreed }
 
   settled = Integral { estimate: totals.estimate, digits, status: :resolved, level, sample_count }
   match judged {

@@ -30,6 +30,13 @@ expect_text err 'expected an operator'
 expect_exit 3 "$PROGRAM" 'log(x)' -1 2
 expect_text err 'no real value'
 
+# A formula about as long as one argument may be, and one that's nested about as deeply as it may be.
+repeat() { awk -v text="$1" -v count="$2" 'BEGIN { while (count--) printf "%s", text }'; }
+expect_exit 0 "$PROGRAM" -d 6 "x$(repeat +x 49999)" 0 1
+expect_text out 'estimate: 25000.0'
+expect_exit 0 "$PROGRAM" -d 6 "$(repeat 'abs(' 1990)x$(repeat ')' 1990)" 0 1
+expect_text out 'estimate: 0.500000'
+
 expect_exit 0 "$PROGRAM" --help
 expect_text out usage
 
