@@ -37,16 +37,13 @@ pub fn text(value: Float, digit_count: Int) -> Text {
   "{sign}{with_point(digits, 1)}e{exponent}"
 }
 
-// Returns an n for which 2^bits <= 10^n, and which is at most one more than the least such n.
-pub fn exponent_above(bits: Int) -> Int { power_of_ten_near(bits, 0.01) + 1 }
-
 // Returns the digits of a positive number, and the power of ten that the first one stands for.
 fn significant_digits(value: Float, count: Int) -> (Text, Int) {
   precision = count / word_digits + 3
   exact = ball.exact(value)
 
   // The exponent starts too low if anything, so that the first one that fits is the right one.
-  var exponent = power_of_ten_near(value.top_bit() - 1, -0.01)
+  var exponent = power_of_ten_below(value.top_bit() - 1)
   loop {
     // Two steps keep each power of ten in range, however large or small the value is.
     shift = count - 1 - exponent
@@ -60,9 +57,9 @@ fn significant_digits(value: Float, count: Int) -> (Text, Int) {
   }
 }
 
-// Returns about log10(2^bits), rounded down. The nudge outweighs an F64's own rounding.
-fn power_of_ten_near(bits: Int, nudge: F64) -> Int {
-  (F64(bits) * F64(2).log10() + nudge).floor().to_int() else panic("it's smaller than bits")
+// Returns about log10(2^bits), rounded down. The 0.01 outweighs an F64's own rounding.
+fn power_of_ten_below(bits: Int) -> Int {
+  (F64(bits) * F64(2).log10() - 0.01).floor().to_int() else panic("it's smaller than bits")
 }
 
 fn whole_text(whole: Float) -> Text {

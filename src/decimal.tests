@@ -29,10 +29,3 @@ test "a number at either end of the range is written" {
   expect text(float.from_int(1).shifted(ball.max_exponent), 10) == "8.057232245e330985980541"
   expect text(float.from_int(1).shifted(-ball.max_exponent), 10) == "1.241120982e-330985980542"
 }
-
-test exponent_above {
-  0    => 1
-  10   => 4
-  -10  => -3
-  -333 => -100
-}

@@ -1,6 +1,6 @@
 // Decides how many digits the levels agree on, and so whether they have settled.
 import ./bound { Bound }
-import ./decimal
+import ./tens
 
 // A million digits would take years, so this only keeps the arithmetic on them in range.
 pub type Digits = Int where 1 <= it <= 1_000_000
@@ -55,7 +55,7 @@ pub fn judge(evidence: Evidence, digits: Digits) -> Verdict {
   depth = zero_digits(digits)
   if evidence.agreed(evidence.mass, depth) == depth
       and digits_above(evidence.mass, evidence.greatest, depth) == depth {
-    return :zero(decimal.exponent_above(evidence.mass.top_bit()) - depth)
+    return :zero(tens.exponent_above(evidence.mass.top_bit()) - depth)
   }
 
   :unsettled(agreed)
