@@ -41,6 +41,16 @@ test status {
   "1", "0.1", "1/10"              => :unresolved(:indistinct_limits)
 }
 
+test "zero's bound goes by the digits that were asked for, and by the formula's size" {
+  expect integral("x", "-1", "1", 60).status == :zero(-139)
+  expect integral("1e300*x", "-1", "1", 60).status == :zero(161)
+  expect integral("1e-300*x", "-1", "1", 60).status == :zero(-439)
+}
+
+test "cancellation of just under 2N + 20 digits still gets all N" {
+  expect resolved("x + 1e-70", "-1", "1") == "2.000000000000000000000000e-70"
+}
+
 test "the digits that an unresolved integral agrees on are right" {
   kinked = integral("abs(x - 0.3)", "0", "1")
   expect kinked.digits >= 2

@@ -1,6 +1,8 @@
 // Compares powers of two with powers of ten, exactly.
 part proofs/tens
 
+import ./amount { two_to }
+
 // log10(2) is between `log_of_two` and one more, in units of 2^-log_bits.
 const log_of_two = 338_929_644_074_911
 const log_bits = 50
@@ -20,6 +22,11 @@ pub fn exponent_above(bits: Int) -> Int {
   }
 
   power
+}
+
+// Whether an amount is below 10^power.
+pub spec fn is_below_ten_to(size: Int, power: Int) -> Bool {
+  size * pow10(-power) < two_to(0) * pow10(power)
 }
 
 pub proof fn tens_fit_in_twos(tens: Int, twos: Int) {

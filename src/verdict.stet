@@ -1,4 +1,7 @@
 // Decides how many digits the levels agree on, and so whether they have settled.
+part proofs/verdict
+
+import ./amount { two_to }
 import ./bound { Bound }
 import ./tens
 
@@ -30,23 +33,21 @@ pub fn judge(evidence: Evidence, digits: Digits) -> Verdict {
     == (evidence.agreed(evidence.least, digits) == digits and not evidence.has_open_tail)
   claim if result is :unsettled(agreed) { 0 <= agreed <= digits }
 
-  // The harm: a digit is vouched for that the last level changed, or that rounding could have.
-  claim if result is :settled {
-    is_dwarfed(evidence.last_change, evidence.least, digits)
-      and is_dwarfed(evidence.noise, evidence.least, digits)
-  }
-
+  // The harm: a digit is vouched for that the levels don't share, or that rounding could change.
+  claim if result is :settled { evidence.vouches_for(evidence.least, digits) }
   claim if result is :unsettled(agreed) and agreed > 0 {
-    is_dwarfed(evidence.last_change, evidence.least, agreed)
-      and is_dwarfed(evidence.noise, evidence.least, agreed)
+    evidence.vouches_for(evidence.least, agreed)
   }
 
+  // Zero is only declared 2N + 20 digits below the formula's own size.
   claim if result is :zero(_) {
     not evidence.has_open_tail
-      and is_dwarfed(evidence.greatest, evidence.mass, 2 * digits)
-      and is_dwarfed(evidence.last_change, evidence.mass, 2 * digits)
-      and is_dwarfed(evidence.noise, evidence.mass, 2 * digits)
+      and is_dwarfed(evidence.greatest, evidence.mass, 2 * digits + 20)
+      and evidence.vouches_for(evidence.mass, 2 * digits + 20)
   }
+
+  // The harm: the bound that's printed for zero is less than what the integral may be.
+  claim if result is :zero(power) { tens.is_below_ten_to(evidence.greatest_with_doubt(), power) }
 
   agreed = evidence.agreed(evidence.least, digits)
   if evidence.has_open_tail { return :unsettled(agreed) }
@@ -55,17 +56,30 @@ pub fn judge(evidence: Evidence, digits: Digits) -> Verdict {
   depth = zero_digits(digits)
   if evidence.agreed(evidence.mass, depth) == depth
       and digits_above(evidence.mass, evidence.greatest, depth) == depth {
-    return :zero(tens.exponent_above(evidence.mass.top_bit()) - depth)
+    mass_power = tens.exponent_above(evidence.mass.top_bit())
+    proof zero_is_bounded(evidence, depth, evidence.mass.top_bit(), mass_power)
+    return :zero(mass_power - depth)
   }
 
   :unsettled(agreed)
 }
 
-// Whether error < size / 10^digits / 4. Each digit takes 3.3219281 bits, or just under.
+// Whether error < size / 10^digits / 4, or there's no error at all.
 spec fn is_dwarfed(error: Bound, size: Bound, digits: Int) -> Bool {
-  error.mantissa == 0
-    or (size.mantissa != 0
-      and 10_000_000 * (size.exponent - error.exponent - 3) >= 33_219_281 * digits)
+  error.amount() == 0 or 4 * error.amount() * pow10(digits) < size.amount()
+}
+
+// Whether rounding leaves these digits of a number of this size alone, and the last three levels
+// agree on them, or the last two agree on them and on ten more.
+pub spec fn Evidence.vouches_for(self, size: Bound, digits: Int) -> Bool {
+  is_dwarfed(@noise, size, digits)
+    and is_dwarfed(@last_change, size, digits)
+    and (is_dwarfed(@earlier_change, size, digits) or is_dwarfed(@last_change, size, digits + 10))
+}
+
+// How large the integral may be, if another level would change it no more than the last one did.
+pub spec fn Evidence.greatest_with_doubt(self) -> Int {
+  @greatest.amount() + @last_change.amount() + @noise.amount()
 }
 
 // How small a term or its rounding error must be not to matter. While the estimate is no larger
@@ -86,6 +100,9 @@ fn zero_digits(digits: Digits) -> Int { 2 * digits + 20 }
 
 // How many digits of a number of this size the levels agree on, up to `most`.
 fn Evidence.agreed(self, size: Bound, most: Size) -> Int {
+  claim 0 <= result <= most
+  claim if result > 0 { @vouches_for(size, result) }
+
   last = digits_above(size, @last_change, most + spare_digits)
   three_levels = min(last, digits_above(size, @earlier_change, most))
   min(max(three_levels, last - spare_digits), digits_above(size, @noise, most))
@@ -94,8 +111,16 @@ fn Evidence.agreed(self, size: Bound, most: Size) -> Int {
 // How many leading digits of a number an error leaves alone, up to `most`. It takes off three bits,
 // so that the error is below a quarter of a unit in the last of them.
 fn digits_above(size: Bound, error: Bound, most: Size) -> Int {
+  claim 0 <= result <= most
+  claim every digits in 1..=result { is_dwarfed(error, size, digits) }
+
   if error.is_zero() { return most }
   if size.is_zero() { return 0 }
   bits = size.top_bit() - error.top_bit() - 3
-  (bits * 30_102 / 100_000).clamp(0, most)
+  count = (bits * 30_102 / 100_000).clamp(0, most)
+  prove every digits in 1..=count { is_dwarfed(error, size, digits) } by {
+    bits_hold_digits(error, size, error.top_bit(), bits, digits)
+  }
+
+  count
 }

@@ -37,6 +37,17 @@ test "an integral is called zero only far below the formula's own size" {
   expect judge(Evidence { ..cancelled, greatest: bound.power_of_two(-190) }, 20) == :unsettled(0)
 }
 
+test "zero's bound is 2N + 20 digits below the formula's own size" (digits: Digits) {
+  bits = 4 * (2 * digits + 20)
+  cancelled = Evidence {
+    ..about_one(bits, bits, bits),
+    least: bound.zero,
+    greatest: bound.power_of_two(-bits),
+  }
+
+  expect judge(cancelled, digits) == :zero(1 - (2 * digits + 20))
+}
+
 test "terms that meet the tolerance are good enough to settle" (digits: Digits) {
   bits = 1 - tolerance(about_one(20, 20, 20), digits).top_bit()
   expect judge(about_one(bits - 9, 0, bits - 9), digits) == :settled
