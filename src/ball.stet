@@ -1,9 +1,17 @@
 // A float together with a bound on how far it is from the true value. Every operation returns a
 // ball that holds the true result, so cancellation shows up as a wide ball and not as wrong digits.
+import ./amount { two_to }
 import ./bound { Bound }
 import ./float { Float, Precision }
 
 pub data Ball { middle: Float, radius: Bound }
+
+// The least and the greatest amount that a ball holds.
+pub spec fn Ball.low(self) -> Int { @middle.amount() - @radius.amount() }
+pub spec fn Ball.high(self) -> Int { @middle.amount() + @radius.amount() }
+
+// Whether it holds every amount from `low` to `high`.
+pub spec fn Ball.covers(self, low: Int, high: Int) -> Bool { @low() <= low and high <= @high() }
 
 // Why an operation has no result.
 pub type Trouble =
@@ -20,16 +28,35 @@ pub fn around_zero(radius: Bound) -> Ball { Ball { middle: float.zero(), radius 
 
 pub fn Ball.is_zero(self) -> Bool { @middle.is_zero() and @radius.is_zero() }
 pub fn Ball.may_be_zero(self) -> Bool { @least_size().is_zero() }
-pub fn Ball.is_positive(self) -> Bool { not @middle.is_negative and not @may_be_zero() }
-pub fn Ball.is_negative(self) -> Bool { @middle.is_negative and not @may_be_zero() }
+
+pub fn Ball.is_positive(self) -> Bool {
+  claim if result { @low() > 0 }
+
+  not @middle.is_negative and not @may_be_zero()
+}
+
+pub fn Ball.is_negative(self) -> Bool {
+  claim if result { @high() < 0 }
+
+  @middle.is_negative and not @may_be_zero()
+}
 
 // Returns none unless this is exactly an integer of at most 63 bits.
 pub fn Ball.to_int(self) -> Int? {
   if @radius.is_zero() { @middle.to_int() } else { none }
 }
 
-pub fn Ball.greatest_size(self) -> Bound { @middle.size_rounded_up().plus(@radius) }
-pub fn Ball.least_size(self) -> Bound { @middle.size_rounded_down().minus_rounding_down(@radius) }
+pub fn Ball.greatest_size(self) -> Bound {
+  claim result.amount() >= max(@high(), -@low())
+
+  @middle.size_rounded_up().plus(@radius)
+}
+
+pub fn Ball.least_size(self) -> Bound {
+  claim result.amount() <= max(max(@low(), -@high()), 0)
+
+  @middle.size_rounded_down().minus_rounding_down(@radius)
+}
 
 pub fn Ball.widened(take self, error: Bound) -> Ball {
   @radius = @radius.plus(error)
@@ -37,6 +64,8 @@ pub fn Ball.widened(take self, error: Bound) -> Ball {
 }
 
 pub fn Ball.negated(take self) -> Ball {
+  claim result.low() == -(old self).high(), result.high() == -(old self).low()
+
   Ball { middle: (take @middle).negated(), radius: @radius }
 }
 
@@ -46,6 +75,9 @@ pub fn Ball.abs(take self) -> Ball {
 
 // Multiplies by 2^bits, exactly.
 pub fn Ball.shifted(self, bits: Int) -> Ball {
+  claim result.low() * two_to(0) == @low() * two_to(bits)
+  claim result.high() * two_to(0) == @high() * two_to(bits)
+
   Ball { middle: @middle.shifted(bits), radius: @radius.shifted(bits) }
 }
 
@@ -55,16 +87,22 @@ pub fn Ball.useful(self, precision: Precision) -> Precision {
 }
 
 pub fn Ball.rounded(self, precision: Precision) -> Ball {
+  claim result.covers(@low(), @high())
+
   with_error(@middle.rounded(precision), @radius)
 }
 
 pub fn Ball.add(self, other: Ball, precision: Precision) -> Ball {
+  claim result.covers(@low() + other.low(), @high() + other.high())
+
   radius = @radius.plus(other.radius)
   size = bound.larger(@middle.size_rounded_up(), other.middle.size_rounded_up())
   with_error(@middle.add(other.middle, worthwhile(precision, size, radius)), radius)
 }
 
 pub fn Ball.subtract(self, other: Ball, precision: Precision) -> Ball {
+  claim result.covers(@low() - other.high(), @high() - other.low())
+
   @add((copy other).negated(), precision)
 }
 

@@ -1,22 +1,50 @@
 // Software floats. The exponent counts whole words, so numbers line up without shifting any bits.
 // An operation that may round also returns a bound on its error, which is zero if it was exact.
+part proofs/float
+
+import ./amount { two_to }
 import ./bound { Bound }
 import ./words
 
 // How many words a result keeps below its top one, which may hold as little as one bit.
 pub type Precision = Int where it >= 1
 
-// The value is mantissa * 2^(64 * scale). Neither end of the mantissa is a zero word, and zero has
-// no words, sign or scale, so equal numbers have equal fields.
 pub type Float {
   pub readonly is_negative: Bool,
   pub readonly mantissa: List<u64>,
   pub readonly scale: Int,
 }
+  // Neither end of the mantissa is a zero word, and zero has no words, sign or scale, so equal
+  // numbers have equal fields.
+  claim if @mantissa.size == 0 {
+    not @is_negative and @scale == 0
+  } else {
+    @mantissa[0] != 0 and @mantissa[@mantissa.size - 1] != 0
+  }
+
+pub spec fn Float.amount(self) -> Int { signed(@is_negative, worth(@mantissa, @scale)) }
+
+// The amount of mantissa * 2^(64 * scale).
+pub spec fn worth(mantissa: [u64], scale: Int) -> Int {
+  claim result >= 0
+
+  words.value(mantissa) * two_to(64 * scale)
+}
+
+pub spec fn signed(is_negative: Bool, size: Int) -> Int {
+  if is_negative { -size } else { size }
+}
+
+// Whether a rounded result is within its error of an exact amount.
+pub spec fn is_near(rounded: (Float, Bound), exact: Int) -> Bool {
+  amount.size(rounded.0.amount() - exact) <= rounded.1.amount()
+}
 
 pub fn zero() -> Float { Float { is_negative: false, mantissa: [], scale: 0 } }
 
 pub fn from_words(is_negative: Bool, take mantissa: List<u64>, scale: Int) -> Float {
+  claim result.amount() == signed(is_negative, worth(old mantissa, scale))
+
   precision = mantissa.size + 1
   finish(is_negative, mantissa, scale, precision, bound.zero).0
 }
@@ -40,6 +68,8 @@ pub fn Float.top_bit(self) -> Int {
 }
 
 pub fn Float.negated(take self) -> Float {
+  claim result.amount() == -(old self).amount()
+
   @is_negative = not @is_negative and not @is_zero()
   self
 }
@@ -50,15 +80,22 @@ pub fn Float.abs(take self) -> Float {
 
 // Multiplies by 2^bits, exactly.
 pub fn Float.shifted(self, bits: Int) -> Float {
+  claim result.amount() * two_to(0) == @amount() * two_to(bits)
+
   factor = u64(1) << bits.floor_mod(64)
+  proof shift_in_two_steps(self, bits, factor)
   from_words(@is_negative, words.multiply(@mantissa, [factor]), @scale + bits.floor_div(64))
 }
 
 pub fn Float.size_rounded_down(self) -> Bound {
+  claim result.amount() <= amount.size(@amount())
+
   if @is_zero() { bound.zero } else { bound.at_most(@leading_bits(), @top_bit() - 62) }
 }
 
 pub fn Float.size_rounded_up(self) -> Bound {
+  claim result.amount() >= amount.size(@amount())
+
   if @is_zero() { bound.zero } else { bound.at_least(@leading_bits() + 1, @top_bit() - 62) }
 }
 
@@ -71,13 +108,33 @@ pub fn Float.approximate(self) -> (F64, Int) {
 
 // Returns the top 62 bits of a number that isn't zero.
 fn Float.leading_bits(self) -> Int {
+  spec unit =
+    two_to(64 * (@scale + @mantissa.size) - (@mantissa.last() else 0).leading_zeros() - 62)
+  claim result * unit <= amount.size(@amount()) < (result + 1) * unit
+
   top = @mantissa[@mantissa.size - 1]
   next = if @mantissa.size > 1 { @mantissa[@mantissa.size - 2] } else { 0 }
   zeros = top.leading_zeros()
-  Int(((top << zeros) | ((next >> 1) >> (63 - zeros))) >> 2)
+  bits = Int(((top << zeros) | ((next >> 1) >> (63 - zeros))) >> 2)
+  proof {
+    top_bits_of_two_words(top, next, zeros, bits)
+    top_two_words(self, top, next)
+    amount.raise(64 * (@scale + @mantissa.size - 2), 66 - zeros)
+    leading_bits_bound(
+      amount.size(@amount()),
+      top * (1 << 64) + next,
+      two_to(64 * (@scale + @mantissa.size - 2)),
+      1 << (66 - zeros),
+      bits,
+    )
+  }
+
+  bits
 }
 
 pub fn Float.rounded(take self, precision: Precision) -> (Float, Bound) {
+  claim is_near(result, (old self).amount())
+
   Float { is_negative, mantissa, scale } = take self
   finish(is_negative, mantissa, scale, precision, bound.zero)
 }
@@ -85,6 +142,8 @@ pub fn Float.rounded(take self, precision: Precision) -> (Float, Bound) {
 // The precision counts from the top of the larger operand, so the cost doesn't depend on how far
 // apart their exponents are.
 pub fn Float.add(self, other: Float, precision: Precision) -> (Float, Bound) {
+  claim is_near(result, @amount() + other.amount())
+
   if @is_zero() { return (copy other).rounded(precision) }
   if other.is_zero() { return (copy self).rounded(precision) }
 
@@ -96,14 +155,31 @@ pub fn Float.add(self, other: Float, precision: Precision) -> (Float, Bound) {
   var sum = List.filled(large.top_word() - scale + 1, u64(0))
   kept = large.words_from(scale)
   sum[sum.size - 1 - kept.size..sum.size - 1].copy_from(kept)
+  proof {
+    cut_at(large, scale)
+    cut_at(small, scale)
+    padded(sum, sum.size - 1 - kept.size, kept, scale)
+  }
+
+  prove worth(sum, scale) == large.worth_from(scale)
+
   if small.top_word() > scale {
     at = max(small.scale - scale, 0)
+    spec before = sum
     if large.is_negative == small.is_negative {
       words.add_into(edit sum[at..], small.words_from(scale))
     } else {
       words.subtract_from(edit sum[at..], small.words_from(scale))
     }
+
+    proof changed_from(before, sum, at, scale)
+    prove small.worth_from(scale)
+      == words.value(small.words_from(scale)) * two_to(64 * (scale + at))
   }
+
+  prove worth(sum, scale)
+    == large.worth_from(scale)
+      + signed(large.is_negative != small.is_negative, small.worth_from(scale))
 
   error = if scale > lowest { bound.at_least(2, 64 * scale) } else { bound.zero }
   finish(large.is_negative, sum, scale, precision, error)
@@ -185,13 +261,30 @@ fn finish(
   precision: Precision,
   error: Bound,
 ) -> (Float, Bound) {
-  while mantissa.last() == 0 { _ = mantissa.pop() }
+  spec exact = signed(is_negative, worth(old mantissa, scale))
+  claim amount.size(result.0.amount() - exact) + error.amount() <= result.1.amount()
+  claim if precision >= old mantissa.size { result.0.amount() == exact }
+
+  while mantissa.last() == 0 {
+    invariant words.value(mantissa) == words.value(old mantissa)
+
+    _ = mantissa.pop()
+  }
+
   lowest = mantissa.find_where(word => word != 0) else return (zero(), error)
 
   cut = mantissa.size - precision - 1
   dropped = if lowest < cut { bound.power_of_two(64 * (scale + cut)) } else { bound.zero }
   var first = max(lowest, cut)
-  while mantissa[first] == 0 { first += 1 }
+  proof drop_words(mantissa, scale, first)
+  while mantissa[first] == 0 {
+    invariant worth(mantissa[first..], scale + first)
+      == worth(mantissa[max(lowest, cut)..], scale + max(lowest, cut))
+
+    proof drop_words(mantissa[first..], scale + first, 1)
+    first += 1
+  }
+
   mantissa.remove_range(0, first)
   (Float { is_negative, mantissa, scale: scale + first }, error.plus(dropped))
 }
