@@ -10,6 +10,13 @@ pub type Side = lower | upper
 pub type BadLimit { pub readonly trouble: Trouble }
 
 pub type Interval { lower: End, upper: End, max_length: Precision }
+  // Its ends are worked out again, but they're always the same two limits.
+  claim every method { @limits() == (old self).limits() }
+
+pub spec fn Interval.limits(self) -> (Formula, Formula) { (@lower.formula, @upper.formula) }
+
+// The values that its ends have been worked out to so far.
+pub spec fn Interval.ends(self) -> (Ball, Ball) { (@lower.value, @upper.value) }
 
 type End { formula: Formula, value: Ball, precision: Precision }
 
@@ -21,7 +28,17 @@ pub type Span =
   | indistinct  // They may be equal, as log(4) and 2*log(2) are, but no precision can show it.
 
 // An x that's strictly inside the interval, and the precision that holds all of it.
-pub type Point { pub readonly x: Ball, pub readonly length: Precision }
+pub type Point {
+  pub readonly x: Ball,
+  pub readonly length: Precision,
+  pub readonly ends: ProofOnly<(Ball, Ball)>,
+}
+  claim is_strictly_between(@x, @ends)
+
+// Whether every value that x may have is strictly between any that the ends may have.
+pub spec fn is_strictly_between(x: Ball, ends: (Ball, Ball)) -> Bool {
+  ends.0.high() < x.low() and x.high() < ends.1.low()
+}
 
 // Limits are compared at up to `max_precision` words. A point may lie up to `max_length` words
 // below the top of the end that it's near.
@@ -56,6 +73,8 @@ pub fn between(
 
 // Evaluates a limit at this precision, or at more if that's too little to give it a value.
 fn End.new(formula: Formula, least: Precision, most: Precision) -> End {
+  claim if succeeds { result.formula == formula }
+
   var precision = least
   loop {
     unused_x = ball.from_int(0)
@@ -86,13 +105,16 @@ pub fn Interval.sharpen(edit self, side: Side, error: Bound) {
 // distance's own words, so subtracting the end gives the distance back. Returns none if that would
 // be too long, or if the point can't be told from an endpoint.
 pub fn Interval.point(self, side: Side, distance: Ball, precision: Precision) -> Point? {
+  claim if result is some(point) { point.ends == @ends() }
+
   end = if side is :lower { @lower.value } else { @upper.value }
   gap = end.greatest_size().top_bit() - distance.greatest_size().top_bit()
   length = if end.is_zero() { precision } else { precision + max(gap.ceil_div(64), 0) }
   if length > @max_length { return none }
 
   x = @offset(side, distance, length).in_range() catch _ { return none }
-  if @surrounds(x, length) { Point { x, length } } else { none }
+  if not @surrounds(x, length) { return none }
+  Point { x, length, ends: proof_only(@ends()) }
 }
 
 // Moves inward from one end.
@@ -103,8 +125,9 @@ pub fn Interval.offset(self, side: Side, distance: Ball, precision: Precision) -
   }
 }
 
-// Whether every value that x may have is strictly between any that the ends may have.
 fn Interval.surrounds(self, x: Ball, precision: Precision) -> Bool {
+  claim if result { is_strictly_between(x, @ends()) }
+
   x.subtract(@lower.value, precision).is_positive()
     and @upper.value.subtract(x, precision).is_positive()
 }

@@ -2,11 +2,16 @@
 import cli
 import io
 import system
+import ./formula
 import ./interval { BadLimit }
 import ./parser
 import ./quadrature { Goal, Integral, Level, NoValue }
 import ./report
+import ./sampler
 import ./verdict { Digits }
+
+// A formula is only evaluated as a limit, or for a sample, which is never at an endpoint.
+claim never uses formula.Formula.evaluate except [interval.End.new, sampler.Sampler.weigh]
 
 // Integrates a formula in x by tanh-sinh quadrature, as in: integrate '1/sqrt(1-x^2)' -1 1
 // A formula has numbers, pi, e, + - * / ^, parentheses, and the functions abs sqrt cbrt exp expm1

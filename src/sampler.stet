@@ -51,6 +51,11 @@ pub fn Sampler.locate(self, position: Position) -> Ball {
 
 // This is the only place where the formula is given an x, and a Point is never an endpoint.
 fn Sampler.weigh(self, point: Point, weight: Ball, precision: Precision) -> Outcome {
+  proved require point.ends == @interval.ends()
+  claim before Formula.evaluate(formula, x, _, _) {
+    formula == @formula and interval.is_strictly_between(x, @interval.ends())
+  }
+
   precisions = Precisions { arithmetic: point.length, functions: precision }
   term = (@formula.evaluate(point.x, @known_pi, precisions)
       .multiply(weight, precision)
