@@ -15,9 +15,11 @@ pub fn spacing(level: Int) -> Position { 1 << (finest_level - level) }
 // A known sample holds its term of the sum: the formula's value times the sample's weight.
 pub type Outcome = known(Ball) | failed(Trouble)
 
-pub type Request { pub readonly position: Position, pub readonly precision: Precision }
+// Leave to evaluate the formula once. It can't be copied, and the evaluation uses it up.
+pub unique type Request { pub readonly position: Position, pub readonly precision: Precision }
 
-pub type Ledger {
+// A copy could repeat the original's requests, so there can't be one.
+pub unique type Ledger {
   first_precision: Precision,
   precisions: Map<Position, Precision> = Map(),
   outcomes: Map<Position, Outcome> = Map(),
@@ -53,6 +55,6 @@ pub fn Ledger.request(edit self, position: Position) -> Request {
   Request { position, precision }
 }
 
-pub fn Ledger.record(edit self, request: Request, take outcome: Outcome) {
-  @outcomes[request.position] = outcome
+pub fn Ledger.record(edit self, position: Position, take outcome: Outcome) {
+  @outcomes[position] = outcome
 }

@@ -30,6 +30,9 @@ pub type Reason = still_changing | rounding | open_tail(Side, Trouble) | indisti
 pub data NoValue { x: Ball, trouble: Trouble }
 
 pub fn integrate(formula: Formula, from: Formula, to: Formula, goal: Goal) -> Integral {
+  // All the levels share one ledger, so no sample is forgotten and then taken again.
+  claim Ledger.new.calls.size <= 1
+
   match interval.between(from, to, goal.max_precision(), goal.max_length()) {
     :forward(range) => integrate_upward(formula, range, goal)
     :backward(range) => integrate_upward(formula, range, goal).negated()
@@ -52,7 +55,7 @@ fn integrate_upward(formula: Formula, range: Interval, goal: Goal) -> Integral {
 }
 
 // Goes from level to level. `measure` returns the outcome of each request.
-fn refine<E>(goal: Goal, measure: fn([Request]) -> List<Outcome> fails E) -> Integral {
+fn refine<E>(goal: Goal, measure: fn(take List<Request>) -> List<Outcome> fails E) -> Integral {
   var book = Ledger(goal.first_precision())
 
   // Until there's an estimate to compare terms with, none of them is known to matter.
@@ -81,13 +84,13 @@ fn complete_level<E>(
   edit plan: Survey,
   edit book: Ledger,
   digits: Digits,
-  measure: fn([Request]) -> List<Outcome> fails E,
+  measure: fn(take List<Request>) -> List<Outcome> fails E,
 ) -> Totals {
   var wanted = plan.wanted(book)
   loop {
     while not wanted.is_empty() {
       requests = wanted.map(position => book.request(position))
-      for i, outcome in take measure(requests) { book.record(requests[i], outcome) }
+      for i, outcome in take measure(requests) { book.record(wanted[i], outcome) }
       wanted = plan.wanted(book)
     }
 

@@ -98,14 +98,14 @@ test "reversing the limits changes only the sign" (
   expect Integral { ..backward, estimate: forward.estimate } == forward
 }
 
-// Returns every request that integrating from -1 to 1 makes.
-fn requests_for(text: Str) -> (List<Request>, Integral) {
+// Returns the position and precision of every request that integrating from -1 to 1 makes.
+fn requests_for(text: Str) -> (List<(Position, Precision)>, Integral) {
   goal = Goal { digits: 20, max_level: 6 }
   span = interval.between(parse_limit("-1"), parse_limit("1"), 64, 1024)
   :forward(range) = span else panic("the limits are in order")
-  var source = Sampler(parse_formula(text), range), made = List<Request>()
+  var source = Sampler(parse_formula(text), range), made = List<(Position, Precision)>()
   found = refine(goal, requests => {
-    made.extend(requests)
+    made.append(requests.map(request => (request.position, request.precision)))
     source.measure(requests)
   })
 
@@ -114,8 +114,8 @@ fn requests_for(text: Str) -> (List<Request>, Integral) {
 
 test "no sample is evaluated twice at the same precision" {
   (made, found) = requests_for(each(Integrand.all).text)
-  expect Set.of(made.map(request => (request.position, request.precision))).size == made.size
-  expect Set.of(made.map(request => request.position)).size == found.sample_count
+  expect Set.of(made).size == made.size
+  expect Set.of(made.map(((position, _)) => position)).size == found.sample_count
 }
 
 test "a formula that doesn't cancel is evaluated once at each sample, over all the levels" {

@@ -17,12 +17,15 @@ pub type Sampler { formula: Formula, interval: Interval, known_pi: Ball, pi_prec
 // The weight is dx/dt.
 data Node { distance: Ball, weight: Ball }
 
+// A request until it's used, and then its outcome. One that has no point stays unclear.
+type Job { request: Request?, outcome: Outcome = :failed(:unclear) }
+
 pub fn Sampler.new(take formula: Formula, take interval: Interval) -> Sampler {
   Sampler { formula, interval, known_pi: trig.pi(1), pi_precision: 1 }
 }
 
 // Returns the outcome of each request, in order.
-pub fn Sampler.measure(edit self, requests: [Request]) -> List<Outcome> {
+pub fn Sampler.measure(edit self, take requests: List<Request>) -> List<Outcome> {
   nodes = @nodes_for(requests)
   for i, request in requests {
     error = nodes[i].distance.greatest_size().shifted(-64 * request.precision)
@@ -37,10 +40,17 @@ pub fn Sampler.measure(edit self, requests: [Request]) -> List<Outcome> {
     @lengthen_pi(longest)
   }
 
-  parallel.filled_by(requests.size, i => {
-    point = points[i] else return Outcome.failed(:unclear)
-    @weigh(point, nodes[i].weight, requests[i].precision)
+  var jobs = List<Job>()
+  for request in take requests { jobs.push(Job { request }) }
+  jobs.parallel_each((i, edit job) => {
+    if points[i] is some(point) and job.request.take() is some(request) {
+      job.outcome = @weigh(request, point, nodes[i].weight)
+    }
   })
+
+  var outcomes = List<Outcome>()
+  for job in take jobs { outcomes.push(take job.outcome) }
+  outcomes
 }
 
 // Returns roughly where a position is, for a message. It doesn't evaluate the formula.
@@ -50,12 +60,17 @@ pub fn Sampler.locate(self, position: Position) -> Ball {
 }
 
 // This is the only place where the formula is given an x, and a Point is never an endpoint.
-fn Sampler.weigh(self, point: Point, weight: Ball, precision: Precision) -> Outcome {
+fn Sampler.weigh(self, take request: Request, point: Point, weight: Ball) -> Outcome {
   proved require point.ends == @interval.ends()
   claim before Formula.evaluate(formula, x, _, _) {
     formula == @formula and interval.is_strictly_between(x, @interval.ends())
   }
 
+  // A request pays for one evaluation, at its own precision.
+  claim Formula.evaluate.calls.size <= 1
+  claim before Formula.evaluate(_, _, _, precisions) { precisions.functions == request.precision }
+
+  precision = request.precision
   precisions = Precisions { arithmetic: point.length, functions: precision }
   term = (@formula.evaluate(point.x, @known_pi, precisions)
       .multiply(weight, precision)

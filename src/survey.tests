@@ -4,12 +4,14 @@ fn survey(level: Int) -> Survey {
   Survey { level, tolerance: bound.power_of_two(-10), least_reach: 2 * eighth, max_precision: 4 }
 }
 
+fn Ledger.take_sample(edit self, position: Position, outcome: ledger.Outcome) {
+  @record(@request(position).position, outcome)
+}
+
 // Returns a ledger with these outcomes at level 3, the middle one at 0.
 fn book_of(outcomes: [ledger.Outcome]) -> Ledger {
   var book = Ledger(2)
-  for i, outcome in outcomes {
-    book.record(book.request((i - outcomes.size / 2) * eighth), outcome)
-  }
+  for i, outcome in outcomes { book.take_sample((i - outcomes.size / 2) * eighth, outcome) }
 
   book
 }
@@ -37,8 +39,8 @@ test "a wide or unclear sample is wanted again, until it has the most precision"
   var book = book_of([term(0), wide, term(2), :failed(:unclear), term(0)])
   expect wanted_at(3, book) == [-2, 2]
 
-  book.record(book.request(-eighth), wide)
-  book.record(book.request(eighth), :failed(:unclear))
+  book.take_sample(-eighth, wide)
+  book.take_sample(eighth, :failed(:unclear))
   expect wanted_at(3, book) == []
   expect survey(3).totals(book).open_tail == Obstacle { position: eighth, trouble: :unclear }
 }
