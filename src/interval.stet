@@ -48,7 +48,7 @@ pub fn between(
   max_precision: Precision,
   max_length: Precision,
 ) -> Span {
-  var start = End.new(from, 2, max_precision), stop = End.new(to, 2, max_precision)
+  var (start, stop) = both_ends(from, to, 2, max_precision)
   if from == to { return :empty }
 
   var precision = 2
@@ -66,9 +66,21 @@ pub fn between(
     if precision >= max_precision { return :indistinct }
 
     precision *= 2
-    start = End.new(from, precision, max_precision)
-    stop = End.new(to, precision, max_precision)
+    (start, stop) = both_ends(from, to, precision, max_precision)
   }
+}
+
+// If neither limit has a value, the trouble that's reported doesn't depend on their order.
+fn both_ends(from: Formula, to: Formula, least: Precision, most: Precision) -> (End, End) {
+  start = End.new(from, least, most) catch first {
+    _ = End.new(to, least, most) catch second {
+      if Int(second.trouble) < Int(first.trouble) { fail second }
+    }
+
+    fail first
+  }
+
+  (start, End.new(to, least, most))
 }
 
 // Evaluates a limit at this precision, or at more if that's too little to give it a value.

@@ -22,6 +22,11 @@ test "a limit needs a value" {
   expect span("0", "1/(1 + 1e-100 - 1)") is :forward(_)
 }
 
+test "if both limits are bad, their order doesn't change the error" {
+  (from, to) = each(("1/0", "exp(1e20)"), ("exp(1e20)", "1/0"), ("tan(pi/2)", "1/0"))
+  expect span(from, to) fails BadLimit { trouble: :undefined }
+}
+
 test "a point near either end gives its distance back" {
   var range = interval("-1/3", "pi/2")
   distance = exactly(1.0).divide_by_int(7, 2).shifted(-2000)
