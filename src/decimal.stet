@@ -37,6 +37,15 @@ pub fn text(value: Float, digit_count: Int) -> Text {
   "{sign}{with_point(digits, 1)}e{exponent}"
 }
 
+// A negative number is written as its opposite is, after a minus sign.
+pub proof fn sign_is_only_a_prefix(value: Float, digit_count: Int) {
+  require digit_count >= 1, value.is_negative
+  claim if text(value, digit_count) returns negative
+      and text(value.negated(), digit_count) returns positive {
+    negative == "-" + positive
+  }
+}
+
 // Returns the digits of a positive number, and the power of ten that the first one stands for.
 fn significant_digits(value: Float, count: Int) -> (Text, Int) {
   precision = count / word_digits + 3

@@ -1,5 +1,8 @@
 // The interval of integration. Its ends are formulas, such as pi/2, and each is worked out again to
 // more words whenever a sample comes nearer to it than its last word.
+
+part proofs/interval
+
 import ./ball { Ball, Trouble }
 import ./bound { Bound }
 import ./float { Precision }
@@ -48,26 +51,45 @@ pub fn between(
   max_precision: Precision,
   max_length: Precision,
 ) -> Span {
-  var (start, stop) = both_ends(from, to, 2, max_precision)
-  if from == to { return :empty }
+  order(from, to, 2, max_precision, max_length)
+}
 
-  var precision = 2
-  loop {
-    width = stop.value.subtract(start.value, max_length)
-    if width.is_zero() { return :empty }
-    if width.is_positive() {
-      return :forward(Interval { lower: start, upper: stop, max_length })
-    }
+// Tries a precision, and then twice that if it's too little.
+fn order(
+  from: Formula,
+  to: Formula,
+  precision: Precision,
+  most: Precision,
+  length: Precision,
+) -> Span {
+  claim if succeeds and result is :forward(range) { range.limits() == (from, to) }
+  claim if succeeds and result is :backward(range) { range.limits() == (to, from) }
 
-    if width.is_negative() {
-      return :backward(Interval { lower: stop, upper: start, max_length })
-    }
+  (start, stop) = both_ends(from, to, precision, most)
+  span = compare(start, stop, length)
+  if span is not :indistinct or precision >= most { return span }
+  order(from, to, 2 * precision, most, length)
+}
 
-    if precision >= max_precision { return :indistinct }
-
-    precision *= 2
-    (start, stop) = both_ends(from, to, precision, max_precision)
+// Each test here treats the two ends alike, so rounding can't favor either order.
+fn compare(start: End, stop: End, max_length: Precision) -> Span {
+  if start.formula == stop.formula { return :empty }
+  if start.value == stop.value and start.value.radius.is_zero() { return :empty }
+  if start.is_below(stop, max_length) {
+    return :forward(Interval { lower: start, upper: stop, max_length })
   }
+
+  if stop.is_below(start, max_length) {
+    return :backward(Interval { lower: stop, upper: start, max_length })
+  }
+
+  :indistinct
+}
+
+fn End.is_below(self, other: End, precision: Precision) -> Bool {
+  claim if result { @value.high() < other.value.low() }
+
+  other.value.subtract(@value, precision).is_positive()
 }
 
 // If neither limit has a value, the trouble that's reported doesn't depend on their order.
@@ -142,4 +164,28 @@ fn Interval.surrounds(self, x: Ball, precision: Precision) -> Bool {
 
   x.subtract(@lower.value, precision).is_positive()
     and @upper.value.subtract(x, precision).is_positive()
+}
+
+pub spec fn Span.reversed(self) -> Span {
+  match self {
+    :forward(range) => :backward(range)
+    :backward(range) => :forward(range)
+    else => self
+  }
+}
+
+// Swapping the limits gives the same Interval the other way, or the same failure.
+pub proof fn between_reverses(from: Formula, to: Formula, most: Precision, length: Precision) {
+  claim if between(from, to, most, length) returns there
+      and between(to, from, most, length) returns back {
+    back == there.reversed()
+  }
+
+  claim if between(from, to, most, length) fails { not between(to, from, most, length) returns _ }
+  claim if between(from, to, most, length) fails there
+      and between(to, from, most, length) fails back {
+    back == there
+  }
+
+  order_reverses(from, to, 2, most, length)
 }

@@ -17,6 +17,30 @@ test "an integral is printed with the digits that its levels agree on" with scen
   })
 }
 
+// These lead to every status and every exit code that a pair of limits can.
+const formulas: List<Text> = ["exp(x)", "x", "1/x", "log(x)", "abs(x-0.3)", "exp(1/(x-1))"]
+const limits: List<Text> = ["-1", "0", "1", "0.1", "1/10", "pi/2", "1/0", "exp(1e20)"]
+
+test "reversing the limits changes nothing that's printed but the sign" with scenarios {
+  set_time_limit(120s)
+  formula = each(formulas)
+  with_tool(() => {
+    for i, from in limits {
+      for to in limits[..i] {
+        there = run_command("-d 3 --max-level 5 '{formula}' '{from}' '{to}'")
+        back = run_command("-d 3 --max-level 5 '{formula}' '{to}' '{from}'")
+        expect back == CommandResult { ..there, stdout: with_other_sign(there.stdout) }
+      }
+    }
+  })
+}
+
+fn with_other_sign(output: Str) -> Text {
+  if output.starts_with("estimate: 0\n") { return output }
+  if output.starts_with("estimate: -") { return output.replace("estimate: -", "estimate: ") }
+  output.replace("estimate: ", "estimate: -")
+}
+
 test "a formula or a limit may start with a minus sign" with scenarios {
   with_tool(() => {
     expect run_command("-d 6 '-x^2' -pi 0").stdout.starts_with("estimate: -10.3354\n")

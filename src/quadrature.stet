@@ -41,6 +41,27 @@ pub fn integrate(formula: Formula, from: Formula, to: Formula, goal: Goal) -> In
   }
 }
 
+// Reversing the limits changes only the sign. If there's an error, it's the same error.
+pub proof fn reversing_changes_only_the_sign(formula: Formula, a: Formula, b: Formula, goal: Goal) {
+  claim if integrate(formula, a, b, goal) returns there
+      and integrate(formula, b, a, goal) returns back {
+    is_opposite(back, there)
+  }
+
+  claim if integrate(formula, a, b, goal) fails { not integrate(formula, b, a, goal) returns _ }
+  claim if integrate(formula, a, b, goal) fails there
+      and integrate(formula, b, a, goal) fails back {
+    back == there
+  }
+
+  interval.between_reverses(a, b, goal.max_precision(), goal.max_length())
+  interval.between_reverses(b, a, goal.max_precision(), goal.max_length())
+}
+
+spec fn is_opposite(a: Integral, b: Integral) -> Bool {
+  a.estimate.amount() == -b.estimate.amount() and Integral { ..a, estimate: b.estimate } == b
+}
+
 fn without_samples(digits: Int, status: Status) -> Integral {
   Integral { estimate: float.zero(), digits, status, level: 0, sample_count: 0 }
 }

@@ -3,12 +3,17 @@
 # expected digits are from mpmath. Most of the integrals are from Bailey, Jeyabalan and Li's suite.
 set -eu
 
-# check DIGITS FORMULA FROM TO, with the expected estimate on standard input.
+# check DIGITS FORMULA FROM TO, with the expected estimate on standard input. It tries the limits
+# in both orders.
 check() {
   expected=$(tr -d ' \n')
   "$PROGRAM" --digits "$@" > out
   printf 'estimate: %s\ndigits:   %s\nstatus:   resolved\n' "$expected" "$1" > expected
   head -n 3 out | diff expected - || { echo "wrong answer for $2"; exit 1; }
+
+  "$PROGRAM" --digits "$1" "$2" "$4" "$3" > reversed
+  sed 's/^estimate: /&-/; s/^estimate: --/estimate: /' out | diff - reversed ||
+    { echo "reversing the limits changed more than the sign for $2"; exit 1; }
 }
 
 check 1000 '1/sqrt(1-x^2)' -1 1 <<END
