@@ -37,10 +37,25 @@ pub fn Ledger.precision_at(self, position: Position) -> Int { @precisions.get(po
 pub fn Ledger.outcome_at(self, position: Position) -> read Outcome? { @outcomes.get(position) }
 pub fn Ledger.sample_count(self) -> Size { @outcomes.size }
 
+// The term at a position, if it has been sampled and the formula had a value there.
+pub spec fn Ledger.term_at(self, position: Int) -> Ball? {
+  if @outcomes.get(position) is some(:known(term)) { term } else { none }
+}
+
 // How far from the middle the samples go, in a direction that's 1 or -1.
 pub fn Ledger.farthest(self, direction: Int) -> Position {
+  claim result >= 0
+  claim every position: Position {
+    if @outcome_at(position) is not none { direction * position <= result }
+  }
+
   var reach = 0
-  for position, _ in @outcomes { reach = max(reach, direction * position) }
+  for position, _ in @outcomes {
+    invariant every seen, _ in @outcomes { _rest.has(seen) or direction * seen <= reach }
+
+    reach = max(reach, direction * position)
+  }
+
   reach
 }
 

@@ -12,8 +12,10 @@ import ./verdict { Evidence }
 // land so near an endpoint that the sample would be costly, and not needed.
 pub const first_level = 3
 
+pub type Level = Int where first_level <= it <= ledger.finest_level
+
 pub data Survey {
-  level: Int,
+  level: Level,
   tolerance: Bound,          // A term or an error that's no larger than this doesn't matter.
   least_reach: Position,     // A tail goes at least this far, however small its terms are.
   max_precision: Precision,  // A sample that has this much isn't taken again.
@@ -32,8 +34,26 @@ pub data Totals {
 // Returns the samples that this level lacks, and those that need more precision. Fails with an
 // Obstacle if there's one that isn't out in a tail.
 pub fn Survey.wanted(self, book: Ledger) -> List<Position> {
+  // Every earlier sample is reused, unless it has no term or one that's too wide.
+  claim if succeeds {
+    every position in result {
+      if book.term_at(position) is some(term) { term.radius.amount() > @tolerance.amount() }
+    }
+  }
+
+  // No sample that the level lacks is left out.
+  claim if succeeds and result.is_empty() {
+    every index in -@reach(book, -1)..=@reach(book, 1) { @is_answered(book, index) }
+  }
+
   var positions = List<Position>()
-  for position in @end(book, -1)..=@end(book, 1) by @spacing() {
+  first = -@reach(book, -1)
+  for index in first..@reach(book, 1) + 1 {
+    invariant if positions.is_empty() {
+      every passed in first..index { @is_answered(book, passed) }
+    }
+
+    position = index * @spacing()
     is_wanted = match book.outcome_at(position) {
       none => true
       some(:known(term)) => @tolerance.is_below(term.radius) and @may_retry(book, position)
@@ -50,12 +70,12 @@ pub fn Survey.wanted(self, book: Ledger) -> List<Position> {
 // and every fourth to the one before that, so all three sums come from the same terms.
 pub fn Survey.totals(self, book: Ledger) -> Totals {
   precision = @max_precision
-  (first, last) = (@end(book, -1), @end(book, 1))
+  (first, last) = (-@reach(book, -1), @reach(book, 1))
   var newest = ball.from_int(0), newer = ball.from_int(0), oldest = ball.from_int(0)
   var mass = bound.zero
-  for position in first..=last by @spacing() {
-    some(:known(term)) = book.outcome_at(position) else continue  // An open tail's end has no term.
-    index = position / @spacing()
+  for index in first..last + 1 {
+    // An open tail's end has no term.
+    some(:known(term)) = book.outcome_at(index * @spacing()) else continue
     edit part = if index % 2 != 0 { newest } else if index % 4 != 0 { newer } else { oldest }
     part = part.add(term, precision)
     mass = mass.plus(term.least_size())
@@ -63,7 +83,7 @@ pub fn Survey.totals(self, book: Ledger) -> Totals {
 
   earlier = oldest.add(newer, precision)
   estimate = earlier.add(newest, precision).shifted(-@level)
-  open_tail = @obstacle_at(book, first) else @obstacle_at(book, last)
+  open_tail = @obstacle_at(book, first * @spacing()) else @obstacle_at(book, last * @spacing())
   evidence = Evidence {
     least: estimate.least_size(),
     greatest: estimate.greatest_size(),
@@ -80,38 +100,61 @@ pub fn Survey.totals(self, book: Ledger) -> Totals {
   Totals { estimate: estimate.middle, evidence, open_tail, is_drowned }
 }
 
-// Returns where one side ends: at the first sample past all the terms that matter, or at an
-// obstacle before it. The direction is 1 or -1.
-fn Survey.end(self, book: Ledger, direction: Int) -> Position {
-  var last_that_matters = 0
-  for reach in 0..=book.farthest(direction) by @spacing() {
-    if book.outcome_at(direction * reach) is some(:known(term))
-        and @tolerance.is_below(term.least_size()) {
-      last_that_matters = reach
+// Returns how many spacings one side reaches: to the first sample past all the terms that matter,
+// or to an obstacle before it. The direction is 1 or -1.
+fn Survey.reach(self, book: Ledger, direction: Int) -> Int {
+  require direction == 1 or direction == -1
+  claim if succeeds {
+    result >= 0 and every steps in 0..result { not @is_blocked(book, direction * steps) }
+  }
+
+  // The harm: a tail is taken to have died away too near the middle, or short of a term that
+  // matters.
+  claim if succeeds and not @is_blocked(book, direction * result) {
+    result * @spacing() >= @least_reach and every steps in result..Int.max_value() / @spacing() {
+      if @matters(book, direction * steps * @spacing()) returns matters { not matters }
     }
   }
 
-  var reach = 0
+  var last_that_matters = 0
+  for steps in 0..book.farthest(direction) / @spacing() + 1 {
+    invariant last_that_matters >= 0
+    invariant every passed in last_that_matters + 1..steps {
+      if @matters(book, direction * passed * @spacing()) returns matters { not matters }
+    }
+
+    if @matters(book, direction * steps * @spacing()) { last_that_matters = steps }
+  }
+
+  var steps = 0
   loop {
-    position = direction * reach
+    invariant steps >= 0 and every passed in 0..steps { not @is_blocked(book, direction * passed) }
+
+    position = direction * steps * @spacing()
+    is_past_terms = steps > last_that_matters
+    is_far_enough = position.abs() >= @least_reach
     if @obstacle_at(book, position) is some(obstacle) {
-      is_in_tail = reach > last_that_matters or reach >= @least_reach
-      if not is_in_tail or obstacle.trouble is :undefined { fail obstacle }
-      return position
+      if not (is_past_terms or is_far_enough) or obstacle.trouble is :undefined { fail obstacle }
+      return steps
     }
 
     // Ending at a sample that's been taken lets each level cut the tail a little closer.
-    may_end = book.outcome_at(position) is not none or reach % ledger.spacing(first_level) == 0
-    if may_end and reach > last_that_matters and reach >= @least_reach { return position }
-    reach += @spacing()
+    may_end = book.outcome_at(position) is not none or position % ledger.spacing(first_level) == 0
+    if may_end and is_past_terms and is_far_enough { return steps }
+    steps += 1
   }
+}
+
+fn Survey.matters(self, book: Ledger, position: Position) -> Bool {
+  book.outcome_at(position) is some(:known(term)) and @tolerance.is_below(term.least_size())
 }
 
 // Terms fall off so fast that all those past a tail's end add up to less than its last one. For an
 // open tail, that's only a guess.
-fn Survey.leftover(self, book: Ledger, end: Position) -> Bound {
-  last = if @obstacle_at(book, end) is none { end } else { end - end.sign() * @spacing() }
-  some(:known(term)) = book.outcome_at(last) else panic("the level has all of its samples")
+fn Survey.leftover(self, book: Ledger, end: Int) -> Bound {
+  last = if @obstacle_at(book, end * @spacing()) is none { end } else { end - end.sign() }
+  some(:known(term)) =
+    book.outcome_at(last * @spacing()) else panic("the level has all of its samples")
   term.greatest_size()
 }
 
@@ -126,3 +169,12 @@ fn Survey.may_retry(self, book: Ledger, position: Position) -> Bool {
 }
 
 fn Survey.spacing(self) -> Position { ledger.spacing(@level) }
+
+// Whether the sample that's this many spacings from the middle has failed for good.
+spec fn Survey.is_blocked(self, book: Ledger, index: Int) -> Bool {
+  Int.of(index * @spacing()) is some(position) and @obstacle_at(book, position) is not none
+}
+
+spec fn Survey.is_answered(self, book: Ledger, index: Int) -> Bool {
+  book.term_at(index * @spacing()) is not none or @is_blocked(book, index)
+}
