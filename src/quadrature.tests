@@ -57,6 +57,24 @@ test "the digits that an unresolved integral agrees on are right" {
   expect decimal.text(kinked.estimate, kinked.digits) == "0.29" + "0".repeat(kinked.digits - 2)
 }
 
+test "a tail reaches to within 10^-(N + 10) of the width, and not much further" (digits: Digits) {
+  t = F64(Goal { digits, max_level: 7 }.least_reach()).ldexp(-ledger.finest_level)
+  depth_in_digits = math.pi * t.sinh() / F64(10).ln()
+  expect F64(digits + 10) <= depth_in_digits <= F64(digits + 15) * 1.001
+}
+
+// The power has died away long before the step at 1e-22 from the end, which adds 1e-22 to 1/201.
+test "a tail whose terms die away and then grow again is followed" {
+  (text, from, to) = each(("x^200 + exp(-1e22*x)", "0", "1"), ("x^200 + exp(1e22*x)", "-1", "0"))
+  found = integrate(parse_formula(text), parse_limit(from), parse_limit(to), Goal {
+    digits: 21,
+    max_level: 10,
+  })
+
+  expect found.status == :resolved
+  expect decimal.text(found.estimate, found.digits) == "0.00497512437810945273642"
+}
+
 test "a sample with no value is an error that says where" {
   expect integral("1/(x - 2)", "1", "3") fails NoValue { trouble: :undefined, .. }
   expect integral("sqrt(x)", "-1", "3") fails NoValue { trouble: :undefined, .. }
