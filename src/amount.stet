@@ -49,3 +49,16 @@ pub proof fn multiply(a: Int, b: Int) {
     raise(b, -b)
   }
 }
+
+// What a shift to the right claims, without the powers of two that it's stated in.
+pub proof fn halve(small: Int, large: Int, times: Int) {
+  require 0 <= times <= 64, small * two_to(0) == large * two_to(-times)
+  claim small * pow2(times) == large
+
+  raise(-times, times)
+}
+
+pub proof fn scale_both(low: Int, high: Int, factor: Int) {
+  require low <= high, factor >= 0
+  claim low * factor <= high * factor
+}

@@ -2,6 +2,9 @@
 //
 // The t axis has no ends, so each side is cut off where its terms stop mattering. That's found from
 // the terms themselves, because a formula that shoots upward needs a much longer tail.
+part proofs/survey
+
+import ./amount
 import ./ball { Ball, Trouble }
 import ./bound { Bound }
 import ./float { Float, Precision }
@@ -27,6 +30,7 @@ pub data Obstacle { position: Position, trouble: Trouble }
 pub data Totals {
   estimate: Float,
   evidence: Evidence,
+  ends: ProofOnly<(Int, Int)>,  // The first and last samples, in spacings from the middle.
   open_tail: Obstacle?,
   is_drowned: Bool,  // Some terms ran out of precision, and their errors hide the last change.
 }
@@ -69,11 +73,29 @@ pub fn Survey.wanted(self, book: Ledger) -> List<Position> {
 // Adds up a level that wants no more samples. Every second position belongs to the level before it,
 // and every fourth to the one before that, so all three sums come from the same terms.
 pub fn Survey.totals(self, book: Ledger) -> Totals {
+  proved require if @reach(book, -1) returns lower and @reach(book, 1) returns upper {
+    every index in -lower..=upper { @is_answered(book, index) }
+  }
+
+  claim if succeeds { result.ends == (-@reach(book, -1), @reach(book, 1)) }
+  claim if succeeds { @has_right_tails(book, result) }
+  claim if succeeds { @has_right_estimate(book, result) }
+  claim if succeeds { @has_right_changes(book, result) }
+
   precision = @max_precision
   (first, last) = (-@reach(book, -1), @reach(book, 1))
+  prove every index in first..=last { @is_answered(book, index) }
+  prove every index in first + 1..last { not @is_blocked(book, index) } by {
+    prove not @is_blocked(book, if index < 0 { -1 * -index } else { 1 * index })
+  }
+
   var newest = ball.from_int(0), newer = ball.from_int(0), oldest = ball.from_int(0)
   var mass = bound.zero
   for index in first..last + 1 {
+    invariant @sum(book, first, index, 2, 1).is_in(newest)
+    invariant @sum(book, first, index, 4, 2).is_in(newer)
+    invariant @sum(book, first, index, 4, 0).is_in(oldest)
+
     // An open tail's end has no term.
     some(:known(term)) = book.outcome_at(index * @spacing()) else continue
     edit part = if index % 2 != 0 { newest } else if index % 4 != 0 { newer } else { oldest }
@@ -82,22 +104,42 @@ pub fn Survey.totals(self, book: Ledger) -> Totals {
   }
 
   earlier = oldest.add(newer, precision)
-  estimate = earlier.add(newest, precision).shifted(-@level)
+  whole = earlier.add(newest, precision)
+  estimate = whole.shifted(-@level)
+  last_gap = newest.subtract(earlier, precision).greatest_size()
+  earlier_gap = newer.subtract(oldest, precision).greatest_size()
   open_tail = @obstacle_at(book, first * @spacing()) else @obstacle_at(book, last * @spacing())
   evidence = Evidence {
     least: estimate.least_size(),
     greatest: estimate.greatest_size(),
     mass: mass.shifted(-@level),
-    last_change: newest.subtract(earlier, precision).greatest_size().shifted(-@level),
-    earlier_change: newer.subtract(oldest, precision).greatest_size().shifted(1 - @level),
+    last_change: last_gap.shifted(-@level),
+    earlier_change: earlier_gap.shifted(1 - @level),
     noise: estimate.radius.plus(@leftover(book, first)).plus(@leftover(book, last)),
     has_open_tail: open_tail is not none,
   }
 
+  proof {
+    @sums_split(book, first, last + 1)
+    amount.halve(estimate.low(), whole.low(), @level)
+    amount.halve(estimate.high(), whole.high(), @level)
+    amount.halve(evidence.last_change.amount(), last_gap.amount(), @level)
+    amount.halve(evidence.earlier_change.amount(), earlier_gap.amount(), @level - 1)
+  }
+
+  spec tails = @size_of_term(book, first) + @size_of_term(book, last)
+  proof estimate_scales(@sum(book, first, last + 1, 1, 0), estimate, evidence, tails, pow2(@level))
+
   // With every term within the tolerance, and t within 32 of 0, the radius couldn't be this large.
   is_drowned = @tolerance.shifted(7).is_below(estimate.radius)
     and evidence.last_change.is_below(estimate.radius.shifted(2))
-  Totals { estimate: estimate.middle, evidence, open_tail, is_drowned }
+  Totals {
+    estimate: estimate.middle,
+    evidence,
+    ends: proof_only((first, last)),
+    open_tail,
+    is_drowned,
+  }
 }
 
 // Returns how many spacings one side reaches: to the first sample past all the terms that matter,
@@ -152,6 +194,8 @@ fn Survey.matters(self, book: Ledger, position: Position) -> Bool {
 // Terms fall off so fast that all those past a tail's end add up to less than its last one. For an
 // open tail, that's only a guess.
 fn Survey.leftover(self, book: Ledger, end: Int) -> Bound {
+  claim result.amount() >= @size_of_term(book, end)
+
   last = if @obstacle_at(book, end * @spacing()) is none { end } else { end - end.sign() }
   some(:known(term)) =
     book.outcome_at(last * @spacing()) else panic("the level has all of its samples")
@@ -170,11 +214,75 @@ fn Survey.may_retry(self, book: Ledger, position: Position) -> Bool {
 
 fn Survey.spacing(self) -> Position { ledger.spacing(@level) }
 
-// Whether the sample that's this many spacings from the middle has failed for good.
+// The rest of this file is what the claims above mean. An index counts spacings from the middle.
+
+// Whether a sample has failed for good.
 spec fn Survey.is_blocked(self, book: Ledger, index: Int) -> Bool {
   Int.of(index * @spacing()) is some(position) and @obstacle_at(book, position) is not none
 }
 
 spec fn Survey.is_answered(self, book: Ledger, index: Int) -> Bool {
   book.term_at(index * @spacing()) is not none or @is_blocked(book, index)
+}
+
+// The amounts that a sum may have, wherever in its ball each term's true value is.
+pub spec data Sum { low: Int, high: Int }
+
+spec fn Sum.plus(self, other: Sum) -> Sum {
+  Sum { low: @low + other.low, high: @high + other.high }
+}
+
+spec fn Sum.minus(self, other: Sum) -> Sum {
+  Sum { low: @low - other.high, high: @high - other.low }
+}
+
+spec fn Sum.least_size(self) -> Int { max(max(@low, -@high), 0) }
+spec fn Sum.greatest_size(self) -> Int { max(@high, -@low) }
+spec fn Sum.is_in(self, ball: Ball) -> Bool { ball.covers(@low, @high) }
+
+// Adds up the terms from `first` to just before `end` whose indexes have a remainder.
+spec fn Survey.sum(self, book: Ledger, first: Int, end: Int, divisor: Int, remainder: Int) -> Sum {
+  require divisor > 0
+  decreases end - first
+
+  if end <= first { return Sum { low: 0, high: 0 } }
+  earlier = @sum(book, first, end - 1, divisor, remainder)
+  if (end - 1).floor_mod(divisor) != remainder { return earlier }
+  term = book.term_at((end - 1) * @spacing()) else return earlier
+  earlier.plus(Sum { low: term.low(), high: term.high() })
+}
+
+spec fn Survey.size_of_term(self, book: Ledger, index: Int) -> Int {
+  term = book.term_at(index * @spacing()) else return 0
+  max(term.high(), -term.low())
+}
+
+// A tail is reported as open if any sample from one end to the other has no term.
+pub spec fn Survey.has_right_tails(self, book: Ledger, totals: Totals) -> Bool {
+  (first, last) = totals.ends
+  totals.evidence.has_open_tail
+    == any index in first..=last { book.term_at(index * @spacing()) is none }
+}
+
+// The noise covers all the rounding in the estimate and its terms, and each tail's last term too.
+// A level's estimate is its sum over 2^level, so the other side is multiplied by that.
+pub spec fn Survey.has_right_estimate(self, book: Ledger, totals: Totals) -> Bool {
+  (first, last) = totals.ends
+  evidence = totals.evidence
+  all = @sum(book, first, last + 1, 1, 0)
+  rounding = evidence.noise.amount() - @size_of_term(book, first) - @size_of_term(book, last)
+  (totals.estimate.amount() - rounding) * pow2(@level) <= all.low
+    and (totals.estimate.amount() + rounding) * pow2(@level) >= all.high
+    and evidence.least.amount() * pow2(@level) <= all.least_size()
+    and evidence.greatest.amount() * pow2(@level) >= all.greatest_size()
+}
+
+// The level before has the even samples, at twice the spacing, so the last change is the odd terms
+// less the even ones. The change before it is the same, among the even ones.
+pub spec fn Survey.has_right_changes(self, book: Ledger, totals: Totals) -> Bool {
+  (first, last) = totals.ends
+  last_change = @sum(book, first, last + 1, 2, 1).minus(@sum(book, first, last + 1, 2, 0))
+  earlier_change = @sum(book, first, last + 1, 4, 2).minus(@sum(book, first, last + 1, 4, 0))
+  totals.evidence.last_change.amount() * pow2(@level) >= last_change.greatest_size()
+    and totals.evidence.earlier_change.amount() * pow2(@level - 1) >= earlier_change.greatest_size()
 }

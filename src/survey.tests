@@ -70,3 +70,31 @@ test "three levels are added up from the same terms" {
   expect totals.evidence.last_change == float.from_int(3).size_rounded_up()
   expect totals.evidence.earlier_change.is_zero() and totals.open_tail is none
 }
+
+// Whether a bound is this many eighths, but for its own rounding.
+fn is_about(size: Bound, eighths: Int) -> Bool {
+  exact = bound.at_most(eighths, -3)
+  slack = exact.shifted(-20)
+  exact.minus_rounding_down(slack).is_below(size) and size.is_below(exact.plus(slack))
+}
+
+test "the mass is the sum of the terms' sizes, whatever their signs" {
+  evidence = survey(3).totals(book_of([0, -5, 2, 4, 0].map(n => term(n)))).evidence
+  expect is_about(evidence.mass, 11)
+    and is_about(evidence.least, 1)
+    and is_about(evidence.greatest, 1)
+}
+
+test "the noise is the terms' errors, and the last term of each tail" {
+  // The last terms are 1 and 2, which count whole and not as eighths, and the error is 3.
+  plan = Survey { ..survey(3), tolerance: bound.at_most(4, 0) }
+  wide = ledger.Outcome.known(ball.from_int(50).widened(bound.at_most(3, 0)))
+  evidence = plan.totals(book_of([term(-1), term(9), wide, term(9), term(2)])).evidence
+  expect is_about(evidence.noise, 8 + 16 + 3) and not evidence.has_open_tail
+}
+
+test "an obstacle at either end leaves a tail open" {
+  outcomes = [ledger.Outcome.failed(:too_large), term(1), term(2), term(0), term(0)]
+  expect survey(3).totals(book_of(outcomes)).evidence.has_open_tail
+  expect survey(3).totals(book_of(outcomes.reversed())).evidence.has_open_tail
+}

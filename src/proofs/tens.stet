@@ -80,8 +80,8 @@ proof fn square_is_right(range: Range, n: Int) {
   spec next = square(range)
   prove Int(10).power(next.power) * one() == unit * (scale * scale)
   prove next.low * unit <= range.low * range.low and range.high * range.high <= next.high * unit
-  scale_both(next.low * unit, range.low * range.low, scale * scale)
-  scale_both(range.high * range.high, next.high * unit, scale * scale)
+  amount.scale_both(next.low * unit, range.low * range.low, scale * scale)
+  amount.scale_both(range.high * range.high, next.high * unit, scale * scale)
 }
 
 proof fn squares_in_order(low: Int, high: Int) {
@@ -121,9 +121,4 @@ proof fn log_is_right(times: Int) {
   }
 
   range_gives_log(times)
-}
-
-proof fn scale_both(low: Int, high: Int, factor: Int) {
-  require low <= high, factor >= 0
-  claim low * factor <= high * factor
 }
