@@ -61,6 +61,13 @@ fn solve(options: Options) -> Integral {
 }
 
 fn run(options: Options) -> Exit {
+  claim if succeeds {
+    any solve(_) returned integral {
+      report.text(integral) called
+        and (result is :resolved) == (integral.status is not :unresolved(_))
+    }
+  }
+
   integral = solve(options)
   io.with_stdout(add => add(report.text(integral))) catch e {
     fail Failure { exit: :lost_output, message: "the output is incomplete: {e.text()}" }

@@ -8,6 +8,7 @@ import ./interval { Interval, Side }
 import ./ledger { Ledger, Outcome, Position, Request }
 import ./sampler { Sampler }
 import ./survey { Obstacle, Survey, Totals }
+import ./tens
 import ./verdict { Digits, Evidence, Verdict }
 
 // Coarser levels have so few samples that they could all miss a feature, and agree.
@@ -69,9 +70,33 @@ fn without_samples(digits: Int, status: Status) -> Integral {
 fn Integral.negated(self) -> Integral { Integral { ..self, estimate: @estimate.negated() } }
 
 fn integrate_upward(formula: Formula, range: Interval, goal: Goal) -> Integral {
+  // The harm: the result says more than the samples of its level show.
+  claim if succeeds {
+    any Survey.totals(plan, _) returned totals {
+      plan.level == result.level
+        and result.level >= 5
+        and plan.least_reach == goal.least_reach()
+        and result.is_borne_out_by(totals, goal.digits)
+    }
+  }
+
   var source = Sampler(formula, range)
   refine(goal, requests => source.measure(requests)) catch Obstacle(obstacle) {
     fail NoValue { x: source.locate(obstacle.position), trouble: obstacle.trouble }
+  }
+}
+
+spec fn Integral.is_borne_out_by(self, totals: Totals, asked: Int) -> Bool {
+  evidence = totals.evidence
+  has_true_digits =
+    @estimate == totals.estimate and (@digits == 0 or evidence.vouches_for(evidence.least, @digits))
+  match @status {
+    :resolved => has_true_digits and @digits == asked and not evidence.has_open_tail
+    :unresolved(_) => has_true_digits
+    :zero(power) => @estimate.amount() == 0
+      and @digits == 0
+      and not evidence.has_open_tail
+      and tens.is_below_ten_to(evidence.greatest_with_doubt(), power)
   }
 }
 

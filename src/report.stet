@@ -17,6 +17,7 @@ pub fn text(integral: Integral) -> Text {
 
 fn label(status: Status) -> Text {
   claim result.starts_with("unresolved") == (status is :unresolved(_))
+  claim if status is :zero(power) { result.ends_with(" 1e{power}") }
 
   match status {
     :resolved => "resolved"
