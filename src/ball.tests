@@ -34,6 +34,7 @@ test "every result holds the true value" (m: Blurred, n: Blurred, precision: Few
   expect a.multiply(b, precision).holds(m.truth().mul(n.truth()), one().pow(2))
   expect a.to_power(3, precision).holds(m.truth().pow(3), one().pow(3))
   expect a.divide_by_int(7, precision).holds(m.truth(), one().mul_int(7))
+  expect a.divide_by_int((1 << 40) + 1, precision).holds(m.truth(), one().mul_int((1 << 40) + 1))
   expect a.rounded(precision).holds(m.truth(), one())
   if b.may_be_zero() {
     expect a.divide(b, precision) fails :unclear

@@ -1,5 +1,7 @@
 // A rough size that's never negative, with 30 bits of mantissa and an exponent as wide as an Int.
 // Errors are measured in these, so arithmetic on them rounds up unless its name says otherwise.
+part proofs/bound
+
 import ./amount { two_to }
 
 const mantissa_bits = 30
@@ -122,30 +124,8 @@ pub fn Bound.times(self, other: Bound) -> Bound {
 
 pub fn Bound.over(self, divisor: Bound) -> Bound {
   require not divisor.is_zero()
+  claim result.amount() * divisor.amount() >= @amount() * two_to(0)
 
+  proof quotient_is_enough(self, divisor, (@mantissa << 32).ceil_div(divisor.mantissa))
   at_least((@mantissa << 32).ceil_div(divisor.mantissa), @exponent - divisor.exponent - 32)
-}
-
-proof fn lower_exponent_is_less(a: Bound, b: Bound) {
-  require a.mantissa != 0, b.mantissa != 0, a.exponent < b.exponent
-  claim a.amount() < b.amount()
-
-  amount.raise(a.exponent, 1)
-  amount.grows(a.exponent + 1, b.exponent)
-}
-
-// The larger of two bounds can be written with the smaller's exponent, or else the smaller is less
-// than its last bit.
-proof fn line_up(large: Bound, small: Bound) {
-  require small.mantissa != 0, small.amount() <= large.amount()
-
-  spec gap = large.exponent - small.exponent
-  claim gap >= 0
-  claim large.amount() == (large.mantissa << gap) * two_to(small.exponent)
-  claim if gap > mantissa_bits { small.amount() < two_to(large.exponent) }
-
-  if gap < 0 { lower_exponent_is_less(large, small) }
-  amount.raise(small.exponent, gap)
-  amount.raise(small.exponent, mantissa_bits)
-  if gap > mantissa_bits { amount.grows(small.exponent + mantissa_bits, large.exponent) }
 }

@@ -35,6 +35,21 @@ test "a quotient is within its error, which is small" (m: Number, n: Number, pre
   expect a.multiply(b, 30).0.divide(b, 30) == (a, bound.zero)
 }
 
+// A division only reads the top words of a long operand, and here those divide exactly.
+test "a quotient's error covers the words that were cut off" (top: Number, precision: Few) {
+  for short in [top.float(), from_int(1)] {
+    if short.is_zero() { continue }
+    for depth in 0..precision + 6 {
+      long = short.add(from_words(false, [u64.max_value()], short.scale - depth - 1), 30).0
+      multiple = short.multiply(from_words(false, [u64.max_value()], 0), 30).0
+      for (a, b) in [(multiple, long), (long, short)] {
+        (quotient, error) = a.divide(b, precision)
+        expect is_within(quotient, error, units(a), units(b))
+      }
+    }
+  }
+}
+
 test "a number lies between its rough sizes" (n: Number) {
   a = n.float()
   expect bound_units(a.size_rounded_down()).compare(units(a).abs()) <= 0
