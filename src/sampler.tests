@@ -1,6 +1,7 @@
 import ./decimal
 import ./ledger { Ledger }
 import ./parser { parse_formula, parse_limit }
+import ./reference { is_tight, overlap }
 
 // Returns the terms at some whole values of t, each to 30 digits, from two words of precision.
 fn terms(text: Str, from: Str, to: Str, ts: [Int]) -> List<Text> {
@@ -32,4 +33,35 @@ test "a sample that can't be taken says why" {
   expect terms("1/x", "-1", "1", [0]) == ["undefined"]
   expect terms("exp(1/x)", "0", "1", [-4]) == ["too_large"]
   expect terms("1", "0", "1", [-28, 9]) == ["unclear", "unclear"]
+}
+
+// Each formula shoots upward at an end that no float holds exactly.
+table Case    | formula: Str                 | from: Str | to: Str {
+  tenths      | "((x - 0.1)*(0.3 - x))^-0.5" | "0.1"     | "0.3"
+  right_angle | "sqrt(tan(x))"               | "1/3"     | "pi/2"
+  narrow      | "1/sqrt(x - pi)"             | "pi"      | "pi + 1e-30"
+  constant    | "1"                          | "0"       | "1"
+}
+
+fn term_at(case: Case, position: Position, precision: Precision) -> Ball {
+  span = interval.between(parse_limit(case.from), parse_limit(case.to), 16, 256)
+  :forward(range) = span else panic("the test's limits are in order")
+  var sampler = Sampler(parse_formula(case.formula), range), book = Ledger(precision)
+  [:known(term)] = sampler.measure([book.request(position)]) else panic("the sample has a term")
+  term
+}
+
+// At 56 eighths, a sample is about 1e-748 of the width from its end.
+type Eighths = Int where -56 <= it <= 56
+type Words = Int where 2 <= it <= 6
+
+test "a term keeps its precision, and holds what more precision finds" (
+  case: Case,
+  t: Eighths,
+  precision: Words,
+) {
+  position = t * ledger.spacing(3)
+  term = term_at(case, position, precision)
+  expect is_tight(term, precision)
+  expect overlap(term, term_at(case, position, 2 * precision))
 }
