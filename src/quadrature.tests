@@ -31,6 +31,8 @@ test resolved {
 fn status(text: Str, from: Str, to: Str) -> Status { integral(text, from, to, 15).status }
 
 test status {
+  "1e1000 + x - 1e1000", "0", "1" => :resolved
+  "(1 - x)^-0.998", "0", "1"      => :resolved
   "sin(x)", "0", "2*pi"           => :zero(-49)
   "abs(x - 0.3)", "0", "1"        => :unresolved(:still_changing)
   "1/(x - 0.3)", "0", "1"         => :unresolved(:still_changing)
@@ -39,6 +41,24 @@ test status {
   "exp(1/x)", "0", "1"            => :unresolved(:open_tail(:lower, :too_large))
   "1e9999 + x - 1e9999", "0", "1" => :unresolved(:rounding)
   "1", "0.1", "1/10"              => :unresolved(:indistinct_limits)
+}
+
+test default_max_level {
+  1         => 12
+  255       => 12
+  256       => 13
+  512       => 14
+  1_000_000 => 24
+}
+
+test "it stops at level 5 if more levels can't help" {
+  expect integral(each("1/x", "1e9999 + x - 1e9999"), "0", "1", 15).level == 5
+}
+
+test "rounding that hides only the later digits leaves the earlier ones right" {
+  found = integral("1e1230 + 1e-10*x - 1e1230", "0", "1", 15)
+  expect found.status == :unresolved(:rounding) and 5 <= found.digits < 15
+  expect decimal.text(found.estimate, found.digits) == "5." + "0".repeat(found.digits - 1) + "e-11"
 }
 
 test "zero's bound goes by the digits that were asked for, and by the formula's size" {

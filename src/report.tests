@@ -9,3 +9,10 @@ test status_line {
   :unresolved(:open_tail(:upper, :unclear))   => "status:   unresolved: the samples don't die away toward the upper end, so it may diverge"
   :unresolved(:indistinct_limits)             => "status:   unresolved: the limits are too close to tell apart"
 }
+
+test "an estimate with no agreed digit is shown to one" {
+  estimate = ball.from_int(-347).middle
+  status = Status.unresolved(:still_changing)
+  expect text(Integral { estimate, digits: 0, status, level: 5, sample_count: 9 }).lines()[..2]
+    == ["estimate: -3e2", "digits:   0"]
+}
