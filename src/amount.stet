@@ -23,8 +23,6 @@ pub proof fn raise(exponent: Int, bits: Int) {
   claim two_to(exponent + bits) == two_to(exponent) * pow2(bits)
   claim two_to(exponent + bits) == two_to(exponent) * (1 << bits)
 
-  unfold two_to(exponent)
-  unfold two_to(exponent + bits)
   pow2_of_sum(exponent - finest(), bits)
   pow2_is_shift(bits)
 }

@@ -64,7 +64,6 @@ pub fn Bound.top_bit(self) -> Int {
   claim @is_zero() or two_to(result - 1) <= @amount() < two_to(result)
 
   proof amount.raise(@exponent, mantissa_bits - 1)
-  proof amount.raise(@exponent, mantissa_bits)
   @exponent + mantissa_bits
 }
 

@@ -160,7 +160,6 @@ fn Survey.reach(self, book: Ledger, direction: Int) -> Int {
 
   var last_that_matters = 0
   for steps in 0..book.farthest(direction) / @spacing() + 1 {
-    invariant last_that_matters >= 0
     invariant every passed in last_that_matters + 1..steps {
       if @matters(book, direction * passed * @spacing()) returns matters { not matters }
     }
@@ -170,8 +169,6 @@ fn Survey.reach(self, book: Ledger, direction: Int) -> Int {
 
   var steps = 0
   loop {
-    invariant steps >= 0 and every passed in 0..steps { not @is_blocked(book, direction * passed) }
-
     position = direction * steps * @spacing()
     is_past_terms = steps > last_that_matters
     is_far_enough = position.abs() >= @least_reach

@@ -34,7 +34,6 @@ pub proof fn tens_fit_in_twos(tens: Int, twos: Int) {
   claim pow10(tens) <= pow2(twos)
 
   as_powers(tens)
-  as_powers(twos)
 
   log_is_right(log_bits)
   compare_powers(10, log_of_two, 2, pow2(log_bits), tens, twos)
@@ -45,7 +44,6 @@ proof fn twos_fit_in_tens(twos: Int, tens: Int) {
   claim pow2(twos) <= pow10(tens)
 
   as_powers(tens)
-  as_powers(twos)
 
   log_is_right(log_bits)
   compare_powers(2, pow2(log_bits), 10, log_of_two + 1, twos, tens)

@@ -42,7 +42,6 @@ pub fn add_into(edit total: [u64], addend: [u64]) {
   while carry != 0 {
     invariant carry <= 1 and value(total) + carry * place(at) == value(old total) + value(addend)
 
-    proof store(total, at, (total.get(at) else 0) +% 1)
     total[at] = total[at] +% 1
     carry = u64(total[at] == 0)
     at += 1
@@ -61,7 +60,6 @@ pub fn subtract_from(edit total: [u64], amount: [u64]) {
 
     difference = widen(total[i]).wrapping_sub(widen(word)).wrapping_sub(widen(borrow))
     prove difference.low - (difference.high & 1) * (1 << 64) == total[i] - word - borrow
-    proof store(total, i, difference.low)
     total[i] = difference.low
     borrow = difference.high & 1
   }
@@ -88,7 +86,6 @@ pub fn multiply(a: [u64], b: [u64], skip: Size = 0) -> List<u64> {
   var product = List.filled(a.size + b.size - skip, u64(0))
   proof zeros(product)
   for i in max(skip - long.size, 0)..short.size {
-    invariant product.size == a.size + b.size - skip
     invariant if skip == 0 {
       value(product) == value(short[..i]) * value(long)
         and every at in i + long.size..product.size { product[at] == 0 }

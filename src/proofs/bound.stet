@@ -4,7 +4,6 @@ proof fn lower_exponent_is_less(a: Bound, b: Bound) {
   require a.mantissa != 0, b.mantissa != 0, a.exponent < b.exponent
   claim a.amount() < b.amount()
 
-  amount.raise(a.exponent, 1)
   amount.grows(a.exponent + 1, b.exponent)
 }
 
@@ -20,8 +19,6 @@ proof fn line_up(large: Bound, small: Bound) {
 
   if gap < 0 { lower_exponent_is_less(large, small) }
   amount.raise(small.exponent, gap)
-  amount.raise(small.exponent, mantissa_bits)
-  if gap > mantissa_bits { amount.grows(small.exponent + mantissa_bits, large.exponent) }
 }
 
 proof fn quotient_is_enough(a: Bound, b: Bound, count: Int) {
@@ -30,5 +27,4 @@ proof fn quotient_is_enough(a: Bound, b: Bound, count: Int) {
 
   amount.multiply(a.exponent - b.exponent - 32, b.exponent)
   amount.raise(a.exponent - 32, 32)
-  amount.scale_both(a.mantissa << 32, count * b.mantissa, two_to(a.exponent - 32) * two_to(0))
 }

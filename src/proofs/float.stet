@@ -52,7 +52,6 @@ proof fn padded(whole: [u64], at: Int, middle: [u64], scale: Int) {
   claim worth(whole, scale) == worth(middle, scale + at)
 
   drop_words(whole, scale, at)
-  prove whole[at..][..middle.size] == middle
 }
 
 proof fn changed_from(before: [u64], after: [u64], at: Int, scale: Int) {
@@ -78,7 +77,7 @@ proof fn shift_in_two_steps(x: Float, bits: Int, factor: u64) {
 proof fn top_bits_of_two_words(top: u64, next: u64, zeros: Int, bits: Int) {
   require top != 0, zeros == top.leading_zeros(), 0 <= zeros < 64
   require bits == ((top <<% zeros) | ((next >> 1) >> (63 - zeros))) >> 2
-  claim bits == (top * (1 << 64) + next) / (1 << (66 - zeros)) by { cases zeros }
+  claim bits == (top * (1 << 64) + next) / (1 << (66 - zeros))
 }
 
 proof fn top_two_words(x: Float, top: u64, next: u64) {
@@ -93,15 +92,7 @@ proof fn top_two_words(x: Float, top: u64, next: u64) {
     <= worth(x.mantissa, x.scale)
     < (top * (1 << 64) + next + 1) * unit
 
-  if size > 1 {
-    drop_words(x.mantissa, x.scale, size - 2)
-    prove words.value(x.mantissa[size - 2..]) == top * (1 << 64) + next by {
-      unfold words.value(x.mantissa[size - 2..]) 3
-    }
-  } else {
-    words_up(x.scale - 1, 1)
-    prove words.value(x.mantissa) == top
-  }
+  if size > 1 { drop_words(x.mantissa, x.scale, size - 2) } else { words_up(x.scale - 1, 1) }
 }
 
 proof fn leading_bits_bound(size: Int, count: Int, unit: Int, divisor: Int, bits: Int) {
@@ -111,6 +102,4 @@ proof fn leading_bits_bound(size: Int, count: Int, unit: Int, divisor: Int, bits
     count * unit <= size < (count + 1) * unit,
     bits == count / divisor
   claim bits * (unit * divisor) <= size < (bits + 1) * (unit * divisor)
-
-  prove bits * divisor <= count and count + 1 <= (bits + 1) * divisor
 }

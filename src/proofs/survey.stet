@@ -23,8 +23,5 @@ proof fn estimate_scales(all: Sum, estimate: Ball, evidence: Evidence, tails: In
   claim evidence.least.amount() * scale <= all.least_size()
   claim evidence.greatest.amount() * scale >= all.greatest_size()
 
-  amount.scale_both(estimate.middle.amount() - rounding, estimate.low(), scale)
-  amount.scale_both(estimate.high(), estimate.middle.amount() + rounding, scale)
-  amount.scale_both(evidence.least.amount(), max(max(estimate.low(), -estimate.high()), 0), scale)
   amount.scale_both(max(estimate.high(), -estimate.low()), evidence.greatest.amount(), scale)
 }

@@ -19,13 +19,11 @@ proof fn compare_powers(a: Int, p: Int, b: Int, q: Int, m: Int, n: Int) {
   require a >= 1, b >= 1, p >= 1, q >= 1, m >= 0, n >= 0, is_no_more(a, p, b, q), m * q <= n * p
   claim a.power(m) <= b.power(n)
 
-  unfold is_no_more(a, p, b, q)
   power_grows_with_base(a.power(p), b.power(q), m)
-  power_of_power(a, p, m)
-  power_of_power(b, q, m)
   power_grows_with_exponent(b, q * m, n * p)
   power_of_power(a, m, p)
-  power_of_power(b, n, p)
+
+  // Both sides are compared at their p-th powers.
   prove a.power(m).power(p) <= b.power(n).power(p)
   if a.power(m) > b.power(n) { power_grows_strictly(b.power(n), a.power(m), p) }
 }
@@ -33,8 +31,6 @@ proof fn compare_powers(a: Int, p: Int, b: Int, q: Int, m: Int, n: Int) {
 proof fn power_grows_strictly(low: Int, high: Int, n: Int) {
   require 1 <= low < high, n >= 1
   claim low.power(n) < high.power(n)
-
-  power_grows_with_base(low, high, n - 1)
 }
 
 // A number that's between low and high times 10^power / one.
@@ -73,13 +69,10 @@ proof fn square_is_right(range: Range, n: Int) {
 
   spec scale = Int(10).power(range.power)
   power_of_sum(10, range.power, range.power)
-  power_of_sum(10, 2 * range.power, 1)
   squares_in_order(range.low * scale, n * one())
   squares_in_order(n * one(), range.high * scale)
   spec unit = if range.low * range.low < 10 * one() * one() { one() } else { 10 * one() }
   spec next = square(range)
-  prove Int(10).power(next.power) * one() == unit * (scale * scale)
-  prove next.low * unit <= range.low * range.low and range.high * range.high <= next.high * unit
   amount.scale_both(next.low * unit, range.low * range.low, scale * scale)
   amount.scale_both(range.high * range.high, next.high * unit, scale * scale)
 }
@@ -106,8 +99,6 @@ proof fn range_gives_log(times: Int) {
   claim is_no_more(2, pow2(times), 10, squared(times).power + 1)
 
   squared_is_right(times)
-  unfold is_no_more(10, squared(times).power, 2, pow2(times))
-  unfold is_no_more(2, pow2(times), 10, squared(times).power + 1)
 }
 
 proof fn log_is_right(times: Int) {
@@ -115,10 +106,8 @@ proof fn log_is_right(times: Int) {
   claim is_no_more(10, log_of_two, 2, pow2(times)), is_no_more(2, pow2(times), 10, log_of_two + 1)
 
   prove squared(log_bits).power == log_of_two
-      and one() <= squared(log_bits).low
-      and squared(log_bits).high <= 10 * one() by {
-    unfold squared(log_bits) 51
-  }
+    and one() <= squared(log_bits).low
+    and squared(log_bits).high <= 10 * one()
 
   range_gives_log(times)
 }

@@ -10,7 +10,6 @@ proof fn bits_hold_digits(error: Bound, size: Bound, top: Int, bits: Int, digits
   tens.tens_fit_in_twos(digits, bits)
   amount.raise(top, bits)
   amount.raise(top + bits, 2)
-  prove error.amount() * pow10(digits) < two_to(top) * pow2(bits)
 }
 
 proof fn zero_is_bounded(evidence: Evidence, depth: Int, bits: Int, power: Int) {
@@ -21,6 +20,8 @@ proof fn zero_is_bounded(evidence: Evidence, depth: Int, bits: Int, power: Int) 
   claim tens.is_below_ten_to(evidence.greatest_with_doubt(), power - depth)
 
   spec size = evidence.greatest_with_doubt()
+
+  // Each of its three parts is below a quarter of the mass over 10^depth.
   prove size * pow10(depth) < two_to(bits)
   if bits >= 0 { amount.raise(0, bits) } else { amount.raise(bits, -bits) }
   prove two_to(bits) * pow10(-power) <= two_to(0) * pow10(power)

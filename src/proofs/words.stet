@@ -14,8 +14,6 @@ pub proof fn split(words: [u64], at: Int) {
   if at < words.size {
     split(words[..words.size - 1], at)
     places_multiply(at, words.size - 1 - at)
-    prove words[at..][..words.size - at - 1] == words[..words.size - 1][at..]
-    prove words[..words.size - 1][..at] == words[..at]
   }
 }
 
@@ -40,8 +38,6 @@ proof fn store(words: [u64], at: Int, word: u64) {
   if 0 <= at < words.size {
     spec rest = words[..words.size - 1]
     store(rest, at, word)
-    prove words.with_item_at(at, word)[..words.size - 1]
-      == if at < rest.size { rest.with_item_at(at, word) } else { rest }
   }
 }
 
@@ -55,10 +51,7 @@ proof fn replace_run(before: [u64], after: [u64], first: Int, last: Int) {
         + (after[last] - before[last]) * place(last - first)
     ) * place(first)
 
-  split(before, last + 1)
-  split(after, last + 1)
   split(before[..last], first)
   split(after[..last], first)
   places_multiply(first, last - first)
-  prove before[..last + 1][..last] == before[..last] and after[..last + 1][..last] == after[..last]
 }
