@@ -4,7 +4,7 @@
 - **When do levels "agree"?** Two levels of a slowly settling integral can match by luck. So a digit counts once the last three levels agree on it, or the last two agree on it and on ten digits more.
 - **May a limit be infinite?** The spec speaks of distances from the endpoints, so limits are finite.
 - **What if the formula has no value at a sample inside the interval,** as `sin(x)/x` has none at 0? That's an error which names the place, and no sample is skipped.
-- **How many digits does zero have?** None. An integral that's more than 2N + 20 digits below the integral of the formula's absolute value, with N digits asked for, is printed as 0 with a bound, and counts as resolved. Less cancellation than that still gets all N digits.
+- **How many digits does zero have?** None. An integral that's more than 2N + 20 digits below the integral of the formula's absolute value, with N digits asked for, is printed as 0 with a bound, and counts as resolved, unless the levels have already agreed on all N digits of it. Less cancellation than that still gets all N digits.
 
 ## Rules that must always hold
 1. The formula is never evaluated exactly at an endpoint.
@@ -17,10 +17,12 @@
 ## Other rules
 - Sampling starts at level 3, and nothing is resolved before level 5. By default it gives up at level 12, or one later for each doubling of the digits from 256 on.
 - An estimate with no agreed digit is shown to one digit. It has an exponent if it's below 0.0001, or would need zeros before the point that aren't significant.
+- Each tail is sampled to within 10^-(N + 10) of the interval's width from its end, however small its terms are, and further only while they matter.
 - A sample gets up to about 16 times the first precision, or 64 words if that's more. A formula that cancels beyond that, even `x - x`, is unresolved.
 - A sample comes no nearer to an endpoint other than 0 than about 128 times the first precision, or 1,024 words if that's more. So `(1-x)^-0.99` is resolved at 1, while a power much closer to -1 is only resolved at 0.
 - Sizes run from 2^-(2^40) to 2^(2^40). A value that overflows can still be divided by, or negated and passed to `exp`. Any other overflow leaves the integral unresolved if it's toward an end, and is an error elsewhere.
 - Equal limits give 0 with no samples. Limits that no precision can tell apart, such as `log(4)` and `2*log(2)`, are unresolved.
+- If neither limit has a value, their order doesn't change the error: "has no real value" comes before "is singular or lost in rounding", and that before "overflows".
 - Numbers are exact, so `0.1` is a tenth at every precision. `^` (or `**`) groups to the right and binds tighter than a minus sign, `log` is the natural logarithm, and `0^0` is 1.
 - A negative base needs a whole exponent. Under a root, a value that rounding can't tell from 0 is taken not to be negative.
 - At most a million digits can be asked for, a written exponent is at most 10^11, and a formula nests at most 2,000 deep.

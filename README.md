@@ -38,7 +38,8 @@ On four cores, a typical integral takes 0.05 s to 300 digits, under a second to 
 and 550 MB to 5,000.
 
 Agreement is evidence and not proof: a spike that's narrow enough to fall between all the samples
-goes unseen. Split the interval at any spike, kink or singularity inside it.
+goes unseen. So does a singularity that only shows nearer to an end than the samples go, as in
+`1 + 1e-80/x` at 50 digits. Split the interval at any spike, kink or singularity inside it.
 
 ## How it works
 - **Every number carries a bound on its error** (src/ball.stet, on src/float.stet and
@@ -52,21 +53,44 @@ goes unseen. Split the interval at any spike, kink or singularity inside it.
   src/quadrature.stet goes from level to level.
 
 ## What's proved, checked and tested
-**Proved:**
-- Each request for a sample is at a higher precision than every earlier request for that sample.
-  That the formula is evaluated once for each request is only tested.
-- Given the error bounds that a level reports, the verdict counts no digit unless the last change
-  between levels and the rounding error are each below a quarter of a unit in that digit. It's
-  "resolved" only with all the digits that were asked for, or with an estimate that's negligible
-  beside the formula's own size, and never while a tail is still open. Any other verdict is labeled
-  "unresolved". Working out those bounds is only tested.
+A sample's *term* is the formula's value times its weight, with a bound on its error. The proofs
+take the terms as given, and cover the way from them to the result, in exact numbers
+(src/amount.stet). They're about runs that end without a panic. Longer lemmas are in src/proofs/.
 
-**Checked on every sample:** `x`, with its whole error bound, lies strictly between the endpoints
-before the formula is evaluated.
+**Proved:**
+- **No sample is evaluated twice at one precision.** An integral has one ledger, and each request
+  for a sample is at a higher precision than the last. A request can't be copied, and pays for at
+  most one evaluation. A level asks again only for a sample that has no term, or too wide a one.
+- **Reversing the limits changes only the sign** of the estimate, and an error stays the same error.
+  A negative number is written as its opposite is, after a minus sign.
+- **A level's figures are true of its terms.** Its error bound covers every term's error, all the
+  rounding in the sum, and each tail's last term. Its bounds on the last two changes between levels
+  are no less than those changes.
+- **A digit is only counted** if that error bound and the last change are each below a quarter of a
+  unit in that digit, and either the change before is too, or the last is so ten digits further on.
+- **A result that comes from samples is only "resolved"** at level 5 or later, with a term for every
+  sample from one end to the other, and with all N digits counted or as zero. Any other is labeled
+  "unresolved", and isn't given the exit code for success.
+- **Zero is only declared** if the estimate, its error and the last change are each 2N + 20 digits
+  below the level's figure for the integral of the formula's absolute value. Its printed bound is
+  more than those three put together.
+- **A tail isn't closed** short of its least reach, or of a term that has been found to matter.
+- **Sums, differences, shifts and sizes** of the multiword floats hold the exact answer within their
+  error bounds, and arithmetic on the bounds rounds to the safe side.
+
+**Checked on every sample:** `x`, with its whole error bound, lies strictly between the endpoints,
+with theirs. It's proved that this check passes no other `x`, and that no sample gets round it.
 
 **Only tested:**
-- Reversing the limits changes only the sign.
-- Each level reuses all the earlier samples, and samples near an endpoint keep their precision.
-- The arithmetic and its error bounds, against exact integers. The functions, against mpmath's
-  digits and identities.
-- Parsing and printing, and whole integrals against closed forms at up to 1,000 digits.
+- That the terms and the limits are right, within their error bounds. That takes in multiplication
+  and division, against exact integers, and the functions, against mpmath's digits and identities.
+- That samples near an endpoint keep their precision.
+- How far a tail's least reach is, which terms matter, and the figure for the integral of the
+  formula's absolute value.
+- That the bounds are tight enough for an integral to be resolved at all, and that each request
+  gets its evaluation. Whole integrals are compared with closed forms at up to 1,000 digits.
+- Equal limits, limits that are too close to tell apart, and which order of the limits is positive.
+- Parsing, the digits that are printed, and the reason that's given for an unresolved result.
+
+**Taken on trust:** that levels which agree are near the true integral, and that the terms past a
+tail's end add up to less than its last one.
