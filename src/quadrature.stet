@@ -96,6 +96,7 @@ spec fn Integral.is_borne_out_by(self, totals: Totals, asked: Int) -> Bool {
     :zero(power) => @estimate.amount() == 0
       and @digits == 0
       and not evidence.has_open_tail
+      and evidence.shows_zero(asked)
       and tens.is_below_ten_to(evidence.greatest_with_doubt(), power)
   }
 }

@@ -39,12 +39,7 @@ pub fn judge(evidence: Evidence, digits: Digits) -> Verdict {
     evidence.vouches_for(evidence.least, agreed)
   }
 
-  // Zero is only declared 2N + 20 digits below the formula's own size.
-  claim if result is :zero(_) {
-    not evidence.has_open_tail
-      and is_dwarfed(evidence.greatest, evidence.mass, 2 * digits + 20)
-      and evidence.vouches_for(evidence.mass, 2 * digits + 20)
-  }
+  claim if result is :zero(_) { not evidence.has_open_tail and evidence.shows_zero(digits) }
 
   // The harm: the bound that's printed for zero is less than what the integral may be.
   claim if result is :zero(power) { tens.is_below_ten_to(evidence.greatest_with_doubt(), power) }
@@ -75,6 +70,11 @@ pub spec fn Evidence.vouches_for(self, size: Bound, digits: Int) -> Bool {
   is_dwarfed(@noise, size, digits)
     and is_dwarfed(@last_change, size, digits)
     and (is_dwarfed(@earlier_change, size, digits) or is_dwarfed(@last_change, size, digits + 10))
+}
+
+// Whether the estimate and its doubt are 2N + 20 digits below the formula's own size.
+pub spec fn Evidence.shows_zero(self, digits: Int) -> Bool {
+  is_dwarfed(@greatest, @mass, 2 * digits + 20) and @vouches_for(@mass, 2 * digits + 20)
 }
 
 // How large the integral may be, if another level would change it no more than the last one did.
