@@ -95,6 +95,15 @@ test "a tail whose terms die away and then grow again is followed" {
   expect decimal.text(found.estimate, found.digits) == "0.00497512437810945273642"
 }
 
+// At the least reach, the terms of the second part are near 1e-50. Further on they add up to 0.8.
+test "a tail whose terms are tiny but still growing is followed" {
+  expect resolved("x^2 + 1e-130*log(x)^40/x^0.99", "0", "1") == "1.149248616581231067678945"
+}
+
+test "a pole at an end isn't resolved just because its terms start out tiny" {
+  expect status("exp(-x^2)/(20 - x)^2", "0", "20") == :unresolved(:open_tail(:upper, :unclear))
+}
+
 test "a sample with no value is an error that says where" {
   expect integral("1/(x - 2)", "1", "3") fails NoValue { trouble: :undefined, .. }
   expect integral("sqrt(x)", "-1", "3") fails NoValue { trouble: :undefined, .. }
