@@ -104,6 +104,32 @@ test "a pole at an end isn't resolved just because its terms start out tiny" {
   expect status("exp(-x^2)/(20 - x)^2", "0", "20") == :unresolved(:open_tail(:upper, :unclear))
 }
 
+// An end of the interval from 0 to 1, and a formula for the distance from it.
+table End | side: Side | distance: Str {
+  at_zero | :lower     | "x"
+  at_one  | :upper     | "(1 - x)"
+}
+
+type Damping = Int where 0 <= it <= 600
+type Hundredths = Int where 0 <= it <= 300
+
+// The damping makes the power as faint as 1e-260, which has no bearing on whether it converges.
+test "a power of the distance from an end is resolved just if it converges, however faint it is" (
+  end: End,
+  damping: Damping,
+  power: Hundredths,
+  digits: FewDigits,
+) {
+  text = "exp({damping}*({end.distance} - 1))/{end.distance}^{power}e-2"
+  goal = Goal { digits, max_level: 9 }
+  found = integrate(parse_formula(text), parse_limit("0"), parse_limit("1"), goal)
+  if power < 100 {
+    expect found.status == :resolved
+  } else {
+    expect found.status is :unresolved(:open_tail(side, _)) and side == end.side
+  }
+}
+
 test "a sample with no value is an error that says where" {
   expect integral("1/(x - 2)", "1", "3") fails NoValue { trouble: :undefined, .. }
   expect integral("sqrt(x)", "-1", "3") fails NoValue { trouble: :undefined, .. }
