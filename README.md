@@ -20,7 +20,7 @@ curves shoot upward at an endpoint. It has its own multiword floats and function
     estimate: 8e11
     digits:   0
     status:   unresolved: the samples don't die away toward the lower end, so it may diverge
-    level:    5 (1033 samples)
+    level:    5 (1032 samples)
 
 A formula has `x`, numbers such as `2.5e-7`, `pi`, `e`, `+ - * / ^`, parentheses and the functions
 `abs sqrt cbrt exp expm1 log ln log1p sin cos tan asin acos atan sinh cosh tanh`. A limit is a

@@ -105,7 +105,7 @@ spec fn Integral.is_borne_out_by(self, totals: Totals, asked: Int) -> Bool {
 fn refine<E>(goal: Goal, measure: fn(take List<Request>) -> List<Outcome> fails E) -> Integral {
   var book = Ledger(goal.first_precision())
 
-  // Until there's an estimate to compare terms with, none of them is known to matter.
+  // Until there's an estimate to compare terms with, none of them matters for its size.
   var plan = Survey {
     level: survey.first_level,
     tolerance: bound.power_of_two(2 * ball.max_exponent),

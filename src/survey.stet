@@ -14,12 +14,13 @@ import ./verdict { Evidence }
 // A tail grows by this level's spacing, and the first estimate is made at it. A longer step could
 // land so near an endpoint that the sample would be costly, and not needed.
 pub const first_level = 3
+const tail_step = ledger.spacing(first_level)
 
 pub type Level = Int where first_level <= it <= ledger.finest_level
 
 pub data Survey {
   level: Level,
-  tolerance: Bound,          // A term or an error that's no larger than this doesn't matter.
+  tolerance: Bound,          // A term or an error that's no larger than this is negligible.
   least_reach: Position,     // A tail goes at least this far, however small its terms are.
   max_precision: Precision,  // A sample that has this much isn't taken again.
 }
@@ -178,14 +179,26 @@ fn Survey.reach(self, book: Ledger, direction: Int) -> Int {
     }
 
     // Ending at a sample that's been taken lets each level cut the tail a little closer.
-    may_end = book.outcome_at(position) is not none or position % ledger.spacing(first_level) == 0
+    may_end = book.outcome_at(position) is not none or position % tail_step == 0
     if may_end and is_past_terms and is_far_enough { return steps }
     steps += 1
   }
 }
 
+// A small term matters too if the tail isn't dying away there, since any amount may lie beyond it.
 fn Survey.matters(self, book: Ledger, position: Position) -> Bool {
-  book.outcome_at(position) is some(:known(term)) and @tolerance.is_below(term.least_size())
+  some(:known(term)) = book.outcome_at(position) else return false
+  if @tolerance.is_below(term.least_size()) { return true }
+  position.abs() >= @least_reach
+    and book.outcome_at(position - position.sign() * tail_step) is some(:known(before))
+    and fails_to_fall(before, term)
+}
+
+// If terms lose an eighth of their size at each `tail_step`, then those past one add up to less
+// than it, as `leftover` assumes. Rounding alone never makes this true.
+fn fails_to_fall(before: Ball, term: Ball) -> Bool {
+  size = before.greatest_size()
+  size.minus_rounding_down(size.shifted(-3)).is_below(term.least_size())
 }
 
 // Terms fall off so fast that all those past a tail's end add up to less than its last one. For an

@@ -34,6 +34,23 @@ test "a tail grows while its last term matters" {
   expect wanted_at(3, book_of([term(0), term(0), term(2), term(0), term(1)])) == [6]
 }
 
+// Every term here is far below the tolerance.
+fn wanted_after(before: Int, last: Int) -> List<Int> {
+  faint = [0, 0, 0, before, last].map(n => ledger.Outcome.known(ball.from_int(n).shifted(-99)))
+  wanted_at(3, book_of(faint)) + wanted_at(3, book_of(faint.reversed()))
+}
+
+test "a tail grows until its terms lose an eighth at a step, however small they are" {
+  expect wanted_after(100, each(88, 100, -100, 900)) == [6, -6]
+  expect wanted_after(0, 1) == [6, -6]
+  expect wanted_after(100, each(87, -87, 0)) == []
+}
+
+test "rounding that grows toward an end doesn't make a tail grow" {
+  blurs = [-99, -98, -97, -96, -95].map(bits => ball.around_zero(bound.power_of_two(bits)))
+  expect wanted_at(3, book_of(blurs.map(blur => ledger.Outcome.known(blur)))) == []
+}
+
 test "a wide or unclear sample is wanted again, until it has the most precision" {
   wide = ledger.Outcome.known(ball.around_zero(bound.power_of_two(0)))
   var book = book_of([term(0), wide, term(2), :failed(:unclear), term(0)])
