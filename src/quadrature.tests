@@ -104,6 +104,11 @@ test "a pole at an end isn't resolved just because its terms start out tiny" {
   expect status("exp(-x^2)/(20 - x)^2", "0", "20") == :unresolved(:open_tail(:upper, :unclear))
 }
 
+test "nor is one whose tiny terms are lost in rounding further on" {
+  text = each("exp(200*(x - 1))*log(1 + x)/x^2", "x^2 + 1e-200*(1 - cos(x))/x^4")
+  expect status(text, "0", "1") is :unresolved(_)
+}
+
 // An end of the interval from 0 to 1, and a formula for the distance from it.
 table End | side: Side | distance: Str {
   at_zero | :lower     | "x"
