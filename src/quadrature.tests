@@ -104,7 +104,7 @@ test "a pole at an end isn't resolved just because its terms start out tiny" {
   expect status("exp(-x^2)/(20 - x)^2", "0", "20") == :unresolved(:open_tail(:upper, :unclear))
 }
 
-test "nor is one whose tiny terms are lost in rounding further on" {
+test "a pole isn't resolved just because its tiny terms are then lost in rounding" {
   text = each("exp(200*(x - 1))*log(1 + x)/x^2", "x^2 + 1e-200*(1 - cos(x))/x^4")
   expect status(text, "0", "1") is :unresolved(_)
 }
@@ -115,24 +115,57 @@ table End | side: Side | distance: Str {
   at_one  | :upper     | "(1 - x)"
 }
 
+// A factor that's smooth in the distance D, and not 0 at the end. Most are lost in rounding there.
+table Factor | text: Str {
+  plain      | "1"
+  logarithm  | "log(1 + D)/D"
+  cosine     | "(1 - cos(D))/D^2"
+  root       | "D/(sqrt(1 + D) - 1)"
+}
+
 type Damping = Int where 0 <= it <= 600
 type Hundredths = Int where 0 <= it <= 300
 
 // The damping makes the power as faint as 1e-260, which has no bearing on whether it converges.
+fn damped_power(
+  end: End,
+  factor: Factor,
+  damping: Damping,
+  power: Hundredths,
+  digits: FewDigits,
+) -> Status {
+  text = "exp({damping}*(D - 1))*{factor.text}/D^{power}e-2".replace("D", end.distance)
+  goal = Goal { digits, max_level: 9 }
+  integrate(parse_formula(text), parse_limit("0"), parse_limit("1"), goal).status
+}
+
 test "a power of the distance from an end is resolved just if it converges, however faint it is" (
   end: End,
   damping: Damping,
   power: Hundredths,
   digits: FewDigits,
 ) {
-  text = "exp({damping}*({end.distance} - 1))/{end.distance}^{power}e-2"
-  goal = Goal { digits, max_level: 9 }
-  found = integrate(parse_formula(text), parse_limit("0"), parse_limit("1"), goal)
+  found = damped_power(end, :plain, damping, power, digits)
   if power < 100 {
-    expect found.status == :resolved
+    expect found == :resolved
   } else {
-    expect found.status is :unresolved(:open_tail(side, _)) and side == end.side
+    expect found is :unresolved(:open_tail(side, _)) and side == end.side
   }
+}
+
+// A power between 0.9 and 1 may need more cancellation than the most precision can take.
+test "a factor that cancels near the end doesn't hide whether a power converges" (
+  end: End,
+  factor: Factor,
+  damping: Damping,
+  power: Hundredths,
+  digits: FewDigits,
+) {
+  expect damped_power(end, factor, damping, 100, digits) is :unresolved(_)
+
+  found = damped_power(end, factor, damping, power, digits)
+  if power <= 90 { expect found == :resolved }
+  if power >= 100 { expect found is :unresolved(_) }
 }
 
 test "a sample with no value is an error that says where" {
