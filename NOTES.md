@@ -17,7 +17,7 @@
 ## Other rules
 - Sampling starts at level 3, and nothing is resolved before level 5. By default it gives up at level 12, or one later for each doubling of the digits from 256 on.
 - An estimate with no agreed digit is shown to one digit. It has an exponent if it's below 0.0001, or would need zeros before the point that aren't significant.
-- Each tail is sampled to within 10^-(N + 10) of the interval's width from its end, however small its terms are. It goes further while they're large enough to matter, or lose less than an eighth of their size at each step of level 3. So a tail that can't be followed until it falls is unresolved, even if it's faint.
+- Each tail is sampled to within 10^-(N + 10) of the interval's width from its end, however small its terms are. It goes further while they're large enough to matter, or lose less than an eighth of their size at each step of level 3. Where rounding hides a step, the latest one that it doesn't hide counts. So a tail that can't be followed until it falls is unresolved, even if it's faint.
 - A sample gets up to about 16 times the first precision, or 64 words if that's more. A formula that cancels beyond that, even `x - x`, is unresolved.
 - A sample comes no nearer to an endpoint other than 0 than about 128 times the first precision, or 1,024 words if that's more. So `(1-x)^-0.99` is resolved at 1, while a power much closer to -1 is only resolved at 0.
 - Sizes run from 2^-(2^40) to 2^(2^40). A value that overflows can still be divided by, or negated and passed to `exp`. Any other overflow leaves the integral unresolved if it's toward an end, and is an error elsewhere.

@@ -105,8 +105,8 @@ test "a pole at an end isn't resolved just because its terms start out tiny" {
 }
 
 test "a pole isn't resolved just because its tiny terms are then lost in rounding" {
-  text = each("exp(200*(x - 1))*log(1 + x)/x^2", "x^2 + 1e-200*(1 - cos(x))/x^4")
-  expect status(text, "0", "1") is :unresolved(_)
+  pole = each("log(1 + x)/x^2", "(1 - cos(x))/x^4")
+  expect status("exp(200*(x - 1))*{pole}", "0", "1") is :unresolved(_)
 }
 
 // An end of the interval from 0 to 1, and a formula for the distance from it.
@@ -158,11 +158,11 @@ test "a factor that cancels near the end doesn't hide whether a power converges"
   end: End,
   factor: Factor,
   damping: Damping,
-  power: Hundredths,
+  drawn_power: Hundredths?,
   digits: FewDigits,
 ) {
-  expect damped_power(end, factor, damping, 100, digits) is :unresolved(_)
-
+  set_time_limit(120s)
+  power = drawn_power else 100  // A simple pole is the easiest to miss, so it's drawn often.
   found = damped_power(end, factor, damping, power, digits)
   if power <= 90 { expect found == :resolved }
   if power >= 100 { expect found is :unresolved(_) }

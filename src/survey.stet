@@ -188,18 +188,27 @@ fn Survey.reach(self, book: Ledger, direction: Int) -> Int {
 // A small term matters too if the tail isn't dying away there, since any amount may lie beyond it.
 fn Survey.matters(self, book: Ledger, position: Position) -> Bool {
   some(:known(term)) = book.outcome_at(position) else return false
-  if @tolerance.is_below(term.least_size()) { return true }
-  position.abs() >= @least_reach
-    and book.outcome_at(position - position.sign() * tail_step) is some(:known(before))
-    and fails_to_fall(before, term)
+  @tolerance.is_below(term.least_size())
+    or (position.abs() >= @least_reach and fails_to_fall(book, position))
+}
+
+// Whether the term at a position is too large beside the one a `tail_step` before it. If rounding
+// hides that, the latest step that it doesn't hide decides.
+fn fails_to_fall(book: Ledger, position: Position) -> Bool {
+  for steps_back in 0..position.abs() / tail_step {
+    outer = position - position.sign() * steps_back * tail_step
+    some(:known(term)) = book.outcome_at(outer) else return false
+    some(:known(before)) = book.outcome_at(outer - position.sign() * tail_step) else return false
+    if fallen(before.greatest_size()).is_below(term.least_size()) { return true }
+    if not fallen(before.least_size()).is_below(term.greatest_size()) { return false }
+  }
+
+  false
 }
 
 // If terms lose an eighth of their size at each `tail_step`, then those past one add up to less
-// than it, as `leftover` assumes. Rounding alone never makes this true.
-fn fails_to_fall(before: Ball, term: Ball) -> Bool {
-  size = before.greatest_size()
-  size.minus_rounding_down(size.shifted(-3)).is_below(term.least_size())
-}
+// than it, as `leftover` assumes.
+fn fallen(size: Bound) -> Bound { size.minus_rounding_down(size.shifted(-3)) }
 
 // Terms fall off so fast that all those past a tail's end add up to less than its last one. For an
 // open tail, that's only a guess.

@@ -34,10 +34,12 @@ test "a tail grows while its last term matters" {
   expect wanted_at(3, book_of([term(0), term(0), term(2), term(0), term(1)])) == [6]
 }
 
-// Every term here is far below the tolerance.
+// A term that's far below the tolerance.
+fn faint(n: Int) -> ledger.Outcome { :known(ball.from_int(n).shifted(-99)) }
+
 fn wanted_after(before: Int, last: Int) -> List<Int> {
-  faint = [0, 0, 0, before, last].map(n => ledger.Outcome.known(ball.from_int(n).shifted(-99)))
-  wanted_at(3, book_of(faint)) + wanted_at(3, book_of(faint.reversed()))
+  outcomes = [0, 0, 0, before, last].map(n => faint(n))
+  wanted_at(3, book_of(outcomes)) + wanted_at(3, book_of(outcomes.reversed()))
 }
 
 test "a tail grows until its terms lose an eighth at a step, however small they are" {
@@ -49,6 +51,12 @@ test "a tail grows until its terms lose an eighth at a step, however small they 
 test "rounding that grows toward an end doesn't make a tail grow" {
   blurs = [-99, -98, -97, -96, -95].map(bits => ball.around_zero(bound.power_of_two(bits)))
   expect wanted_at(3, book_of(blurs.map(blur => ledger.Outcome.known(blur)))) == []
+}
+
+test "where rounding hides a tail's last step, the step before it decides" {
+  blur = ledger.Outcome.known(ball.around_zero(bound.power_of_two(-20)))
+  expect wanted_at(3, book_of([term(0), term(0), faint(9), faint(9), blur])) == [6]
+  expect wanted_at(3, book_of([term(0), term(0), faint(9), faint(1), blur])) == []
 }
 
 test "a wide or unclear sample is wanted again, until it has the most precision" {
