@@ -65,6 +65,16 @@ test "an unresolved integral is labeled, shows only its agreed digits and exits 
   })
 }
 
+// The sine could be anything from -1 to 1, so the power is a wide ball with a very small middle.
+test "a high power of a value that's lost in rounding is unresolved" with scenarios {
+  exponent = each("1e10", "1e17")
+  with_tool(() => {
+    result = run_command("-d 5 '(sin(1e9999) + 1e-100)^{exponent}' 0 1")
+    expect result.exit_code == 1
+    expect result.stdout.contains("status:   unresolved: rounding")
+  })
+}
+
 test "each kind of error" with scenarios {
   with_tool(() => {
     expect run_command("'x +' 0 1")
