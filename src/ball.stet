@@ -131,6 +131,13 @@ pub fn Ball.divide_by_int(self, divisor: Int, precision: Precision) -> Ball {
 
 // Fails if this is too large to go on with, and turns what's too small into a ball around zero.
 pub fn Ball.in_range(take self) -> Ball {
+  claim if succeeds { result.covers((old self).low(), (old self).high()) }
+
+  // The harm: a middle gets so large or so small that it can't be multiplied or printed.
+  claim if succeeds and result.middle.amount() != 0 {
+    two_to(-max_exponent) <= amount.size(result.middle.amount()) < two_to(max_exponent)
+  }
+
   (largest, smallest) = (bound.power_of_two(max_exponent), bound.power_of_two(-max_exponent))
   size = @greatest_size()
   if not size.is_below(largest) {
