@@ -129,7 +129,8 @@ pub fn Ball.divide_by_int(self, divisor: Int, precision: Precision) -> Ball {
   with_error(@middle.divide(float.from_int(divisor), @useful(precision)), radius)
 }
 
-// Fails if this is too large to go on with, and turns what's too small into a ball around zero.
+// Fails if this is too large to go on with. If its middle is too small, however wide the ball is,
+// it becomes a ball around zero.
 pub fn Ball.in_range(take self) -> Ball {
   claim if succeeds { result.covers((old self).low(), (old self).high()) }
 
@@ -144,7 +145,8 @@ pub fn Ball.in_range(take self) -> Ball {
     fail if @may_be_zero() { Trouble.unclear } else { Trouble.too_large }
   }
 
-  if size.is_below(smallest) and not size.is_zero() { around_zero(smallest) } else { self }
+  if size.is_zero() or not @middle.size_rounded_down().is_below(smallest) { return self }
+  around_zero(bound.larger(size, smallest))
 }
 
 // Raises to a whole power by repeated squaring. Anything to the power 0 is 1.
