@@ -32,14 +32,16 @@ spacing of 2^-N, and `--max-level N` sets the one at which to give up. `digits` 
 successive levels agree on, up to the number asked for, and the estimate is rounded to that many.
 
 The exit code is 0 if the integral is resolved, 1 if it's unresolved, 2 for a mistake in the
-arguments, 3 if the formula has no value somewhere inside the interval, and 4 if output was lost.
+arguments, 3 if the formula has no value at a sample inside the interval, and 4 if output was lost.
 
 On four cores, a typical integral takes 0.05 s to 300 digits, under a second to 1,000, and a minute
 and 550 MB to 5,000.
 
 Agreement is evidence and not proof: a spike that's narrow enough to fall between all the samples
 goes unseen. So does a singularity that only shows nearer to an end than the samples go, as in
-`1 + 1e-80/x` at 50 digits. Split the interval at any spike, kink or singularity inside it.
+`1 + 1e-80/x` at 50 digits. Poles that mirror each other about the middle of the interval cancel at
+every level, so `tan(x)` from -2 to 2 is "resolved as zero" although it diverges. Split the interval
+at any spike, kink or singularity inside it.
 
 ## How it works
 - **Every number carries a bound on its error** (src/ball.stet, on src/float.stet and
@@ -61,8 +63,8 @@ take the terms as given, and cover the way from them to the result, in exact num
 - **No sample is evaluated twice at one precision.** An integral has one ledger, and each request
   for a sample is at a higher precision than the last. A request can't be copied, and pays for at
   most one evaluation. A level asks again only for a sample that has no term, or too wide a one.
-- **Reversing the limits changes only the sign** of the estimate, and an error stays the same error.
-  A negative number is written as its opposite is, after a minus sign.
+- **Reversing the limits changes only the sign** of the estimate, and any error but one of syntax
+  stays the same. A negative number is written as its opposite is, after a minus sign.
 - **A level's figures are true of its terms.** Its error bound covers every term's error, all the
   rounding in the sum, and each tail's last term. Its bounds on the last two changes between levels
   are no less than those changes.
@@ -76,7 +78,8 @@ take the terms as given, and cover the way from them to the result, in exact num
   more than those three put together.
 - **A tail isn't closed** short of its least reach, or of a term that has been found to matter.
 - **Sums, differences, shifts and sizes** of the multiword floats hold the exact answer within their
-  error bounds, and arithmetic on the bounds rounds to the safe side.
+  error bounds, and arithmetic on the bounds rounds to the safe side. A value that underflows is
+  still within its error bound.
 
 **Checked on every sample:** `x`, with its whole error bound, lies strictly between the endpoints,
 with theirs. It's proved that this check passes no other `x`, and that no sample gets round it.
@@ -84,13 +87,14 @@ with theirs. It's proved that this check passes no other `x`, and that no sample
 **Only tested:**
 - That the terms and the limits are right, within their error bounds. That takes in multiplication
   and division, against exact integers, and the functions, against mpmath's digits and identities.
-- That samples near an endpoint keep their precision.
-- How far a tail's least reach is, which terms matter, and the figure for the integral of the
-  formula's absolute value.
+- That each sample gets an `x` of its own, and that those near an endpoint keep their precision.
+- How far a tail's least reach is, and which terms matter: the large ones, and those in a tail that
+  isn't falling.
+- The figure for the integral of the formula's absolute value.
 - That the bounds are tight enough for an integral to be resolved at all, and that each request
   gets its evaluation. Whole integrals are compared with closed forms at up to 1,000 digits.
 - Equal limits, limits that are too close to tell apart, and which order of the limits is positive.
 - Parsing, the digits that are printed, and the reason that's given for an unresolved result.
 
-**Taken on trust:** that levels which agree are near the true integral, and that the terms past a
-tail's end add up to less than its last one.
+**Taken on trust:** that levels which agree are near the true integral, and that a tail goes on
+falling past its end, so that the terms there add up to less than its last one.
