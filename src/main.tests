@@ -65,6 +65,50 @@ test "an unresolved integral is labeled, shows only its agreed digits and exits 
   })
 }
 
+test "poles that mirror each other are unresolved, with no digit that they disturb" with scenarios {
+  set_time_limit(120s)
+  (arguments, most_digits) = each(
+    ("'tan(x)' -2 2", 0),
+    ("'tan(x)' 0 '2*pi'", 0),
+    ("'1+x/(x^2-1)^2' -2 2", 0),
+    ("'exp(x)+tan(x)' 2 -2", 1),
+    ("'exp(x)+1e-20*tan(x)' -2 2", 21),
+  )
+
+  with_tool(() => {
+    result = run_command(arguments)
+    lines = result.stdout.lines()
+    expect result.exit_code == 1
+    expect lines[1].trim_prefix("digits:   ").to_int() is some(digits) and digits <= most_digits
+    expect lines[2].starts_with("status:   unresolved: the levels still disagree")
+  })
+}
+
+test "a smooth formula between symmetric limits is resolved" with scenarios {
+  with_tool(() => {
+    number = run_command("'exp(x)+tan(x)' -1 1")
+    expect number.exit_code == 0
+    expect number.stdout.lines()[..3] == [
+      "estimate: 2.3504023872876029137647637011912016303114359626682",
+      "digits:   50",
+      "status:   resolved",
+    ]
+
+    zero = run_command("'x*exp(-x^2)' -10 10")
+    expect zero.exit_code == 0
+    expect zero.stdout.lines()[..3]
+      == ["estimate: 0", "digits:   0", "status:   resolved as zero, to within 1e-119"]
+  })
+}
+
+test "an even formula takes no more levels than its sum needs" with scenarios {
+  estimate = "estimate: -28.20283989434343877529216730397551289132\n"
+  rest = "digits:   40\nstatus:   resolved\nlevel:    7 (1139 samples)\n"
+  with_tool(() => {
+    expect run_command("-d 40 '1/cos(x)^2' 1.5 -1.5") == CommandResult { stdout: estimate + rest }
+  })
+}
+
 // The sine could be anything from -1 to 1, so the power is a wide ball with a very small middle.
 test "a high power of a value that's lost in rounding is unresolved" with scenarios {
   exponent = each("1e10", "1e17")
