@@ -168,6 +168,47 @@ test "a factor that cancels near the end doesn't hide whether a power converges"
   if power >= 100 { expect found is :unresolved(_) }
 }
 
+type Middle = Int where -9 <= it <= 9
+
+// Integrates a formula in D, the distance above the middle, from D = -1 to 1.
+fn about(middle: Middle, text: Str, digits: Digits) -> Integral {
+  integral(text.replace("D", "(x - {middle}/3)"), "{middle}/3 - 1", "{middle}/3 + 1", digits)
+}
+
+// Odd formulas whose integrals diverge at D = C and at D = -C.
+table Poles | text: Str {
+  simple    | "D/(D^2 - C^2)"
+  double    | "D/(D^2 - C^2)^2"
+  one_sign  | "D/abs(D^2 - C^2)"
+  periodic  | "tan(pi/2*D/C)"
+}
+
+// Smooth formulas whose integrals are 0, or between 1 and 3.
+table Backdrop | text: Str    | is_zero: Bool {
+  nothing      | "0"          | true
+  sine         | "sin(D)"     | true
+  constant     | "1"          | false
+  growth       | "exp(D)"     | false
+  steep        | "1 + 1e30*D" | false
+}
+
+type Thousandths = Int where 1 <= it <= 999
+type Faintness = Int where 0 <= it <= 20
+
+test "mirrored poles are unresolved, and no digit that they disturb is counted" (
+  poles: Poles,
+  place: Thousandths,
+  faintness: Faintness,
+  backdrop: Backdrop,
+  middle: Middle,
+  more_digits: FewDigits,
+) {
+  pair = poles.text.replace("C", "{place}e-3")
+  found = about(middle, "{backdrop.text} + 1e-{faintness}*{pair}", faintness + 3 + more_digits)
+  expect found.status == :unresolved(:still_changing)
+  expect found.digits <= if backdrop.is_zero { 0 } else { faintness + 1 }
+}
+
 test "a sample with no value is an error that says where" {
   expect integral("1/(x - 2)", "1", "3") fails NoValue { trouble: :undefined, .. }
   expect integral("sqrt(x)", "-1", "3") fails NoValue { trouble: :undefined, .. }
