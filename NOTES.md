@@ -2,7 +2,6 @@
 
 ## Open questions about the spec
 - **When do levels "agree"?** Two levels of a slowly settling integral can match by luck. So a digit counts once the last three levels agree on it, or the last two agree on it and on ten digits more.
-- **Should poles that cancel each other be resolved?** Today they are, since the levels do agree: `tan(x)` from -2 to 2 is zero, and `1 + x/(x^2-1)^2` there is 4, though both diverge. The alternative is to make each half of the interval roughly settle too, which would also leave some odd formulas with kinks or jumps unresolved.
 - **How hard should it look for what the samples miss?** Today it may stop at level 5, so `1 + exp(-(x-420)^2)` from 0 to 1000 is resolved to 10 digits as 1000 and not 1001.77. And `1 + 1e-80/x` from 0 to 1 is resolved as 1, since its terms are still falling at the last sample. Options for a least level and a longer reach would let a user look harder, but no setting could see everything.
 - **Should a formula be resolved if only a part of it overflows toward an end?** Today it's only resolved in the cases that are listed below. With README's recipe for an infinite range, `exp(x)/(1+exp(x))^2` and `1/sqrt(cosh(x))` are unresolved, and have to be rewritten with `exp(-x)`. The alternative is to close a tail at an overflow if its terms have already died away, which would miss a real blowup beyond that.
 - **May a limit be infinite?** The spec speaks of distances from the endpoints, so limits are finite.
@@ -16,9 +15,13 @@
 4. If successive levels fail to settle, the result is labeled unresolved.
 5. Rounding never passes for agreement: a digit that it could have changed isn't counted.
 6. A sample keeps its precision however near it is to an endpoint, even one that isn't 0.
+7. Symmetry earns no digits. No integral is resolved, as a number or as zero, merely because its mirrored samples cancel.
 
 ## Other rules
 - Sampling starts at level 3, and nothing is resolved before level 5. By default it gives up at level 12, or one later for each doubling of the digits from 256 on.
+- The levels have to agree on the formula's odd part about the interval's middle too, so mirrored poles or kinks are unresolved, as they'd be with a limit moved. An even formula has no such part.
+  - A number needs that agreement down to its own last digit. At the last level, it's enough that the odd part is still settling fast, and has the digits that it would need with a limit moved.
+  - Zero needs only those: N digits of what the formula's absolute value adds up to in the outer fortieth at each end, or 2N + 20 digits of the whole of it.
 - An estimate with no agreed digit is shown to one digit. It has an exponent if it's below 0.0001, or would need zeros before the point that aren't significant.
 - The estimate is rounded, and not the true integral, so the last digit may go either way if the integral is very near a tie.
 - Each tail is sampled to within 10^-(N + 10) of the interval's width from its end, however small its terms are. It goes further while they're large enough to matter, or lose less than an eighth of their size at each step of level 3. Where rounding hides a step, the latest one that it doesn't hide counts. So a tail that can't be followed until it falls is unresolved, even if it's faint.

@@ -39,9 +39,9 @@ and 550 MB to 5,000.
 
 Agreement is evidence and not proof: a spike that's narrow enough to fall between all the samples
 goes unseen. So does a singularity that only shows nearer to an end than the samples go, as in
-`1 + 1e-80/x` at 50 digits. Poles that mirror each other about the middle of the interval cancel at
-every level, so `tan(x)` from -2 to 2 is "resolved as zero" although it diverges. Split the interval
-at any spike, kink or singularity inside it.
+`1 + 1e-80/x` at 50 digits. Poles that are too faint to show in the digits asked for may go unseen
+too: at 50 digits, `exp(x) + 1e-80*tan(x)` from -2 to 2 is resolved, and `x + 1e-80*tan(x)` is
+resolved as zero. Split the interval at any spike, kink or singularity inside it.
 
 ## How it works
 - **Every number carries a bound on its error** (src/ball.stet, on src/float.stet and
@@ -53,6 +53,9 @@ at any spike, kink or singularity inside it.
 - **Samples are kept by position** (src/ledger.stet), so each level only adds those in between.
   src/survey.stet finds what a level needs, src/verdict.stet counts the agreed digits, and
   src/quadrature.stet goes from level to level.
+- **Symmetry earns no digits.** Mirrored samples cancel a formula's odd part out of the sum, so
+  src/survey.stet measures how that part changes from the same samples, and it has to settle too.
+  So `tan(x)` from -2 to 2 is unresolved, as it is from -2 to 2.1.
 
 ## What's proved, checked and tested
 A sample's *term* is the formula's value times its weight, with a bound on its error. The proofs

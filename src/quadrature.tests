@@ -209,6 +209,46 @@ test "mirrored poles are unresolved, and no digit that they disturb is counted" 
   expect found.digits <= if backdrop.is_zero { 0 } else { faintness + 1 }
 }
 
+test "poles where the formula has all but died away aren't resolved as zero" {
+  expect status("exp(-x^2)*x/(x^2 - 64)", "-10", "10") == :unresolved(:still_changing)
+}
+
+test "mirrored poles cost digits when a tail is open too" {
+  found = integral("1000 + tan(x) + 1e-20/(2 - x)", "-2", "2")
+  expect found.status is :unresolved(:open_tail(:upper, _)) and found.digits <= 2
+}
+
+// Smooth odd formulas, which take more levels as K grows.
+table Odd  | text: Str {
+  wave     | "sin(K*D)"
+  ramp     | "atan(K/20*D)"
+  bumps    | "D*exp(-K/5*D^2)"
+  singular | "K*D/sqrt(1.21 - D^2)"
+}
+
+type Steepness = Int where 1 <= it <= 150
+type Depth = Int where 0 <= it <= 25
+
+test "a smooth odd part changes no result, if it would be resolved with a limit moved" (
+  odd: Odd,
+  steepness: Steepness,
+  depth: Depth?,
+  middle: Middle,
+  digits: FewDigits,
+) {
+  text = odd.text.replace("K", "{steepness}")
+  if integral(text.replace("D", "x"), "-1", "1.05", digits + 5).status is not :resolved { return }
+
+  if depth is some(power) {
+    found = about(middle, "{text} + 1e-{power}", digits + 5)
+    expect found.status == :resolved
+    expect decimal.text(found.estimate, found.digits)
+      == decimal.text(about(middle, "1e-{power}", digits + 5).estimate, digits + 5)
+  } else {
+    expect about(middle, text, digits + 5).status is :zero(_)
+  }
+}
+
 test "a sample with no value is an error that says where" {
   expect integral("1/(x - 2)", "1", "3") fails NoValue { trouble: :undefined, .. }
   expect integral("sqrt(x)", "-1", "3") fails NoValue { trouble: :undefined, .. }

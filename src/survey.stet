@@ -16,6 +16,9 @@ import ./verdict { Evidence }
 pub const first_level = 3
 const tail_step = ledger.spacing(first_level)
 
+// From t = 1 on, a sample is within about a fortieth of the interval's width from its end.
+const rim_start = ledger.spacing(0)
+
 pub type Level = Int where first_level <= it <= ledger.finest_level
 
 pub data Survey {
@@ -33,7 +36,7 @@ pub data Totals {
   evidence: Evidence,
   ends: ProofOnly<(Int, Int)>,  // The first and last samples, in spacings from the middle.
   open_tail: Obstacle?,
-  is_drowned: Bool,  // Some terms ran out of precision, and their errors hide the last change.
+  is_drowned: Bool,  // Some terms ran out of precision, and their errors hide what change is left.
 }
 
 // Returns the samples that this level lacks, and those that need more precision. Fails with an
@@ -91,7 +94,7 @@ pub fn Survey.totals(self, book: Ledger) -> Totals {
   }
 
   var newest = ball.from_int(0), newer = ball.from_int(0), oldest = ball.from_int(0)
-  var mass = bound.zero
+  var mass = bound.zero, rim = bound.zero
   for index in first..last + 1 {
     invariant @sum(book, first, index, 2, 1).is_in(newest)
     invariant @sum(book, first, index, 4, 2).is_in(newer)
@@ -102,6 +105,7 @@ pub fn Survey.totals(self, book: Ledger) -> Totals {
     edit part = if index % 2 != 0 { newest } else if index % 4 != 0 { newer } else { oldest }
     part = part.add(term, precision)
     mass = mass.plus(term.least_size())
+    if index.abs() * @spacing() >= rim_start { rim = rim.plus(term.least_size()) }
   }
 
   earlier = oldest.add(newer, precision)
@@ -110,12 +114,16 @@ pub fn Survey.totals(self, book: Ledger) -> Totals {
   last_gap = newest.subtract(earlier, precision).greatest_size()
   earlier_gap = newer.subtract(oldest, precision).greatest_size()
   open_tail = @obstacle_at(book, first * @spacing()) else @obstacle_at(book, last * @spacing())
+  (last_odd_change, earlier_odd_change) = @odd_changes(book, first, last)
   evidence = Evidence {
     least: estimate.least_size(),
     greatest: estimate.greatest_size(),
     mass: mass.shifted(-@level),
+    rim: rim.shifted(-@level),
     last_change: last_gap.shifted(-@level),
     earlier_change: earlier_gap.shifted(1 - @level),
+    last_odd_change,
+    earlier_odd_change,
     noise: estimate.radius.plus(@leftover(book, first)).plus(@leftover(book, last)),
     has_open_tail: open_tail is not none,
   }
@@ -134,6 +142,7 @@ pub fn Survey.totals(self, book: Ledger) -> Totals {
   // With every term within the tolerance, and t within 32 of 0, the radius couldn't be this large.
   is_drowned = @tolerance.shifted(7).is_below(estimate.radius)
     and evidence.last_change.is_below(estimate.radius.shifted(2))
+    and evidence.without_symmetry() == evidence
   Totals {
     estimate: estimate.middle,
     evidence,
@@ -141,6 +150,26 @@ pub fn Survey.totals(self, book: Ledger) -> Totals {
     open_tail,
     is_drowned,
   }
+}
+
+// Mirrored samples cancel a formula's odd part out of every level's sum, poles and all. These two
+// changes see only that part, and fall as fast as the sum's would with a limit moved. The first is
+// the last change in the integral of t times the terms. The second is half the gap between two
+// grids that mirror each other, with the spacing of two levels before. That isn't weighted by t, so
+// it shows poles near the middle at their full size.
+fn Survey.odd_changes(self, book: Ledger, first: Int, last: Int) -> (Bound, Bound) {
+  precision = @max_precision
+  var moment = ball.from_int(0), ahead = ball.from_int(0), behind = ball.from_int(0)
+  for index in first..=last {
+    some(:known(term)) = book.outcome_at(index * @spacing()) else continue
+    weight = ball.from_int(if index % 2 != 0 { index } else { -index })
+    moment = moment.add(term.multiply(weight, precision), precision)
+    if index.floor_mod(4) == 1 { ahead = ahead.add(term, precision) }
+    if index.floor_mod(4) == 3 { behind = behind.add(term, precision) }
+  }
+
+  gap = ahead.subtract(behind, precision)
+  (moment.greatest_size().shifted(-2 * @level), gap.greatest_size().shifted(1 - @level))
 }
 
 // Returns how many spacings one side reaches: to the first sample past all the terms that matter,

@@ -110,6 +110,26 @@ test "the mass is the sum of the terms' sizes, whatever their signs" {
     and is_about(evidence.greatest, 1)
 }
 
+test "the rim is the part of the mass from t = 1 outward" {
+  sizes = [0, 3, 5][..] + List.filled(15, 100) + [-7, 2, 0]
+  expect is_about(survey(3).totals(book_of(sizes.map(n => term(n)))).evidence.rim, 17)
+}
+
+type Height = Int where 50 <= it <= 1000
+
+test "the odd changes show the terms' odd part, whatever their even part is" (
+  middle: Height,
+  a: Height,
+  b: Height,
+  c: Height,
+) {
+  // At t = 1/8, 2/8 and 3/8 the odd part is 40, 4 and 8. So the integral of t times it is
+  // 2 * (40 + 8 + 24)/64 at this level and 2 * 8/32 at the last. The grids' sums are 16 and -16.
+  terms = [0, c - 8, b - 4, a - 40, middle, a + 40, b + 4, c + 8, 0].map(n => term(n))
+  evidence = survey(3).totals(book_of(terms)).evidence
+  expect is_about(evidence.last_odd_change, 14) and is_about(evidence.earlier_odd_change, 128)
+}
+
 test "the noise is the terms' errors, and the last term of each tail" {
   // The last terms are 1 and 2, which count whole and not as eighths, and the error is 3.
   plan = Survey { ..survey(3), tolerance: bound.at_most(4, 0) }

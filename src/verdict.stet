@@ -13,13 +13,16 @@ const spare_digits = 10
 
 // What the last three levels show.
 pub data Evidence {
-  least: Bound,           // The estimate is at least this large,
-  greatest: Bound,        // and at most this large.
-  mass: Bound,            // The integral of the formula's absolute value is about this.
-  last_change: Bound,     // The estimate differs from the level before by at most this,
-  earlier_change: Bound,  // and that one from the level before it.
-  noise: Bound,           // Rounding and the ends of the tails may add this much.
-  has_open_tail: Bool,    // The samples ran out before their terms had died away.
+  least: Bound,               // The estimate is at least this large,
+  greatest: Bound,            // and at most this large.
+  mass: Bound,                // The integral of the formula's absolute value is about this.
+  rim: Bound,                 // This much of it is near the ends, where moving a limit would tell.
+  last_change: Bound,         // The estimate differs from the level before by at most this,
+  earlier_change: Bound,      // and that one from the level before it.
+  last_odd_change: Bound,     // These two are for the formula's odd part about the middle,
+  earlier_odd_change: Bound,  // which cancels out of the estimate.
+  noise: Bound,               // Rounding and the ends of the tails may add this much.
+  has_open_tail: Bool,        // The samples ran out before their terms had died away.
 }
 
 pub type Verdict =
@@ -57,6 +60,51 @@ pub fn judge(evidence: Evidence, digits: Digits) -> Verdict {
   }
 
   :unsettled(agreed)
+}
+
+// Symmetry earns no digits, so a verdict on the sum only stands as far as the odd part has settled.
+pub fn confirm(
+  judged: Verdict,
+  evidence: Evidence,
+  digits: Digits,
+  is_last_level: Bool,
+) -> Verdict {
+  moved = evidence.without_symmetry()
+  agreed = moved.agreed(evidence.least, digits)
+  match judged {
+    :unsettled(_) => :unsettled(agreed)
+    :zero(_) => if moved.would_settle(digits) { judged } else { :unsettled(agreed) }
+    :settled => {
+      // An odd part that dwarfs the estimate may need more levels to reach its last digit than a
+      // moved limit would. They're taken while there are any, since faint poles may lie beneath.
+      is_excused = is_last_level and moved.would_settle(digits) and evidence.has_smooth_odd_part()
+      if agreed == digits or is_excused { judged } else { :unsettled(agreed) }
+    }
+  }
+}
+
+// Returns the changes as they'd be if the halves didn't cancel. An odd change only counts if it's
+// more than rounding could make it, and than it usually is beside the sum's.
+pub fn Evidence.without_symmetry(self) -> Evidence {
+  is_cancelled =
+    bound.larger(@last_change, @earlier_change).shifted(4).is_below(@earlier_odd_change)
+  Evidence {
+    ..self,
+    // These 8 bits come out of the spare digits, so that an ordinary integral needs no more levels.
+    last_change: bound.larger(@last_change, @last_odd_change.shifted(-8)),
+    earlier_change: if is_cancelled { @earlier_odd_change } else { @earlier_change },
+  }
+}
+
+// Whether these changes would do, as a number or as zero, for the integral with a limit moved.
+fn Evidence.would_settle(self, digits: Digits) -> Bool {
+  depth = zero_digits(digits)
+  @agreed(bound.larger(@least, @rim), digits) == digits or @agreed(@mass, depth) == depth
+}
+
+// A smooth formula's changes fall ever faster from level to level, while a pole's don't fall.
+fn Evidence.has_smooth_odd_part(self) -> Bool {
+  @last_odd_change.shifted(16).is_below(@earlier_odd_change)
 }
 
 // Whether error < size / 10^digits / 4, or there's no error at all.
