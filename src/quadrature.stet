@@ -113,16 +113,18 @@ fn refine<E>(goal: Goal, measure: fn(take List<Request>) -> List<Outcome> fails 
     max_precision: goal.max_precision(),
   }
 
+  var was_zero = false
   loop {
     totals = complete_level(edit plan, edit book, goal.digits, measure)
     is_last_level = plan.level >= goal.max_level
-    of_sum = verdict.judge(totals.evidence, goal.digits)
+    of_sum = verdict.judge(totals.evidence, goal.digits, was_zero)
     judged = verdict.confirm(of_sum, totals.evidence, goal.digits, is_last_level)
     is_final = plan.level >= least_level and (judged is not :unsettled(_) or is_stuck(totals))
     if is_final or is_last_level {
       return conclude(totals, judged, goal.digits, plan.level, book.sample_count())
     }
 
+    was_zero = plan.level >= least_level and of_sum is :zero(_)
     plan.level += 1
   }
 }

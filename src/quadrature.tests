@@ -71,6 +71,12 @@ test "cancellation of just under 2N + 20 digits still gets all N" {
   expect resolved("x + 1e-70", "-1", "1") == "2.000000000000000000000000e-70"
 }
 
+// At level 5 the second part is far below zero's depth, and short of its digits. At 6 it has them.
+test "zero stays zero over the levels that only its odd part needs" {
+  found = integral("sin(x) + 1e-125*cos(x)", "-1", "1", 50)
+  expect found.status == :zero(-119) and found.level == 6
+}
+
 test "the digits that an unresolved integral agrees on are right" {
   kinked = integral("abs(x - 0.3)", "0", "1")
   expect kinked.digits >= 2

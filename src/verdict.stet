@@ -30,10 +30,15 @@ pub type Verdict =
   | zero(power_of_ten: Int)  // It has no digits, but it's no larger than this.
   | unsettled(digits: Int)
 
-pub fn judge(evidence: Evidence, digits: Digits) -> Verdict {
+// Judges the sum alone. If it was zero at the level before, and only its odd part needed this one,
+// it stays zero for as long as it's that small.
+pub fn judge(evidence: Evidence, digits: Digits, was_zero: Bool = false) -> Verdict {
   // The rule: every digit that was asked for is agreed, and both tails have died away.
-  claim (result is :settled)
-    == (evidence.agreed(evidence.least, digits) == digits and not evidence.has_open_tail)
+  claim if not (was_zero and result is :zero(_)) {
+    (result is :settled)
+      == (evidence.agreed(evidence.least, digits) == digits and not evidence.has_open_tail)
+  }
+
   claim if result is :unsettled(agreed) { 0 <= agreed <= digits }
 
   // The harm: a digit is vouched for that the levels don't share, or that rounding could change.
@@ -49,7 +54,7 @@ pub fn judge(evidence: Evidence, digits: Digits) -> Verdict {
 
   agreed = evidence.agreed(evidence.least, digits)
   if evidence.has_open_tail { return :unsettled(agreed) }
-  if agreed == digits { return :settled }
+  if agreed == digits and not was_zero { return :settled }
 
   depth = zero_digits(digits)
   if evidence.agreed(evidence.mass, depth) == depth
@@ -59,7 +64,7 @@ pub fn judge(evidence: Evidence, digits: Digits) -> Verdict {
     return :zero(mass_power - depth)
   }
 
-  :unsettled(agreed)
+  if agreed == digits { :settled } else { :unsettled(agreed) }
 }
 
 // Symmetry earns no digits, so a verdict on the sum only stands as far as the odd part has settled.
