@@ -79,6 +79,10 @@ take the terms as given, and cover the way from them to the result, in exact num
 - **Zero is only declared** if the estimate, its error and the last change are each 2N + 20 digits
   below the level's figure for the integral of the formula's absolute value. Its printed bound is
   more than those three put together.
+- **Nothing from samples is resolved, as a number or as zero, until the level's two figures for the
+  odd part's changes pass the test for a digit too,** give or take factors of 256 and 16. They pass
+  it for N digits of the estimate or of the part near the ends, or for zero's 2N + 20. An unresolved
+  result's digits pass it as well. Figures within those factors of the sum's change no verdict.
 - **A tail isn't closed** short of its least reach, or of a term that has been found to matter.
 - **Sums, differences, shifts and sizes** of the multiword floats hold the exact answer within their
   error bounds, and arithmetic on the bounds rounds to the safe side. A value that underflows is
@@ -93,7 +97,9 @@ with theirs. It's proved that this check passes no other `x`, and that no sample
 - That each sample gets an `x` of its own, and that those near an endpoint keep their precision.
 - How far a tail's least reach is, and which terms matter: the large ones, and those in a tail that
   isn't falling.
-- The figure for the integral of the formula's absolute value.
+- The figures for the integral of the formula's absolute value, and for its part near the ends.
+- The figures for the odd part's changes: that mirrored poles show in them, that an even formula
+  doesn't, and that a smooth one is still resolved.
 - That the bounds are tight enough for an integral to be resolved at all, and that each request
   gets its evaluation. Whole integrals are compared with closed forms at up to 1,000 digits.
 - Equal limits, limits that are too close to tell apart, and which order of the limits is positive.

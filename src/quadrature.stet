@@ -91,12 +91,17 @@ spec fn Integral.is_borne_out_by(self, totals: Totals, asked: Int) -> Bool {
   has_true_digits =
     @estimate == totals.estimate and (@digits == 0 or evidence.vouches_for(evidence.least, @digits))
   match @status {
-    :resolved => has_true_digits and @digits == asked and not evidence.has_open_tail
-    :unresolved(_) => has_true_digits
+    :resolved => has_true_digits
+      and @digits == asked
+      and not evidence.has_open_tail
+      and evidence.has_settled_odd_part(asked)
+    :unresolved(_) =>
+      has_true_digits and (@digits == 0 or evidence.vouches_for_odd_part(evidence.least, @digits))
     :zero(power) => @estimate.amount() == 0
       and @digits == 0
       and not evidence.has_open_tail
       and evidence.shows_zero(asked)
+      and evidence.has_settled_odd_part(asked)
       and tens.is_below_ten_to(evidence.greatest_with_doubt(), power)
   }
 }

@@ -74,8 +74,30 @@ pub fn confirm(
   digits: Digits,
   is_last_level: Bool,
 ) -> Verdict {
+  claim result == judged or result is :unsettled(_)
+  claim if result is :unsettled(agreed) and agreed != 0 {
+    0 < agreed <= digits and evidence.vouches_for(evidence.least, agreed)
+  }
+
+  // The harm: the sum's levels only agree because the changes in its halves cancel.
+  claim if result is not :unsettled(_) { evidence.has_settled_odd_part(digits) }
+  claim if result is :settled and not is_last_level {
+    evidence.vouches_for_odd_part(evidence.least, digits)
+  }
+
+  claim if result is :unsettled(agreed) and agreed != 0 {
+    evidence.vouches_for_odd_part(evidence.least, agreed)
+  }
+
   moved = evidence.without_symmetry()
   agreed = moved.agreed(evidence.least, digits)
+  proof {
+    odd_part_follows(evidence, moved, evidence.least, agreed)
+    odd_part_follows(evidence, moved, evidence.least, digits)
+    odd_part_follows(evidence, moved, evidence.rim, digits)
+    odd_part_follows(evidence, moved, evidence.mass, 2 * digits + 20)
+  }
+
   match judged {
     :unsettled(_) => :unsettled(agreed)
     :zero(_) => if moved.would_settle(digits) { judged } else { :unsettled(agreed) }
@@ -88,9 +110,37 @@ pub fn confirm(
   }
 }
 
-// Returns the changes as they'd be if the halves didn't cancel. An odd change only counts if it's
-// more than rounding could make it, and than it usually is beside the sum's.
+// An odd part whose changes are about as small as the sum's takes nothing from a verdict.
+pub proof fn a_quiet_odd_part_changes_nothing(
+  evidence: Evidence,
+  digits: Digits,
+  was_zero: Bool,
+  is_last_level: Bool,
+) {
+  require evidence.last_odd_change.amount() <= 256 * evidence.last_change.amount()
+  require evidence.earlier_odd_change.amount() <= 16 * evidence.greater_change()
+  claim if judge(evidence, digits, was_zero) returns judged
+      and confirm(judged, evidence, digits, is_last_level) returns confirmed {
+    confirmed == judged
+  }
+}
+
+// Returns the changes as they'd be if the halves didn't cancel. An odd change has to be well above
+// the sum's to count, so an even formula's rounding never does.
 pub fn Evidence.without_symmetry(self) -> Evidence {
+  claim 256 * result.last_change.amount() >= @last_odd_change.amount()
+  claim 16 * result.greater_change() >= @earlier_odd_change.amount()
+  claim result.earlier_change.amount() >= @earlier_change.amount()
+  claim if @last_odd_change.amount() <= 256 * @last_change.amount()
+      and @earlier_odd_change.amount() <= 16 * @greater_change() {
+    result == self
+  }
+
+  proof {
+    amount.raise(-8, 8)
+    amount.raise(0, 4)
+  }
+
   is_cancelled =
     bound.larger(@last_change, @earlier_change).shifted(4).is_below(@earlier_odd_change)
   Evidence {
@@ -103,6 +153,12 @@ pub fn Evidence.without_symmetry(self) -> Evidence {
 
 // Whether these changes would do, as a number or as zero, for the integral with a limit moved.
 fn Evidence.would_settle(self, digits: Digits) -> Bool {
+  claim if result {
+    @vouches_for(@least, digits)
+      or @vouches_for(@rim, digits)
+      or @vouches_for(@mass, 2 * digits + 20)
+  }
+
   depth = zero_digits(digits)
   @agreed(bound.larger(@least, @rim), digits) == digits or @agreed(@mass, depth) == depth
 }
@@ -123,6 +179,24 @@ pub spec fn Evidence.vouches_for(self, size: Bound, digits: Int) -> Bool {
   is_dwarfed(@noise, size, digits)
     and is_dwarfed(@last_change, size, digits)
     and (is_dwarfed(@earlier_change, size, digits) or is_dwarfed(@last_change, size, digits + 10))
+}
+
+// The same for the odd part, whose last change may be 256 times as large, and the earlier one 16.
+pub spec fn Evidence.vouches_for_odd_part(self, size: Bound, digits: Int) -> Bool {
+  4 * @last_odd_change.amount() * pow10(digits) <= 256 * size.amount()
+    and (4 * @earlier_odd_change.amount() * pow10(digits) <= 16 * size.amount()
+      or 4 * @last_odd_change.amount() * pow10(digits + 10) <= 256 * size.amount())
+}
+
+// Whether the odd part has the digits that the integral would need with a limit moved.
+pub spec fn Evidence.has_settled_odd_part(self, digits: Int) -> Bool {
+  @vouches_for_odd_part(@least, digits)
+    or @vouches_for_odd_part(@rim, digits)
+    or @vouches_for_odd_part(@mass, 2 * digits + 20)
+}
+
+pub spec fn Evidence.greater_change(self) -> Int {
+  max(@last_change.amount(), @earlier_change.amount())
 }
 
 // Whether the estimate and its doubt are 2N + 20 digits below the formula's own size.
