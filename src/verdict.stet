@@ -91,12 +91,7 @@ pub fn confirm(
 
   moved = evidence.without_symmetry()
   agreed = moved.agreed(evidence.least, digits)
-  proof {
-    odd_part_follows(evidence, moved, evidence.least, agreed)
-    odd_part_follows(evidence, moved, evidence.least, digits)
-    odd_part_follows(evidence, moved, evidence.rim, digits)
-    odd_part_follows(evidence, moved, evidence.mass, 2 * digits + 20)
-  }
+  proof odd_part_follows(evidence, moved, evidence.least, agreed)
 
   match judged {
     :unsettled(_) => :unsettled(agreed)

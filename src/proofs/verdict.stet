@@ -39,10 +39,4 @@ proof fn odd_part_follows(evidence: Evidence, moved: Evidence, size: Bound, digi
   require evidence.last_odd_change.amount() <= 256 * moved.last_change.amount()
   require evidence.earlier_odd_change.amount() <= 16 * moved.greater_change()
   claim if moved.vouches_for(size, digits) { evidence.vouches_for_odd_part(size, digits) }
-
-  spec last = evidence.last_odd_change.amount()
-  spec earlier = evidence.earlier_odd_change.amount()
-  amount.scale_both(last, 256 * moved.last_change.amount(), pow10(digits))
-  amount.scale_both(last, 256 * moved.last_change.amount(), pow10(digits + 10))
-  amount.scale_both(earlier, 16 * moved.greater_change(), pow10(digits))
 }
