@@ -1,12 +1,7 @@
 # Notes
 
 ## Open questions about the spec
-- **When do levels "agree"?** Two levels of a slowly settling integral can match by luck. So a digit counts once the last three levels agree on it, or the last two agree on it and on ten digits more.
-- **How hard should it look for what the samples miss?** Today it may stop at level 5, so `1 + exp(-(x-420)^2)` from 0 to 1000 is resolved to 10 digits as 1000 and not 1001.77. And `1 + 1e-80/x` from 0 to 1 is resolved as 1, since its terms are still falling at the last sample. Options for a least level and a longer reach would let a user look harder, but no setting could see everything.
-- **Should a formula be resolved if only a part of it overflows toward an end?** Today it's only resolved in the cases that are listed below. With README's recipe for an infinite range, `exp(x)/(1+exp(x))^2` and `1/sqrt(cosh(x))` are unresolved, and have to be rewritten with `exp(-x)`. The alternative is to close a tail at an overflow if its terms have already died away, which would miss a real blowup beyond that.
-- **May a limit be infinite?** The spec speaks of distances from the endpoints, so limits are finite.
-- **What if the formula has no value at a sample inside the interval,** as `sin(x)/x` has none at 0? That's an error which names the place, and no sample is skipped.
-- **How many digits does zero have?** None. An integral that's more than 2N + 20 digits below the integral of the formula's absolute value, with N digits asked for, is printed as 0 with a bound, and counts as resolved, unless the levels have already agreed on all N digits of it. Less cancellation than that still gets all N digits.
+None.
 
 ## Rules that must always hold
 1. The formula is never evaluated exactly at an endpoint.
@@ -19,15 +14,20 @@
 
 ## Other rules
 - Sampling starts at level 3, and nothing is resolved before level 5. By default it gives up at level 12, or one later for each doubling of the digits from 256 on.
+- A digit counts once the last three levels agree on it, or the last two agree on it and on ten digits more.
+- An integral that's more than 2N + 20 digits below the integral of the formula's absolute value, with N digits asked for, is printed as 0 with a bound and no digits. It counts as resolved. If the levels have already agreed on all N digits of it by then, those are printed instead, and less cancellation than that still gets all N. The bound goes by the last level's samples.
 - The levels have to agree on the formula's odd part about the interval's middle too, so mirrored poles or kinks are unresolved, as they'd be with a limit moved. An even formula has no such part.
   - A number needs that agreement down to its own last digit. At the last level, it's enough that the odd part is still settling fast, and has the digits that it would need with a limit moved.
   - Zero needs only those: N digits of what the formula's absolute value adds up to in the outer fortieth at each end, or 2N + 20 digits of the whole of it.
+- It stops as soon as the levels agree, and has no option to look harder for what the samples miss. So `1 + exp(-(x-420)^2)` from 0 to 1000 is resolved to 10 digits as 1000 and not 1001.77. And at 50 digits `1 + 1e-80/x` from 0 to 1 is resolved as 1, since its terms are still falling at the last sample.
 - An estimate with no agreed digit is shown to one digit. It has an exponent if it's below 0.0001, or would need zeros before the point that aren't significant.
 - The estimate is rounded, and not the true integral, so the last digit may go either way if the integral is very near a tie.
 - Each tail is sampled to within 10^-(N + 10) of the interval's width from its end, however small its terms are. It goes further while they're large enough to matter, or lose less than an eighth of their size at each step of level 3. Where rounding hides a step, the latest one that it doesn't hide counts. So a tail that can't be followed until it falls is unresolved, even if it's faint.
 - A sample gets up to about 16 times the first precision, or 64 words if that's more. A formula that cancels beyond that, even `x - x`, is unresolved.
 - A sample comes no nearer to an endpoint other than 0 than about 128 times the first precision, or 1,024 words if that's more. So `(1-x)^-0.99` is resolved at 1, while a power much closer to -1 is only resolved at 0. A function's value only has the sample's precision, so `(1-sqrt(x))^-0.99` at 1 and `(e-x)^-0.99` at `e` are unresolved.
-- Sizes run from 2^-(2^40) to 2^(2^40). A value that overflows can still be divided by, or negated and passed to `exp`. Any other overflow leaves the integral unresolved if it's toward an end, and is an error elsewhere.
+- Sizes run from 2^-(2^40) to 2^(2^40). A value that overflows can still be divided by, or negated and passed to `exp`. Any other overflow leaves the integral unresolved if it's toward an end, and is an error elsewhere. That's so even if only a part of the formula overflows: with README's recipe for an infinite range, `exp(x)/(1+exp(x))^2` and `1/sqrt(cosh(x))` have to be rewritten with `exp(-x)`.
+- A sample inside the interval at which the formula has no value, as `sin(x)/x` has none at 0, is an error that names the place. No sample is skipped.
+- Limits are finite.
 - Equal limits give 0 with no samples. Limits that no precision can tell apart, such as `log(4)` and `2*log(2)`, are unresolved.
 - If neither limit has a value, their order doesn't change the error: "has no real value" comes before "is singular or lost in rounding", and that before "overflows".
 - Numbers are exact, so `0.1` is a tenth at every precision. `^` (or `**`) groups to the right and binds tighter than a minus sign, `log` is the natural logarithm, and `0^0` is 1.

@@ -43,6 +43,9 @@ goes unseen. So does a singularity that only shows nearer to an end than the sam
 too: at 50 digits, `exp(x) + 1e-80*tan(x)` from -2 to 2 is resolved, and `x + 1e-80*tan(x)` is
 resolved as zero. Split the interval at any spike, kink or singularity inside it.
 
+Asking for more digits looks harder. `1+exp(-(x-420)^2)` from 0 to 1000 is resolved as 1000 at 10
+digits, but at 50 it finds its bump and gives 1001.77, which `--max-level 13` then resolves.
+
 ## How it works
 - **Every number carries a bound on its error** (src/ball.stet, on src/float.stet and
   src/words.stet). A sample whose error matters, as `(1-cos(x))/x^2` has near 0, is taken again at

@@ -109,6 +109,14 @@ test "an even formula takes no more levels than its sum needs" with scenarios {
   })
 }
 
+test "asking for more digits finds a bump that fewer miss" with scenarios {
+  set_time_limit(120s)
+  with_tool(() => {
+    expect run_command("-d 10 '1+exp(-(x-420)^2)' 0 1000").stdout.starts_with("estimate: 1000.000")
+    expect run_command("'1+exp(-(x-420)^2)' 0 1000").stdout.starts_with("estimate: 1001.772")
+  })
+}
+
 // The sine could be anything from -1 to 1, so the power is a wide ball with a very small middle.
 test "a high power of a value that's lost in rounding is unresolved" with scenarios {
   exponent = each("1e10", "1e17")
