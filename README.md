@@ -34,8 +34,9 @@ successive levels agree on, up to the number asked for, and the estimate is roun
 The exit code is 0 if the integral is resolved, 1 if it's unresolved, 2 for a mistake in the
 arguments, 3 if the formula has no value at a sample inside the interval, and 4 if output was lost.
 
-On four cores, a typical integral takes 0.05 s to 300 digits, under a second to 1,000, and a minute
-and 550 MB to 5,000.
+On four cores, a typical integral takes 0.05 s to 300 digits and under a second to 1,000. To 5,000 it
+takes from one to over three minutes, and up to about 1 GB: 75 s for `sqrt(tan(x))` from 0 to pi/2,
+184 s for `log(x)*log(1-x)` from 0 to 1, and 130 s and 1 GB for `1/sqrt(1-x^4)` from 0 to 1.
 
 Agreement is evidence and not proof: a spike that's narrow enough to fall between all the samples
 goes unseen. So does a singularity that only shows nearer to an end than the samples go, as in
