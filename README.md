@@ -34,8 +34,8 @@ successive levels agree on, up to the number asked for, and the estimate is roun
 The exit code is 0 if the integral is resolved, 1 if it's unresolved, 2 for a mistake in the
 arguments, 3 if the formula has no value at a sample inside the interval, and 4 if output was lost.
 
-On four cores, a typical integral takes 0.05 s to 300 digits and under a second to 1,000. To 5,000 it
-takes from one to over three minutes, and up to about 1 GB: 75 s for `sqrt(tan(x))` from 0 to pi/2,
+On four cores, a typical integral takes 0.05 s to 300 digits and under a second to 1,000. To 5,000
+it takes about one to three minutes, and up to about 1 GB: 75 s for `sqrt(tan(x))` from 0 to pi/2,
 184 s for `log(x)*log(1-x)` from 0 to 1, and 130 s and 1 GB for `1/sqrt(1-x^4)` from 0 to 1.
 
 Agreement is evidence and not proof: a spike that's narrow enough to fall between all the samples
@@ -86,7 +86,8 @@ take the terms as given, and cover the way from them to the result, in exact num
 - **Nothing from samples is resolved, as a number or as zero, until the level's two figures for the
   odd part's changes pass the test for a digit too,** give or take factors of 256 and 16. They pass
   it for N digits of the estimate or of the part near the ends, or for zero's 2N + 20. An unresolved
-  result's digits pass it as well. Figures within those factors of the sum's change no verdict.
+  result's digits pass it as well. If the figures are at most those factors times the sum's own
+  changes, they leave the verdict as it was.
 - **A tail isn't closed** short of its least reach, or of a term that has been found to matter.
 - **Sums, differences, shifts and sizes** of the multiword floats hold the exact answer within their
   error bounds, and arithmetic on the bounds rounds to the safe side. A value that underflows is
