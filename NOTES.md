@@ -1,16 +1,17 @@
 # Notes
 
 ## Open questions about the spec
-None.
+- Should an overflow that isn't out in an infinite tail be unresolved too? For now it's an error that names the place, as it is between finite limits. So `exp(x)` from 0 to `inf` is unresolved, but from 1e13 to `inf`, where even the first sample overflows, it exits with 3.
 
 ## Rules that must always hold
-1. The formula is never evaluated exactly at an endpoint.
-2. No sample is evaluated twice at the same precision, and each level reuses all the earlier samples.
-3. Reversing the limits changes only the sign.
+1. The formula is never evaluated exactly at a limit or a point.
+2. The formula is never evaluated twice at one place at the same precision, and each level reuses all the earlier samples.
+3. Reversing the limits changes only the sign, and the order of the points changes no answer.
 4. If successive levels fail to settle, the result is labeled unresolved.
 5. Rounding never passes for agreement: a digit that it could have changed isn't counted.
 6. A sample keeps its precision however near it is to an endpoint, even one that isn't 0.
 7. Symmetry earns no digits. No integral is resolved, as a number or as zero, merely because its mirrored samples cancel.
+8. Pieces never vouch for each other. No digit, and no zero, is earned because their errors or divergences cancel.
 
 ## Other rules
 - Sampling starts at level 3, and nothing is resolved before level 5. By default it gives up at level 12, or one later for each doubling of the digits from 256 on.
@@ -25,11 +26,25 @@ None.
 - Each tail is sampled to within 10^-(N + 10) of the interval's width from its end, however small its terms are. It goes further while they're large enough to matter, or lose less than an eighth of their size at each step of level 3. Where rounding hides a step, the latest one that it doesn't hide counts. So a tail that can't be followed until it falls is unresolved, even if it's faint.
 - A sample gets up to about 16 times the first precision, or 64 words if that's more. A formula that cancels beyond that, even `x - x`, is unresolved.
 - A sample comes no nearer to an endpoint other than 0 than about 128 times the first precision, or 1,024 words if that's more. So `(1-x)^-0.99` is resolved at 1, while a power much closer to -1 is only resolved at 0. A function's value only has the sample's precision, so `(1-sqrt(x))^-0.99` at 1 and `(e-x)^-0.99` at `e` are unresolved.
-- Sizes run from 2^-(2^40) to 2^(2^40). A value that overflows can still be divided by, or negated and passed to `exp`. Any other overflow leaves the integral unresolved if it's toward an end, and is an error elsewhere. That's so even if only a part of the formula overflows: with README's recipe for an infinite range, `exp(x)/(1+exp(x))^2` and `1/sqrt(cosh(x))` have to be rewritten with `exp(-x)`.
+- Sizes run from 2^-(2^40) to 2^(2^40). A value that overflows can still be divided by, or negated and passed to `exp`. Any other overflow leaves the integral unresolved if it's toward an end, and is an error elsewhere. That's so even if only a part of the formula overflows, except in an infinite tail.
 - A sample inside the interval at which the formula has no value, as `sin(x)/x` has none at 0, is an error that names the place. No sample is skipped.
-- Limits are finite.
-- Equal limits give 0 with no samples. Limits that no precision can tell apart, such as `log(4)` and `2*log(2)`, are unresolved.
+- Equal limits, such as `inf` and `inf`, give 0 with no samples. Limits that no precision can tell apart, such as `log(4)` and `2*log(2)`, are unresolved.
 - If neither limit has a value, their order doesn't change the error: "has no real value" comes before "is singular or lost in rounding", and that before "overflows".
 - Numbers are exact, so `0.1` is a tenth at every precision. `^` (or `**`) groups to the right and binds tighter than a minus sign, `log` is the natural logarithm, and `0^0` is 1.
 - A negative base needs a whole exponent. Under a root, a value that rounding can't tell from 0 is taken not to be negative.
 - At most a million digits can be asked for, a written exponent is at most 10^11, and a formula nests at most 2,000 deep.
+
+### Infinite limits
+- A limit may be `inf`, `+inf` or `-inf`. Anywhere else, as in `2*inf` or `(inf)`, it's a mistake. With no point given, the whole line is split at 0, which is then a point like any other.
+- A piece with an infinite limit has its middle sample at a distance of 1 from its finite end, and mirrors the distance d to 1/d. Its finite tail is sampled as if its width were 1. So `log(x)/(x^2-1)` from 0 to `inf` needs `--split 1`.
+- An infinite tail is sampled at least 10^(N + 10) out from its piece's finite end, and further by the rule for any tail.
+- If overflow or underflow in a part of the formula hides its value first, that tail ends there, provided its terms are already falling and too small to matter. Otherwise the integral is unresolved. So it is if the whole formula is known to overflow, or if a sample that was taken further out matters.
+- A value that's still known to be below 2^-(2^30), as `exp(-x)` always is far out, isn't hidden. Nor does rounding end a tail.
+
+### Points and pieces
+- From both sides, a point is treated as an endpoint. The rules above on levels, tails and the odd part apply to each piece.
+- A point that's outside the range, infinite or without a value is a mistake, whose message names `--split`. That's so between equal limits too, and even if another point can't be told from a limit.
+- A point that equals a limit or another point is ignored. One that can't be told from either leaves the integral unresolved, with no samples.
+- `digits` are the total's, and zero goes by the formula's absolute value over the whole range. A piece only has to be good to the total's last digit, but with n pieces its errors count n times.
+- A piece that's good enough takes no more levels. `level` is the highest that any piece reached, the samples are added up, and `--max-level` applies to each piece.
+- An open tail in any piece leaves the total unresolved, however small the piece is. The reason names the lowest one, and at a point it says `toward x = 0`, writing the place as errors do.
