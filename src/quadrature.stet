@@ -88,8 +88,8 @@ fn integrate_upward(formula: Formula, range: Interval, goal: Goal) -> Integral {
 
 spec fn Integral.is_borne_out_by(self, totals: Totals, asked: Int) -> Bool {
   evidence = totals.evidence
-  has_true_digits =
-    @estimate == totals.estimate and (@digits == 0 or evidence.vouches_for(evidence.least, @digits))
+  has_true_digits = @estimate == totals.estimate.middle
+    and (@digits == 0 or evidence.vouches_for(evidence.least, @digits))
   match @status {
     :resolved => has_true_digits
       and @digits == asked
@@ -172,7 +172,14 @@ fn conclude(
   claim if judged is :settled { result.digits == digits }
   claim if judged is :unsettled(agreed) { result.digits == agreed }
 
-  settled = Integral { estimate: totals.estimate, digits, status: :resolved, level, sample_count }
+  settled = Integral {
+    estimate: totals.estimate.middle,
+    digits,
+    status: :resolved,
+    level,
+    sample_count,
+  }
+
   match judged {
     :settled => settled
     :zero(power) => Integral { ..settled, estimate: float.zero(), digits: 0, status: :zero(power) }

@@ -7,7 +7,7 @@ part proofs/survey
 import ./amount
 import ./ball { Ball, Trouble }
 import ./bound { Bound }
-import ./float { Float, Precision }
+import ./float { Precision }
 import ./ledger { Ledger, Position }
 import ./verdict { Evidence }
 
@@ -32,7 +32,7 @@ pub data Survey {
 pub data Obstacle { position: Position, trouble: Trouble }
 
 pub data Totals {
-  estimate: Float,
+  estimate: Ball,
   evidence: Evidence,
   ends: ProofOnly<(Int, Int)>,  // The first and last samples, in spacings from the middle.
   open_tail: Obstacle?,
@@ -143,13 +143,7 @@ pub fn Survey.totals(self, book: Ledger) -> Totals {
   is_drowned = @tolerance.shifted(7).is_below(estimate.radius)
     and evidence.last_change.is_below(estimate.radius.shifted(2))
     and evidence.without_symmetry() == evidence
-  Totals {
-    estimate: estimate.middle,
-    evidence,
-    ends: proof_only((first, last)),
-    open_tail,
-    is_drowned,
-  }
+  Totals { estimate, evidence, ends: proof_only((first, last)), open_tail, is_drowned }
 }
 
 // Mirrored samples cancel a formula's odd part out of every level's sum, poles and all. These two
@@ -319,8 +313,8 @@ pub spec fn Survey.has_right_estimate(self, book: Ledger, totals: Totals) -> Boo
   evidence = totals.evidence
   all = @sum(book, first, last + 1, 1, 0)
   rounding = evidence.noise.amount() - @size_of_term(book, first) - @size_of_term(book, last)
-  (totals.estimate.amount() - rounding) * pow2(@level) <= all.low
-    and (totals.estimate.amount() + rounding) * pow2(@level) >= all.high
+  (totals.estimate.middle.amount() - rounding) * pow2(@level) <= all.low
+    and (totals.estimate.middle.amount() + rounding) * pow2(@level) >= all.high
     and evidence.least.amount() * pow2(@level) <= all.least_size()
     and evidence.greatest.amount() * pow2(@level) >= all.greatest_size()
 }

@@ -91,8 +91,8 @@ test "three levels are added up from the same terms" {
   // The levels' sums are 16/2 = 8, (16 + 16)/4 = 8 and (16 + 16 + 8)/8 = 5.
   terms = [0, 1, 8, 3, 16, 4, 8, 0, 0].map(n => term(n))
   totals = survey(3).totals(book_of(terms))
-  expect totals.estimate == float.from_int(5)
-  expect totals.evidence.last_change == float.from_int(3).size_rounded_up()
+  expect totals.estimate == ball.from_int(5)
+  expect totals.evidence.last_change == ball.from_int(3).middle.size_rounded_up()
   expect totals.evidence.earlier_change.is_zero() and totals.open_tail is none
 }
 

@@ -90,9 +90,7 @@ pub fn confirm(
   }
 
   moved = evidence.without_symmetry()
-  agreed = moved.agreed(evidence.least, digits)
-  proof odd_part_follows(evidence, moved, evidence.least, agreed)
-
+  agreed = evidence.agreed_digits(digits)
   match judged {
     :unsettled(_) => :unsettled(agreed)
     :zero(_) => if moved.would_settle(digits) { judged } else { :unsettled(agreed) }
@@ -103,6 +101,14 @@ pub fn confirm(
       if agreed == digits or is_excused { judged } else { :unsettled(agreed) }
     }
   }
+}
+
+// How many digits of the estimate the levels agree on, in its odd part too.
+pub fn Evidence.agreed_digits(self, most: Digits) -> Int {
+  moved = @without_symmetry()
+  agreed = moved.agreed(@least, most)
+  proof odd_part_follows(self, moved, @least, agreed)
+  agreed
 }
 
 // An odd part whose changes are about as small as the sum's takes nothing from a verdict.
