@@ -9,6 +9,7 @@ import ./ledger { Ledger, Outcome, Position, Request }
 import ./sampler { Sampler }
 import ./survey { Obstacle, Survey, Totals }
 import ./tens
+import ./total { Total }
 import ./verdict { Digits, Evidence, Verdict }
 
 // Coarser levels have so few samples that they could all miss a feature, and agree.
@@ -27,16 +28,23 @@ pub type Status = resolved | zero(power_of_ten: Int) | unresolved(Reason)
 
 pub type Reason = still_changing | rounding | open_tail(Side, Trouble) | indistinct_limits
 
+// A part of the range, with samples and levels of its own.
+unique type Piece { source: Sampler, book: Ledger, plan: Survey }
+
+// What the pieces' levels show, apart and together.
+data Reading { parts: List<Totals>, whole: Total }
+
 // The formula couldn't be evaluated at a sample that the integral needs.
 pub data NoValue { x: Ball, trouble: Trouble }
 
 pub fn integrate(formula: Formula, from: Formula, to: Formula, goal: Goal) -> Integral {
-  // All the levels share one ledger, so no sample is forgotten and then taken again.
-  claim Ledger.new.calls.size <= 1
+  // All of a piece's levels share one ledger, so no sample is forgotten and then taken again.
+  claim integrate_upward.calls.size <= 1
+  claim never uses Ledger.new except [integrate_upward]
 
   match interval.between(from, to, goal.max_precision(), goal.max_length()) {
-    :forward(range) => integrate_upward(formula, range, goal)
-    :backward(range) => integrate_upward(formula, range, goal).negated()
+    :forward(range) => integrate_upward(formula, [range], goal)
+    :backward(range) => integrate_upward(formula, [range], goal).negated()
     :empty => without_samples(goal.digits, :resolved)
     :indistinct => without_samples(0, :unresolved(:indistinct_limits))
   }
@@ -69,27 +77,27 @@ fn without_samples(digits: Int, status: Status) -> Integral {
 
 fn Integral.negated(self) -> Integral { Integral { ..self, estimate: @estimate.negated() } }
 
-fn integrate_upward(formula: Formula, range: Interval, goal: Goal) -> Integral {
-  // The harm: the result says more than the samples of its level show.
+// The ranges are in order, and each starts where the one before it stops.
+fn integrate_upward(formula: Formula, ranges: [Interval], goal: Goal) -> Integral {
+  claim Ledger.new.calls.size <= ranges.size
+
+  // The harm: the result says more than the samples of some piece's level show.
   claim if succeeds {
-    any Survey.totals(plan, _) returned totals {
-      plan.level == result.level
-        and result.level >= 5
-        and plan.least_reach == goal.least_reach()
-        and result.is_borne_out_by(totals, goal.digits)
+    any total.add_up(parts, _) returned whole {
+      parts.size == ranges.size
+        and parts.all(part => 5 <= part.level <= result.level)
+        and parts.all(part => part.least_reach == goal.least_reach())
+        and whole.shares.all(share => result.is_borne_out_by(whole.estimate, share, goal.digits))
     }
   }
 
-  var source = Sampler(formula, range)
-  refine(goal, requests => source.measure(requests)) catch Obstacle(obstacle) {
-    fail NoValue { x: source.locate(obstacle.position), trouble: obstacle.trouble }
-  }
+  var pieces = ranges.map(range => Piece(formula, range, goal))
+  refine(edit pieces, goal, (edit source, requests) => source.measure(requests))
 }
 
-spec fn Integral.is_borne_out_by(self, totals: Totals, asked: Int) -> Bool {
-  evidence = totals.evidence
-  has_true_digits = @estimate == totals.estimate.middle
-    and (@digits == 0 or evidence.vouches_for(evidence.least, @digits))
+spec fn Integral.is_borne_out_by(self, estimate: Float, evidence: Evidence, asked: Int) -> Bool {
+  has_true_digits =
+    @estimate == estimate and (@digits == 0 or evidence.vouches_for(evidence.least, @digits))
   match @status {
     :resolved => has_true_digits
       and @digits == asked
@@ -106,97 +114,118 @@ spec fn Integral.is_borne_out_by(self, totals: Totals, asked: Int) -> Bool {
   }
 }
 
-// Goes from level to level. `measure` returns the outcome of each request.
-fn refine<E>(goal: Goal, measure: fn(take List<Request>) -> List<Outcome> fails E) -> Integral {
-  var book = Ledger(goal.first_precision())
-
+fn Piece.new(formula: Formula, range: Interval, goal: Goal) -> Piece {
   // Until there's an estimate to compare terms with, none of them matters for its size.
-  var plan = Survey {
+  plan = Survey {
     level: survey.first_level,
     tolerance: bound.power_of_two(2 * ball.max_exponent),
     least_reach: goal.least_reach(),
     max_precision: goal.max_precision(),
   }
 
+  Piece { source: Sampler(formula, range), book: Ledger(goal.first_precision()), plan }
+}
+
+// Goes from level to level, in the pieces that hold the total back. `measure` returns the outcome
+// of each request.
+fn refine<E>(
+  edit pieces: List<Piece>,
+  goal: Goal,
+  measure: fn(edit Sampler, take List<Request>) -> List<Outcome> fails E,
+) -> Integral {
   var was_zero = false
   loop {
-    totals = complete_level(edit plan, edit book, goal.digits, measure)
-    is_last_level = plan.level >= goal.max_level
-    of_sum = verdict.judge(totals.evidence, goal.digits, was_zero)
-    judged = verdict.confirm(of_sum, totals.evidence, goal.digits, is_last_level)
-    is_final = plan.level >= least_level and (judged is not :unsettled(_) or is_stuck(totals))
-    if is_final or is_last_level {
-      return conclude(totals, judged, goal.digits, plan.level, book.sample_count())
+    reading = complete_levels(edit pieces, goal, measure)
+    is_last_level = pieces.map(piece => piece.plan.level >= goal.max_level)
+    judged = reading.whole.judge(goal.digits, was_zero, is_last_level)
+    is_early = pieces.any(piece => piece.plan.level < least_level)
+    lagging = List
+      .filled_by(pieces.size, i => i)
+      .filter(i => is_early or judged.of_pieces[i] is :unsettled(_))
+    is_hopeless = not is_early and lagging.any(i => is_stuck(reading.parts[i]))
+    if is_hopeless or lagging.all(i => is_last_level[i]) {
+      why = reason(reading.parts, lagging)
+      return conclude(reading, judged.verdict, goal.digits, why)
     }
 
-    was_zero = plan.level >= least_level and of_sum is :zero(_)
-    plan.level += 1
+    was_zero = not is_early and judged.is_sum_zero
+    for i in lagging {
+      if not is_last_level[i] { pieces[i].plan.level += 1 }
+    }
   }
 }
 
-// Takes samples until the level wants no more. The tolerance follows the estimate, so if the terms
-// turn out to cancel, earlier samples are taken again at more precision.
-fn complete_level<E>(
-  edit plan: Survey,
-  edit book: Ledger,
-  digits: Digits,
-  measure: fn(take List<Request>) -> List<Outcome> fails E,
-) -> Totals {
-  var wanted = plan.wanted(book)
+// Takes samples until no piece's level wants more. The tolerances follow the total, so if the terms
+// or the pieces turn out to cancel, earlier samples are taken again at more precision.
+fn complete_levels<E>(
+  edit pieces: List<Piece>,
+  goal: Goal,
+  measure: fn(edit Sampler, take List<Request>) -> List<Outcome> fails E,
+) -> Reading {
   loop {
-    while not wanted.is_empty() {
-      requests = wanted.map(position => book.request(position))
-      for i, outcome in take measure(requests) { book.record(wanted[i], outcome) }
-      wanted = plan.wanted(book)
-    }
-
-    totals = plan.totals(book)
-    plan.tolerance = verdict.tolerance(totals.evidence, digits)
-    wanted = plan.wanted(book)
-    if wanted.is_empty() { return totals }
+    var parts = List<Totals>()
+    for edit piece in pieces { parts.push(piece.complete(measure)) }
+    whole = total.add_up(parts, goal.max_precision())
+    for i, edit piece in pieces { piece.plan.tolerance = whole.tolerance(i, goal.digits) }
+    if pieces.all(piece => piece.wanted().is_empty()) { return Reading { parts, whole } }
   }
+}
+
+// Takes the samples that its level wants at the present tolerance, and adds them up.
+fn Piece.complete<E>(
+  edit self,
+  measure: fn(edit Sampler, take List<Request>) -> List<Outcome> fails E,
+) -> Totals {
+  var wanted = @wanted()
+  while not wanted.is_empty() {
+    requests = wanted.map(position => @book.request(position))
+    for i, outcome in take measure(edit @source, requests) { @book.record(wanted[i], outcome) }
+    wanted = @wanted()
+  }
+
+  @plan.totals(@book) catch obstacle { fail @no_value(obstacle) }
+}
+
+fn Piece.wanted(self) -> List<Position> {
+  @plan.wanted(@book) catch obstacle { fail @no_value(obstacle) }
+}
+
+fn Piece.no_value(self, obstacle: Obstacle) -> NoValue {
+  NoValue { x: @source.locate(obstacle.position), trouble: obstacle.trouble }
 }
 
 // Whether what's left is something that more levels can't mend.
 fn is_stuck(totals: Totals) -> Bool { totals.open_tail is not none or totals.is_drowned }
 
-fn conclude(
-  totals: Totals,
-  judged: Verdict,
-  digits: Digits,
-  level: Int,
-  sample_count: Size,
-) -> Integral {
+fn conclude(reading: Reading, judged: Verdict, digits: Digits, why: Reason) -> Integral {
   claim (result.status is :resolved) == (judged is :settled)
   claim (result.status is :unresolved(_)) == (judged is :unsettled(_))
   claim if judged is :settled { result.digits == digits }
   claim if judged is :unsettled(agreed) { result.digits == agreed }
 
   settled = Integral {
-    estimate: totals.estimate.middle,
+    estimate: reading.whole.estimate,
     digits,
     status: :resolved,
-    level,
-    sample_count,
+    level: reading.parts.map(part => Int(part.level)).max() else panic("there's a piece"),
+    sample_count: reading.parts.sum(part => part.sample_count),
   }
 
   match judged {
     :settled => settled
     :zero(power) => Integral { ..settled, estimate: float.zero(), digits: 0, status: :zero(power) }
-    :unsettled(agreed) => Integral {
-      ..settled,
-      digits: agreed,
-      status: :unresolved(reason(totals)),
-    }
+    :unsettled(agreed) => Integral { ..settled, digits: agreed, status: :unresolved(why) }
   }
 }
 
-fn reason(totals: Totals) -> Reason {
-  if totals.open_tail is some(obstacle) {
+// Why the pieces that are lagging haven't settled.
+fn reason(parts: [Totals], lagging: [Int]) -> Reason {
+  for i in lagging {
+    obstacle = parts[i].open_tail else continue
     return :open_tail(sampler.side_of(obstacle.position), obstacle.trouble)
   }
 
-  if totals.is_drowned { :rounding } else { :still_changing }
+  if lagging.any(i => parts[i].is_drowned) { :rounding } else { :still_changing }
 }
 
 // Half a word more than the terms need, for what an ordinary formula loses to rounding.

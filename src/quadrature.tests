@@ -305,14 +305,26 @@ test "reversing the limits changes only the sign" (
   expect Integral { ..backward, estimate: forward.estimate } == forward
 }
 
-// Returns the position and precision of every request that integrating from -1 to 1 makes.
-fn requests_for(text: Str) -> (List<(Position, Precision)>, Integral) {
+// Returns the pieces between each limit and the next.
+fn ranges_between(limits: [Str]) -> List<Interval> {
+  List.filled_by(limits.size - 1, i => {
+    span = interval.between(parse_limit(limits[i]), parse_limit(limits[i + 1]), 64, 1024)
+    :forward(range) = span else panic("the limits are in order")
+    range
+  })
+}
+
+// Returns the piece, position and precision of every request that an integral makes.
+fn requests_for(
+  text: Str,
+  limits: [Str] = ["-1", "1"],
+) -> (List<((Text, Position), Precision)>, Integral) {
   goal = Goal { digits: 20, max_level: 6 }
-  span = interval.between(parse_limit("-1"), parse_limit("1"), 64, 1024)
-  :forward(range) = span else panic("the limits are in order")
-  var source = Sampler(parse_formula(text), range), made = List<(Position, Precision)>()
-  found = refine(goal, requests => {
-    made.append(requests.map(request => (request.position, request.precision)))
+  var pieces = ranges_between(limits).map(range => Piece(parse_formula(text), range, goal))
+  var made = List<((Text, Position), Precision)>()
+  found = refine(edit pieces, goal, (edit source, requests) => {
+    middle = decimal.text(source.locate(0).middle, 5)
+    made.append(requests.map(request => ((middle, request.position), request.precision)))
     source.measure(requests)
   })
 
@@ -345,4 +357,40 @@ test "a bounded formula may overflow partway through" {
     goal,
   )
   expect found.status == :resolved and decimal.text(found.estimate, 20) == "1.5707963267948966192"
+}
+
+fn in_pieces(text: Str, limits: [Str]) -> Integral {
+  integrate_upward(parse_formula(text), ranges_between(limits), Goal { digits: 25, max_level: 9 })
+}
+
+test "pieces are added up, and so are their samples" {
+  (whole, half) = (in_pieces("abs(x)", ["-1", "0", "1"]), in_pieces("x", ["0", "1"]))
+  expect whole.status == :resolved and decimal.text(whole.estimate, 25) == "1." + "0".repeat(24)
+  expect whole.level == half.level and whole.sample_count == 2 * half.sample_count
+}
+
+test "a piece that's good enough takes no more levels" {
+  wave = "1 + sin(200*(x + abs(x)))"
+  (whole, hard) = (in_pieces(wave, ["-1", "0", "1"]), in_pieces(wave, ["0", "1"]))
+  expect whole.status == :resolved and whole.level == hard.level and hard.level >= 8
+  expect whole.sample_count < hard.sample_count + 300
+}
+
+test "pieces that cancel are worked on until the total has its digits, or is zero" {
+  found = in_pieces("exp(x) - (e^2 - 1)/2 + 1e-40", ["0", "0.3", "2"])
+  expect found.status == :resolved
+  expect decimal.text(found.estimate, 25) == "2." + "0".repeat(24) + "e-40"
+  expect in_pieces("exp(x) - (e^2 - 1)/2", ["0", "0.3", "2"]).status == :zero(-69)
+}
+
+test "a piece that would be unresolved alone may be too small to matter" {
+  (text, point) = each(("exp(100*x)*abs(x + 0.7)", "-0.5"), ("abs(x) + x", "0"))
+  expect in_pieces(text, ["-1", point]).status is :unresolved(_)
+  expect in_pieces(text, ["-1", point, "1"]).status == :resolved
+}
+
+test "no piece's sample is evaluated twice at the same precision, even if the pieces cancel" {
+  (made, found) = requests_for(each(Integrand.all).text, ["-1", "-1/3", "0", "1"])
+  expect Set.of(made).size == made.size
+  expect Set.of(made.map(((place, _)) => place)).size == found.sample_count
 }

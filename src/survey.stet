@@ -32,6 +32,9 @@ pub data Survey {
 pub data Obstacle { position: Position, trouble: Trouble }
 
 pub data Totals {
+  level: Level,
+  least_reach: Position,
+  sample_count: Size,
   estimate: Ball,
   evidence: Evidence,
   ends: ProofOnly<(Int, Int)>,  // The first and last samples, in spacings from the middle.
@@ -143,7 +146,16 @@ pub fn Survey.totals(self, book: Ledger) -> Totals {
   is_drowned = @tolerance.shifted(7).is_below(estimate.radius)
     and evidence.last_change.is_below(estimate.radius.shifted(2))
     and evidence.without_symmetry() == evidence
-  Totals { estimate, evidence, ends: proof_only((first, last)), open_tail, is_drowned }
+  Totals {
+    level: @level,
+    least_reach: @least_reach,
+    sample_count: book.sample_count(),
+    estimate,
+    evidence,
+    ends: proof_only((first, last)),
+    open_tail,
+    is_drowned,
+  }
 }
 
 // Mirrored samples cancel a formula's odd part out of every level's sum, poles and all. These two

@@ -18,7 +18,16 @@ fn piece(estimate: Ball, change: Int) -> Totals {
     has_open_tail: false,
   }
 
-  Totals { estimate, evidence, ends: proof_only((0, 0)), open_tail: none, is_drowned: false }
+  Totals {
+    level: 5,
+    least_reach: 0,
+    sample_count: 0,
+    estimate,
+    evidence,
+    ends: proof_only((0, 0)),
+    open_tail: none,
+    is_drowned: false,
+  }
 }
 
 // Twenty digits take 70 bits, and zero's sixty take 203.
