@@ -10,18 +10,27 @@ import ./formula { Formula, Precisions }
 import ./trig
 
 pub type Side = lower | upper
-pub type BadLimit { pub readonly trouble: Trouble }
+
+// Where an interval starts or stops: a limit of the integral, or a point at which it's split.
+pub data Place { formula: Formula, is_point: Bool }
+
+pub type BadLimit { pub readonly trouble: Trouble, pub readonly is_point: Bool }
+
+// Which of two errors is reported, so that it doesn't depend on the order of the limits.
+pub fn BadLimit.precedes(self, other: BadLimit) -> Bool {
+  (Int(@trouble), @is_point) < (Int(other.trouble), other.is_point)
+}
 
 pub type Interval { lower: End, upper: End, max_length: Precision }
   // Its ends are worked out again, but they're always the same two limits.
   claim every method { @limits() == (old self).limits() }
 
-pub spec fn Interval.limits(self) -> (Formula, Formula) { (@lower.formula, @upper.formula) }
+pub fn Interval.limits(self) -> (Place, Place) { (@lower.place, @upper.place) }
 
 // The values that its ends have been worked out to so far.
 pub spec fn Interval.ends(self) -> (Ball, Ball) { (@lower.value, @upper.value) }
 
-type End { formula: Formula, value: Ball, precision: Precision }
+type End { place: Place, value: Ball, precision: Precision }
 
 // An Interval always runs upward, whichever way its limits were given.
 pub type Span =
@@ -45,23 +54,12 @@ pub spec fn is_strictly_between(x: Ball, ends: (Ball, Ball)) -> Bool {
 
 // Limits are compared at up to `max_precision` words. A point may lie up to `max_length` words
 // below the top of the end that it's near.
-pub fn between(
-  from: Formula,
-  to: Formula,
-  max_precision: Precision,
-  max_length: Precision,
-) -> Span {
+pub fn between(from: Place, to: Place, max_precision: Precision, max_length: Precision) -> Span {
   order(from, to, 2, max_precision, max_length)
 }
 
 // Tries a precision, and then twice that if it's too little.
-fn order(
-  from: Formula,
-  to: Formula,
-  precision: Precision,
-  most: Precision,
-  length: Precision,
-) -> Span {
+fn order(from: Place, to: Place, precision: Precision, most: Precision, length: Precision) -> Span {
   claim if succeeds and result is :forward(range) { range.limits() == (from, to) }
   claim if succeeds and result is :backward(range) { range.limits() == (to, from) }
 
@@ -73,7 +71,7 @@ fn order(
 
 // Each test here treats the two ends alike, so rounding can't favor either order.
 fn compare(start: End, stop: End, max_length: Precision) -> Span {
-  if start.formula == stop.formula { return :empty }
+  if start.place.formula == stop.place.formula { return :empty }
   if start.value == stop.value and start.value.radius.is_zero() { return :empty }
   if start.is_below(stop, max_length) {
     return :forward(Interval { lower: start, upper: stop, max_length })
@@ -93,10 +91,10 @@ fn End.is_below(self, other: End, precision: Precision) -> Bool {
 }
 
 // If neither limit has a value, the trouble that's reported doesn't depend on their order.
-fn both_ends(from: Formula, to: Formula, least: Precision, most: Precision) -> (End, End) {
+fn both_ends(from: Place, to: Place, least: Precision, most: Precision) -> (End, End) {
   start = End.new(from, least, most) catch first {
     _ = End.new(to, least, most) catch second {
-      if Int(second.trouble) < Int(first.trouble) { fail second }
+      if second.precedes(first) { fail second }
     }
 
     fail first
@@ -106,32 +104,39 @@ fn both_ends(from: Formula, to: Formula, least: Precision, most: Precision) -> (
 }
 
 // Evaluates a limit at this precision, or at more if that's too little to give it a value.
-fn End.new(formula: Formula, least: Precision, most: Precision) -> End {
-  claim if succeeds { result.formula == formula }
+fn End.new(place: Place, least: Precision, most: Precision) -> End {
+  claim if succeeds { result.place == place }
 
+  Place { formula, is_point } = place
   var precision = least
   loop {
     unused_x = ball.from_int(0)
     known_pi = if formula.uses_pi() { trig.pi(precision) } else { ball.from_int(0) }
     precisions = Precisions { arithmetic: precision, functions: precision }
     value = formula.evaluate(unused_x, known_pi, precisions) catch trouble {
-      if trouble is not :unclear or precision >= most { fail BadLimit { trouble } }
+      if trouble is not :unclear or precision >= most { fail BadLimit { trouble, is_point } }
       precision *= 2
       continue
     }
 
-    return End { formula, value, precision }
+    return End { place, value, precision }
   }
 }
 
 pub fn Interval.width(self) -> Ball { @upper.value.subtract(@lower.value, @max_length) }
+
+// Returns the value of one end, if that's a point and not a limit.
+pub fn Interval.split_at(self, side: Side) -> Ball? {
+  end = if side is :lower { @lower } else { @upper }
+  if end.place.is_point { end.value } else { none }
+}
 
 // Works an end out until it's good to within `error`, or as long as it may get.
 pub fn Interval.sharpen(edit self, side: Side, error: Bound) {
   most = @max_length
   edit end = if side is :lower { @lower } else { @upper }
   while error.is_below(end.value.radius) and end.precision < most {
-    end = End.new(end.formula, min(2 * end.precision, most), most)
+    end = End.new(end.place, min(2 * end.precision, most), most)
   }
 }
 
@@ -175,7 +180,7 @@ pub spec fn Span.reversed(self) -> Span {
 }
 
 // Swapping the limits gives the same Interval the other way, or the same failure.
-pub proof fn between_reverses(from: Formula, to: Formula, most: Precision, length: Precision) {
+pub proof fn between_reverses(from: Place, to: Place, most: Precision, length: Precision) {
   claim if between(from, to, most, length) returns there
       and between(to, from, most, length) returns back {
     back == there.reversed()

@@ -17,14 +17,14 @@ test "limits are put in order, however close they are" {
 }
 
 test "a limit needs a value" {
-  expect span("0", "1/0") fails BadLimit { trouble: :undefined }
-  expect span("tan(pi/2)", "0") fails BadLimit { trouble: :unclear }
+  expect span("0", "1/0") fails BadLimit { trouble: :undefined, is_point: false }
+  expect span("tan(pi/2)", "0") fails BadLimit { trouble: :unclear, is_point: false }
   expect span("0", "1/(1 + 1e-100 - 1)") is :forward(_)
 }
 
 test "if both limits are bad, their order doesn't change the error" {
   (from, to) = each(("1/0", "exp(1e20)"), ("exp(1e20)", "1/0"), ("tan(pi/2)", "1/0"))
-  expect span(from, to) fails BadLimit { trouble: :undefined }
+  expect span(from, to) fails BadLimit { trouble: :undefined, is_point: false }
 }
 
 test "a point near either end gives its distance back" {

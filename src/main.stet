@@ -1,4 +1,4 @@
-// integrate [--digits N] [--max-level N] FORMULA FROM TO
+// integrate [--digits N] [--max-level N] [--split POINT]... FORMULA FROM TO
 import cli
 import io
 import system
@@ -8,6 +8,7 @@ import ./parser
 import ./quadrature { Goal, Integral, Level, NoValue }
 import ./report
 import ./sampler
+import ./split { Outside }
 import ./verdict { Digits }
 
 // A formula is only evaluated as a limit, or for a sample, which is never at an endpoint.
@@ -15,17 +16,23 @@ claim never uses formula.Formula.evaluate except [interval.End.new, sampler.Samp
 
 // Integrates a formula in x by tanh-sinh quadrature, as in: integrate '1/sqrt(1-x^2)' -1 1
 // A formula has numbers, pi, e, + - * / ^, parentheses, and the functions abs sqrt cbrt exp expm1
-// log ln log1p sin cos tan asin acos atan sinh cosh tanh. A limit is a formula without x.
+// log ln log1p sin cos tan asin acos atan sinh cosh tanh. A limit or a point is a formula
+// without x.
 data Options {
-  formula: cli.AnyText,  // what to integrate
-  from: cli.AnyText,     // where to start
-  to: cli.AnyText,       // where to stop
-  digits: Digits = 50,   // how many significant digits to find
-  max_level: Level?,     // give up when the spacing is 2^-N. The default grows with the digits
+  formula: cli.AnyText,      // what to integrate
+  from: cli.AnyText,         // where to start
+  to: cli.AnyText,           // where to stop
+  digits: Digits = 50,       // how many significant digits to find
+  max_level: Level?,         // give up when the spacing is 2^-N. The default grows with the digits
+  split: List<cli.AnyText>,  // split the range at a kink, peak or singularity, as in --split -pi/2
 }
 
 Options is cli.Cli {
-  formula as "FORMULA", from as "FROM", to as "TO", digits as "-d --digits"
+  formula as "FORMULA",
+  from as "FROM",
+  to as "TO",
+  digits as "-d --digits",
+  split as "--split POINT"
 }
 
 table Exit    | code: u8 {
@@ -51,10 +58,18 @@ fn solve(options: Options) -> Integral {
 
   to = parser.parse_limit(options.to.text()) catch e { fail bad_input(report.bad_syntax("TO", e)) }
 
+  // Once they're sorted, the order that they were given in can't show in any answer.
+  texts = options.split.map(point => point.text()).sorted()
+  points = texts.map(text => parser.parse_point(text) catch e {
+    fail bad_input(report.bad_syntax("--split {text}", e))
+  })
+
   max_level = options.max_level else quadrature.default_max_level(options.digits)
-  quadrature.integrate(formula, from, to, Goal { digits: options.digits, max_level }) catch e {
+  goal = Goal { digits: options.digits, max_level }
+  quadrature.integrate(formula, from, to, goal, points) catch e {
     fail match e {
-      BadLimit(limit) => bad_input(report.bad_limit(limit.trouble))
+      BadLimit(limit) => bad_input(report.bad_limit(limit))
+      Outside(point) => bad_input(report.outside(texts[point.index]))
       NoValue(missing) => Failure { exit: :no_value, message: report.no_value(missing) }
     }
   }

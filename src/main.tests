@@ -127,6 +127,73 @@ test "a high power of a value that's lost in rounding is unresolved" with scenar
   })
 }
 
+test "a point at a limit is ignored" with scenarios {
+  estimate = "estimate: 3.1415926535897932384626433832795028841971693993751\n"
+  rest = "digits:   50\nstatus:   resolved\nlevel:    5 (343 samples)\n"
+  with_tool(() => {
+    expect run_command("--split 1 --split -1 '1/sqrt(1-x^2)' -1 1")
+      == CommandResult { stdout: estimate + rest }
+  })
+}
+
+test "the formula may be singular at a point, and the digits are the total's" with scenarios {
+  zeros = "0".repeat(49)
+  (formula, estimate) = each(
+    ("log(abs(x))", "-2.{zeros}"),
+    ("x/abs(x)+1e-60", "2.{zeros}e-60"),
+    ("abs(x)+x", "1.{zeros}"),
+  )
+
+  with_tool(() => {
+    result = run_command("--split 0 '{formula}' -1 1")
+    expect result.exit_code == 0
+    expect result.stdout.starts_with("estimate: {estimate}\ndigits:   50\nstatus:   resolved\n")
+  })
+}
+
+test "poles in two pieces don't cancel" with scenarios {
+  set_time_limit(120s)
+  with_tool(() => {
+    result = run_command("--split 0 '1+tan(x)' -2 2")
+    expect result.exit_code == 1
+    expect result.stdout.contains("digits:   0\nstatus:   unresolved: the levels still disagree")
+  })
+}
+
+test "an unresolved total says which point is to blame" with scenarios {
+  (arguments, reason) = each(
+    ("1/x -1 1 --split 0", "the samples don't die away toward x = 0, so it may diverge"),
+    ("'exp(1/x)' -1 1 --split 0", "the formula overflows toward x = 0"),
+    (
+      "'tan(x)' 2 -2 --split pi/2 --split -pi/2",
+      "the samples don't die away toward x = -1.57079632679, so it may diverge",
+    ),
+    (
+      "'1/x/(x+1)' -1 1 --split 0",
+      "the samples don't die away toward the lower end, so it may diverge",
+    ),
+    ("x 0 0.1 --split 1/10", "a point and a limit, or two points, are too close to tell apart"),
+  )
+
+  with_tool(() => {
+    result = run_command("-d 5 {arguments}")
+    expect result.exit_code == 1
+    expect result.stdout.lines()[1..3] == ["digits:   0", "status:   unresolved: {reason}"]
+  })
+}
+
+test "each kind of mistake in a point" with scenarios {
+  with_tool(() => {
+    expect run_command("x 0 2 --split 1 --split -pi/2")
+      == refused(2, "--split -pi/2 is outside the range")
+    expect run_command("x 0 1 --split 1/0") == refused(2, "a --split point has no real value")
+    expect run_command("x 0 1 --split 2*x")
+      == refused(2, "--split 2*x, character 3: a point can't depend on x")
+    expect run_command("x 0 1 --split -inf")
+      == refused(2, "--split -inf, character 2: unknown name inf")
+  })
+}
+
 test "each kind of error" with scenarios {
   with_tool(() => {
     expect run_command("'x +' 0 1")

@@ -8,6 +8,7 @@ import scan { ParseError, Scanner }
 import ./decimal
 import ./float
 import ./formula { Formula, Function, Step }
+import ./interval { Place }
 
 const digits = ascii_set("0123456789")
 const name_bytes = ascii_set_where(c => c.is_letter() or c.is_digit() or c == '_')
@@ -15,15 +16,17 @@ const name_bytes = ascii_set_where(c => c.is_letter() or c.is_digit() or c == '_
 // The largest power of ten that may be written in a number. It's near the end of a float's range.
 const max_power_of_ten = 100_000_000_000
 
-type Parser { input: Scanner, may_use_x: Bool, steps: List<Step> = [] }
+type Role = integrand | limit | point
+type Parser { input: Scanner, role: Role, steps: List<Step> = [] }
 
-pub fn parse_formula(text: Str) -> Formula { parse(text, true) }
+pub fn parse_formula(text: Str) -> Formula { parse(text, :integrand) }
 
-// A limit is a formula without x.
-pub fn parse_limit(text: Str) -> Formula { parse(text, false) }
+// A limit or a point is a formula without x.
+pub fn parse_limit(text: Str) -> Place { Place { formula: parse(text, :limit), is_point: false } }
+pub fn parse_point(text: Str) -> Place { Place { formula: parse(text, :point), is_point: true } }
 
-fn parse(text: Str, may_use_x: Bool) -> Formula fails ParseError {
-  var parser = Parser { input: scan.new(text), may_use_x }
+fn parse(text: Str, role: Role) -> Formula fails ParseError {
+  var parser = Parser { input: scan.new(text), role }
   parser.sum() catch TooDeep(_) { fail parser.input.error("this is nested too deeply") }
   if parser.input.skip_to_token() is not none {
     fail parser.input.error("expected an operator, such as *, or the end")
@@ -82,8 +85,8 @@ fn Parser.atom(edit self) {
   name = @input.eat_while(name_bytes)
   match name {
     "" => fail @input.error("expected a number, a name or (")
-    "x" if @may_use_x => @steps.push(:x)
-    "x" => fail @input.error_at(start, "a limit can't depend on x")
+    "x" if @role is :integrand => @steps.push(:x)
+    "x" => fail @input.error_at(start, "a {@role.name} can't depend on x")
     "pi" => @steps.push(:pi)
     "e" => @steps.append(steps_for_e())
     else => {

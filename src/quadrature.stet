@@ -4,9 +4,10 @@ import ./ball { Ball, Trouble }
 import ./bound
 import ./float { Float, Precision }
 import ./formula { Formula }
-import ./interval { Interval, Side }
+import ./interval { Interval, Place, Side }
 import ./ledger { Ledger, Outcome, Position, Request }
 import ./sampler { Sampler }
+import ./split
 import ./survey { Obstacle, Survey, Totals }
 import ./tens
 import ./total { Total }
@@ -26,7 +27,13 @@ pub data Integral { estimate: Float, digits: Int, status: Status, level: Int, sa
 
 pub type Status = resolved | zero(power_of_ten: Int) | unresolved(Reason)
 
-pub type Reason = still_changing | rounding | open_tail(Side, Trouble) | indistinct_limits
+pub type Reason =
+  | still_changing
+  | rounding
+  | open_tail(Side, Trouble)
+  | open_tail_at(point: Ball, Trouble)
+  | indistinct_limits
+  | indistinct_points
 
 // A part of the range, with samples and levels of its own.
 unique type Piece { source: Sampler, book: Ledger, plan: Survey }
@@ -37,29 +44,47 @@ data Reading { parts: List<Totals>, whole: Total }
 // The formula couldn't be evaluated at a sample that the integral needs.
 pub data NoValue { x: Ball, trouble: Trouble }
 
-pub fn integrate(formula: Formula, from: Formula, to: Formula, goal: Goal) -> Integral {
+pub fn integrate(
+  formula: Formula,
+  from: Place,
+  to: Place,
+  goal: Goal,
+  points: [Place] = [],
+) -> Integral {
   // All of a piece's levels share one ledger, so no sample is forgotten and then taken again.
   claim integrate_upward.calls.size <= 1
   claim never uses Ledger.new except [integrate_upward]
 
-  match interval.between(from, to, goal.max_precision(), goal.max_length()) {
-    :forward(range) => integrate_upward(formula, [range], goal)
-    :backward(range) => integrate_upward(formula, [range], goal).negated()
+  span = interval.between(from, to, goal.max_precision(), goal.max_length())
+  inner = split.inside(points, from, to, goal.max_precision(), goal.max_length())
+    else return without_samples(0, :unresolved(:indistinct_points))
+  match span {
+    :forward(range) => integrate_in_pieces(formula, range, inner, goal)
+    :backward(range) => integrate_in_pieces(formula, range, inner, goal).negated()
     :empty => without_samples(goal.digits, :resolved)
     :indistinct => without_samples(0, :unresolved(:indistinct_limits))
   }
 }
 
 // Reversing the limits changes only the sign. If there's an error, it's the same error.
-pub proof fn reversing_changes_only_the_sign(formula: Formula, a: Formula, b: Formula, goal: Goal) {
-  claim if integrate(formula, a, b, goal) returns there
-      and integrate(formula, b, a, goal) returns back {
+pub proof fn reversing_changes_only_the_sign(
+  formula: Formula,
+  a: Place,
+  b: Place,
+  goal: Goal,
+  points: [Place],
+) {
+  claim if integrate(formula, a, b, goal, points) returns there
+      and integrate(formula, b, a, goal, points) returns back {
     is_opposite(back, there)
   }
 
-  claim if integrate(formula, a, b, goal) fails { not integrate(formula, b, a, goal) returns _ }
-  claim if integrate(formula, a, b, goal) fails there
-      and integrate(formula, b, a, goal) fails back {
+  claim if integrate(formula, a, b, goal, points) fails {
+    not integrate(formula, b, a, goal, points) returns _
+  }
+
+  claim if integrate(formula, a, b, goal, points) fails there
+      and integrate(formula, b, a, goal, points) fails back {
     back == there
   }
 
@@ -76,6 +101,12 @@ fn without_samples(digits: Int, status: Status) -> Integral {
 }
 
 fn Integral.negated(self) -> Integral { Integral { ..self, estimate: @estimate.negated() } }
+
+fn integrate_in_pieces(formula: Formula, range: Interval, points: [Place], goal: Goal) -> Integral {
+  ranges = split.pieces(range, points, goal.max_precision(), goal.max_length())
+    else return without_samples(0, :unresolved(:indistinct_points))
+  integrate_upward(formula, ranges, goal)
+}
 
 // The ranges are in order, and each starts where the one before it stops.
 fn integrate_upward(formula: Formula, ranges: [Interval], goal: Goal) -> Integral {
@@ -144,7 +175,7 @@ fn refine<E>(
       .filter(i => is_early or judged.of_pieces[i] is :unsettled(_))
     is_hopeless = not is_early and lagging.any(i => is_stuck(reading.parts[i]))
     if is_hopeless or lagging.all(i => is_last_level[i]) {
-      why = reason(reading.parts, lagging)
+      why = reason(pieces, reading.parts, lagging)
       return conclude(reading, judged.verdict, goal.digits, why)
     }
 
@@ -218,10 +249,14 @@ fn conclude(reading: Reading, judged: Verdict, digits: Digits, why: Reason) -> I
   }
 }
 
-// Why the pieces that are lagging haven't settled.
-fn reason(parts: [Totals], lagging: [Int]) -> Reason {
+// Why the pieces that are lagging haven't settled. Of several open tails, it's the lowest.
+fn reason(pieces: [Piece], parts: [Totals], lagging: [Int]) -> Reason {
   for i in lagging {
     obstacle = parts[i].open_tail else continue
+    if pieces[i].source.point_past(obstacle.position) is some(point) {
+      return :open_tail_at(point, obstacle.trouble)
+    }
+
     return :open_tail(sampler.side_of(obstacle.position), obstacle.trouble)
   }
 

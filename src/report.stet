@@ -2,6 +2,7 @@
 import scan { ParseError }
 import ./ball { Ball, Trouble }
 import ./decimal
+import ./interval { BadLimit }
 import ./quadrature { Integral, NoValue, Reason, Status }
 
 // An estimate is shown to its agreed digits only, or to one if it has none.
@@ -31,17 +32,27 @@ fn explanation(reason: Reason) -> Text {
     :still_changing =>
       "the levels still disagree. Split the interval at any kink or spike, or raise --max-level"
     :rounding => "rounding or underflow hides the formula's value"
-    :open_tail(side, :too_large) => "the formula overflows toward the {side} end"
-    :open_tail(side, _) => "the samples don't die away toward the {side} end, so it may diverge"
+    :open_tail(side, trouble) => open_tail("the {side} end", trouble)
+    :open_tail_at(point, trouble) => open_tail("x = {place(point)}", trouble)
     :indistinct_limits => "the limits are too close to tell apart"
+    :indistinct_points => "a point and a limit, or two points, are too close to tell apart"
   }
+}
+
+fn open_tail(end: Str, trouble: Trouble) -> Text {
+  if trouble is :too_large { return "the formula overflows toward {end}" }
+  "the samples don't die away toward {end}, so it may diverge"
 }
 
 pub fn no_value(missing: NoValue) -> Text {
   "the formula {problem(missing.trouble)} near x = {place(missing.x)}"
 }
 
-pub fn bad_limit(trouble: Trouble) -> Text { "a limit {problem(trouble)}" }
+pub fn bad_limit(bad: BadLimit) -> Text {
+  "a {if bad.is_point { "--split point" } else { "limit" }} {problem(bad.trouble)}"
+}
+
+pub fn outside(point: Str) -> Text { "--split {point} is outside the range" }
 
 pub fn bad_syntax(operand: Str, error: ParseError) -> Text {
   "{operand}, character {error.offset + 1}: {error.message}"

@@ -59,6 +59,11 @@ pub fn Sampler.locate(self, position: Position) -> Ball {
   @interval.offset(side_of(position), distance, 2)
 }
 
+// Returns the point that a position's tail runs toward, unless it runs toward a limit.
+pub fn Sampler.point_past(self, position: Position) -> Ball? {
+  @interval.split_at(side_of(position))
+}
+
 // This is the only place where the formula is given an x, and a Point is never an endpoint.
 fn Sampler.weigh(self, take request: Request, point: Point, weight: Ball) -> Outcome {
   proved require point.ends == @interval.ends()

@@ -1,8 +1,8 @@
 part of interval
 
 proof fn order_reverses(
-  from: Formula,
-  to: Formula,
+  from: Place,
+  to: Place,
   precision: Precision,
   most: Precision,
   length: Precision,
@@ -31,7 +31,7 @@ proof fn order_reverses(
   }
 }
 
-proof fn both_ends_swap(from: Formula, to: Formula, least: Precision, most: Precision) {
+proof fn both_ends_swap(from: Place, to: Place, least: Precision, most: Precision) {
   claim if both_ends(from, to, least, most) returns ends {
     both_ends(to, from, least, most) == (ends.1, ends.0)
   }

@@ -1,0 +1,80 @@
+// Splits the range of integration into pieces, at the points that were given.
+import ./float { Precision }
+import ./interval { BadLimit, Interval, Place }
+
+// The point at this index is below both limits, or above both.
+pub data Outside { index: Size }
+
+// Where a point stands, as to the two limits.
+type Standing = inside | at_limit | indistinct | outside | no_value(BadLimit)
+
+// Returns the points that are strictly between the limits, which may be in either order. Returns
+// none if one can't be told from a limit, so long as no point is a mistake.
+pub fn inside(
+  points: [Place],
+  from: Place,
+  to: Place,
+  most: Precision,
+  length: Precision,
+) -> List<Place>? {
+  keep_inside(points, points.map(point => standing(point, from, to, most, length)))
+}
+
+fn keep_inside(points: [Place], standings: [Standing]) -> List<Place>? {
+  var kept = List<Place>()
+  for index, found in standings {
+    match found {
+      :inside => kept.push(points[index])
+      :at_limit | :indistinct => {}
+      :outside => fail Outside { index }
+      :no_value(error) => fail error
+    }
+  }
+
+  if standings.has(:indistinct) { none } else { kept }
+}
+
+fn standing(point: Place, from: Place, to: Place, most: Precision, length: Precision) -> Standing {
+  to_start = interval.between(point, from, most, length) catch first {
+    _ = interval.between(point, to, most, length) catch second {
+      if second.precedes(first) { return :no_value(second) }
+    }
+
+    return :no_value(first)
+  }
+
+  to_stop = interval.between(point, to, most, length) catch error { return :no_value(error) }
+  match (to_start, to_stop) {
+    (:empty, _) | (_, :empty) => :at_limit
+    (:indistinct, _) | (_, :indistinct) => :indistinct
+    (:forward(_), :forward(_)) | (:backward(_), :backward(_)) => :outside
+    else => :inside
+  }
+}
+
+// Cuts a range at points that are inside it, and returns the pieces from the lowest up. Returns
+// none if two points can't be told apart.
+pub fn pieces(
+  range: Interval,
+  take points: List<Place>,
+  most: Precision,
+  length: Precision,
+) -> List<Interval>? {
+  // Points that can't be told apart may be left in any order, but then some piece isn't forward.
+  points.sort_with((a, b) => interval.between(a, b, most, length) is :forward(_))
+
+  (lower, upper) = range.limits()
+  var found = List<Interval>(), start = lower
+  for stop in points + [upper] {
+    match interval.between(start, stop, most, length) {
+      :forward(piece) => {
+        found.push(piece)
+        start = stop
+      }
+      :empty => {}
+      :backward(_) | :indistinct => return none
+    }
+  }
+
+  found
+}
