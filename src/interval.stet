@@ -1,5 +1,5 @@
 // The interval of integration. Its ends are formulas, such as pi/2, and each is worked out again to
-// more words whenever a sample comes nearer to it than its last word.
+// more words whenever a sample comes nearer to it than its last word. An end may also be infinite.
 
 part proofs/interval
 
@@ -12,7 +12,7 @@ import ./trig
 pub type Side = lower | upper
 
 // Where an interval starts or stops: a limit of the integral, or a point at which it's split.
-pub data Place { formula: Formula, is_point: Bool }
+pub type Place = finite(formula: Formula, is_point: Bool) | infinite(Side)
 
 pub type BadLimit { pub readonly trouble: Trouble, pub readonly is_point: Bool }
 
@@ -28,9 +28,10 @@ pub type Interval { lower: End, upper: End, max_length: Precision }
 pub fn Interval.limits(self) -> (Place, Place) { (@lower.place, @upper.place) }
 
 // The values that its ends have been worked out to so far.
-pub spec fn Interval.ends(self) -> (Ball, Ball) { (@lower.value, @upper.value) }
+pub spec fn Interval.ends(self) -> (Ball?, Ball?) { (@lower.value, @upper.value) }
 
-type End { place: Place, value: Ball, precision: Precision }
+// An infinite end has no value.
+type End { place: Place, value: Ball?, precision: Precision }
 
 // An Interval always runs upward, whichever way its limits were given.
 pub type Span =
@@ -43,13 +44,14 @@ pub type Span =
 pub type Point {
   pub readonly x: Ball,
   pub readonly length: Precision,
-  pub readonly ends: ProofOnly<(Ball, Ball)>,
+  pub readonly ends: ProofOnly<(Ball?, Ball?)>,
 }
   claim is_strictly_between(@x, @ends)
 
 // Whether every value that x may have is strictly between any that the ends may have.
-pub spec fn is_strictly_between(x: Ball, ends: (Ball, Ball)) -> Bool {
-  ends.0.high() < x.low() and x.high() < ends.1.low()
+pub spec fn is_strictly_between(x: Ball, ends: (Ball?, Ball?)) -> Bool {
+  (if ends.0 is some(lower) { lower.high() < x.low() } else { true })
+    and (if ends.1 is some(upper) { x.high() < upper.low() } else { true })
 }
 
 // Limits are compared at up to `max_precision` words. A point may lie up to `max_length` words
@@ -71,8 +73,11 @@ fn order(from: Place, to: Place, precision: Precision, most: Precision, length: 
 
 // Each test here treats the two ends alike, so rounding can't favor either order.
 fn compare(start: End, stop: End, max_length: Precision) -> Span {
-  if start.place.formula == stop.place.formula { return :empty }
-  if start.value == stop.value and start.value.radius.is_zero() { return :empty }
+  if start.place.is_written_as(stop.place) { return :empty }
+  if start.value == stop.value and start.value is some(value) and value.radius.is_zero() {
+    return :empty
+  }
+
   if start.is_below(stop, max_length) {
     return :forward(Interval { lower: start, upper: stop, max_length })
   }
@@ -84,10 +89,22 @@ fn compare(start: End, stop: End, max_length: Precision) -> Span {
   :indistinct
 }
 
-fn End.is_below(self, other: End, precision: Precision) -> Bool {
-  claim if result { @value.high() < other.value.low() }
+fn Place.is_written_as(self, other: Place) -> Bool {
+  if self is :finite(mine, _) and other is :finite(theirs, _) { return mine == theirs }
+  self == other
+}
 
-  other.value.subtract(@value, precision).is_positive()
+fn End.is_below(self, other: End, precision: Precision) -> Bool {
+  claim if result and @value is some(mine) and other.value is some(theirs) {
+    mine.high() < theirs.low()
+  }
+
+  match (@value, other.value) {
+    (some(mine), some(theirs)) => theirs.subtract(mine, precision).is_positive()
+    (none, some(_)) => @place is :infinite(:lower)
+    (some(_), none) => other.place is :infinite(:upper)
+    (none, none) => @place is :infinite(:lower) and other.place is :infinite(:upper)
+  }
 }
 
 // If neither limit has a value, the trouble that's reported doesn't depend on their order.
@@ -107,7 +124,7 @@ fn both_ends(from: Place, to: Place, least: Precision, most: Precision) -> (End,
 fn End.new(place: Place, least: Precision, most: Precision) -> End {
   claim if succeeds { result.place == place }
 
-  Place { formula, is_point } = place
+  :finite(formula, is_point) = place else return End { place, value: none, precision: least }
   var precision = least
   loop {
     unused_x = ball.from_int(0)
@@ -123,30 +140,45 @@ fn End.new(place: Place, least: Precision, most: Precision) -> End {
   }
 }
 
-pub fn Interval.width(self) -> Ball { @upper.value.subtract(@lower.value, @max_length) }
+// Returns none if an end is infinite.
+pub fn Interval.width(self) -> Ball? { (try @upper.value).subtract(try @lower.value, @max_length) }
+
+pub fn Interval.is_infinite(self, side: Side) -> Bool { @end(side).value is none }
 
 // Returns the value of one end, if that's a point and not a limit.
 pub fn Interval.split_at(self, side: Side) -> Ball? {
-  end = if side is :lower { @lower } else { @upper }
-  if end.place.is_point { end.value } else { none }
+  if @end(side).place is :finite(_, true) { @end(side).value } else { none }
 }
 
-// Works an end out until it's good to within `error`, or as long as it may get.
+fn Interval.end(self, side: Side) -> read End {
+  if side is :lower { @lower } else { @upper }
+}
+
+// The end that the distances on one side are measured from. It's that side's own, if that's finite.
+fn Interval.origin(self, side: Side) -> Side {
+  if @is_infinite(:upper) { :lower } else if @is_infinite(:lower) { :upper } else { side }
+}
+
+fn Interval.origin_value(self, side: Side) -> read Ball {
+  @end(@origin(side)).value else panic("the whole line is split before it's sampled")
+}
+
+// Works a side's origin out until it's good to within `error`, or as long as it may get.
 pub fn Interval.sharpen(edit self, side: Side, error: Bound) {
-  most = @max_length
-  edit end = if side is :lower { @lower } else { @upper }
-  while error.is_below(end.value.radius) and end.precision < most {
+  (most, origin) = (@max_length, @origin(side))
+  edit end = if origin is :lower { @lower } else { @upper }
+  while end.value is some(value) and error.is_below(value.radius) and end.precision < most {
     end = End.new(end.place, min(2 * end.precision, most), most)
   }
 }
 
-// Returns the point at a distance from one end. It's long enough to hold the end and all of the
-// distance's own words, so subtracting the end gives the distance back. Returns none if that would
-// be too long, or if the point can't be told from an endpoint.
+// Returns the point at a distance from a side's origin. It's long enough to hold that end and all
+// of the distance's own words, so subtracting the end gives the distance back. Returns none if that
+// would be too long, or if the point can't be told from an endpoint.
 pub fn Interval.point(self, side: Side, distance: Ball, precision: Precision) -> Point? {
   claim if result is some(point) { point.ends == @ends() }
 
-  end = if side is :lower { @lower.value } else { @upper.value }
+  end = @origin_value(side)
   gap = end.greatest_size().top_bit() - distance.greatest_size().top_bit()
   length = if end.is_zero() { precision } else { precision + max(gap.ceil_div(64), 0) }
   if length > @max_length { return none }
@@ -156,19 +188,20 @@ pub fn Interval.point(self, side: Side, distance: Ball, precision: Precision) ->
   Point { x, length, ends: proof_only(@ends()) }
 }
 
-// Moves inward from one end.
+// Moves inward from a side's origin.
 pub fn Interval.offset(self, side: Side, distance: Ball, precision: Precision) -> Ball {
-  match side {
-    :lower => @lower.value.add(distance, precision)
-    :upper => @upper.value.subtract(distance, precision)
+  match @origin(side) {
+    :lower => @origin_value(side).add(distance, precision)
+    :upper => @origin_value(side).subtract(distance, precision)
   }
 }
 
 fn Interval.surrounds(self, x: Ball, precision: Precision) -> Bool {
   claim if result { is_strictly_between(x, @ends()) }
 
-  x.subtract(@lower.value, precision).is_positive()
-    and @upper.value.subtract(x, precision).is_positive()
+  if @lower.value is some(lower) and not x.subtract(lower, precision).is_positive() { return false }
+  if @upper.value is some(upper) and not upper.subtract(x, precision).is_positive() { return false }
+  true
 }
 
 pub spec fn Span.reversed(self) -> Span {

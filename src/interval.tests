@@ -34,8 +34,7 @@ test "a point near either end gives its distance back" {
     expect range.point(side, distance, 2) is none
     range.sharpen(side, distance.greatest_size().shifted(-128))
     point = range.point(side, distance, 2) else panic("the end is sharp enough now")
-    end = if side is :lower { range.lower.value } else { range.upper.value }
-    back = point.x.subtract(end, point.length).abs()
+    back = point.x.subtract(range.origin_value(side), point.length).abs()
     expect overlap(back, distance) and is_tight(back, 2)
   }
 }
@@ -52,4 +51,21 @@ test "only an end that isn't 0 limits how near a point can be" {
   distance = exactly(1.0).shifted(-1_000_000)
   expect interval("0", "1").point(:lower, distance, 2)?.x == distance
   expect interval("0", "1").point(:upper, distance, 2) is none
+}
+
+test "infinite limits are in order too" {
+  expect span("-inf", each("-1e99999", "inf", "+inf")) is :forward(_)
+  expect span("inf", each("1e99999", "-inf")) is :backward(_)
+  expect span("inf", "+inf") is :empty and span("-inf", "-inf") is :empty
+  expect span("inf", "1/0") fails BadLimit { trouble: :undefined, is_point: false }
+}
+
+test "both sides of an infinite range are measured from its finite end, and never reach it" {
+  side = each(Side.all)
+  expect interval("3", "inf").point(side, exactly(8.0), 2)?.x == exactly(11.0)
+  expect interval("-inf", "3").point(side, exactly(8.0), 2)?.x == exactly(-5.0)
+  for range in [interval("3", "inf"), interval("-inf", "3")] {
+    for distance in [0.0, -0.5] { expect range.point(side, exactly(distance), 2) is none }
+    expect range.point(side, exactly(1.0).shifted(ball.max_exponent), 2) is none
+  }
 }

@@ -17,7 +17,7 @@ claim never uses formula.Formula.evaluate except [interval.End.new, sampler.Samp
 // Integrates a formula in x by tanh-sinh quadrature, as in: integrate '1/sqrt(1-x^2)' -1 1
 // A formula has numbers, pi, e, + - * / ^, parentheses, and the functions abs sqrt cbrt exp expm1
 // log ln log1p sin cos tan asin acos atan sinh cosh tanh. A limit or a point is a formula
-// without x.
+// without x. A limit may also be inf or -inf, as in: integrate 'exp(-x^2)' -inf inf
 data Options {
   formula: cli.AnyText,      // what to integrate
   from: cli.AnyText,         // where to start

@@ -19,7 +19,10 @@ test "an integral is printed with the digits that its levels agree on" with scen
 
 // These lead to every status and every exit code that a pair of limits can.
 const formulas: List<Text> = ["exp(x)", "x", "1/x", "log(x)", "abs(x-0.3)", "exp(1/(x-1))"]
-const limits: List<Text> = ["-1", "0", "1", "0.1", "1/10", "pi/2", "1/0", "exp(1e20)"]
+
+const limits: List<Text> = [
+  "-1", "0", "1", "0.1", "1/10", "pi/2", "1/0", "exp(1e20)", "inf", "-inf",
+]
 
 test "reversing the limits changes nothing that's printed but the sign" with scenarios {
   set_time_limit(120s)
@@ -151,6 +154,39 @@ test "the formula may be singular at a point, and the digits are the total's" wi
   })
 }
 
+test "a limit may be infinite" with scenarios {
+  root_pi = "1.7724538509055160272981674833411451827975494561224"
+  (arguments, estimate) = each(
+    ("'exp(-x^2)' -inf inf", root_pi),
+    ("'exp(-(x-1000)^2)' -inf +inf --split 1000", root_pi),
+    ("'x/sinh(x)' -inf inf", "4.9348022005446793094172454999380755676568497036204"),
+    ("'(1+x)^-1.01' 0 inf", "100." + "0".repeat(47)),
+    ("1/0 inf inf", "0"),
+  )
+
+  with_tool(() => {
+    result = run_command(arguments)
+    expect result.exit_code == 0
+    expect result.stdout.starts_with("estimate: {estimate}\ndigits:   50\nstatus:   resolved\n")
+  })
+}
+
+test "an odd formula on the whole line is only zero if each half converges" with scenarios {
+  with_tool(() => {
+    zero = run_command("'x*exp(-x^2)' -inf inf")
+    expect zero.exit_code == 0
+    expect zero.stdout.lines()[..3]
+      == ["estimate: 0", "digits:   0", "status:   resolved as zero, to within 1e-119"]
+
+    divergent = run_command("'x/(1+x^2)' inf -inf")
+    expect divergent.exit_code == 1
+    expect divergent.stdout.lines()[1..3] == [
+      "digits:   0",
+      "status:   unresolved: the samples don't die away toward the lower end, so it may diverge",
+    ]
+  })
+}
+
 test "poles in two pieces don't cancel" with scenarios {
   set_time_limit(120s)
   with_tool(() => {
@@ -172,6 +208,7 @@ test "an unresolved total says which point is to blame" with scenarios {
       "'1/x/(x+1)' -1 1 --split 0",
       "the samples don't die away toward the lower end, so it may diverge",
     ),
+    ("'exp(-x^2)/x' -inf inf", "the samples don't die away toward x = 0, so it may diverge"),
     ("x 0 0.1 --split 1/10", "a point and a limit, or two points, are too close to tell apart"),
   )
 
@@ -186,6 +223,9 @@ test "each kind of mistake in a point" with scenarios {
   with_tool(() => {
     expect run_command("x 0 2 --split 1 --split -pi/2")
       == refused(2, "--split -pi/2 is outside the range")
+    expect run_command("--split 1 --split -pi/2 'exp(-x)' 0 inf")
+      == refused(2, "--split -pi/2 is outside the range")
+    expect run_command("x inf inf --split 0") == refused(2, "--split 0 is outside the range")
     expect run_command("x 0 1 --split 1/0") == refused(2, "a --split point has no real value")
     expect run_command("x 0 1 --split 2*x")
       == refused(2, "--split 2*x, character 3: a point can't depend on x")
@@ -199,7 +239,7 @@ test "each kind of error" with scenarios {
     expect run_command("'x +' 0 1")
       == refused(2, "FORMULA, character 4: expected a number, a name or (")
     expect run_command("x x 1") == refused(2, "FROM, character 1: a limit can't depend on x")
-    expect run_command("x 0 inf") == refused(2, "TO, character 1: unknown name inf")
+    expect run_command("x 0 2*inf") == refused(2, "TO, character 3: unknown name inf")
     expect run_command("x 0 1/0") == refused(2, "a limit has no real value")
     expect run_command("x 0 1 -d 0") == refused(2, "--digits must be 1 to 1000000 (see --help)")
     expect run_command("'sin(x)/x' -1 1") == refused(3, "the formula has no real value near x = 0")

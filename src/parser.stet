@@ -21,9 +21,16 @@ type Parser { input: Scanner, role: Role, steps: List<Step> = [] }
 
 pub fn parse_formula(text: Str) -> Formula { parse(text, :integrand) }
 
-// A limit or a point is a formula without x.
-pub fn parse_limit(text: Str) -> Place { Place { formula: parse(text, :limit), is_point: false } }
-pub fn parse_point(text: Str) -> Place { Place { formula: parse(text, :point), is_point: true } }
+// A limit is a formula without x, or is infinite.
+pub fn parse_limit(text: Str) -> Place {
+  match text.trim() {
+    "inf" | "+inf" => :infinite(:upper)
+    "-inf" => :infinite(:lower)
+    else => :finite(parse(text, :limit), is_point: false)
+  }
+}
+
+pub fn parse_point(text: Str) -> Place { :finite(parse(text, :point), is_point: true) }
 
 fn parse(text: Str, role: Role) -> Formula fails ParseError {
   var parser = Parser { input: scan.new(text), role }

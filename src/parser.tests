@@ -21,6 +21,17 @@ test "a limit can't use x" {
   expect parse_limit("1 + x") fails ParseError { message: "a limit can't depend on x", .. }
 }
 
+test "inf is only a limit by itself" {
+  expect parse_limit(each("inf", "+inf", " inf ")) == :infinite(:upper)
+  expect parse_limit("-inf") == :infinite(:lower)
+  expect parse_limit(each("2*inf", "(inf)", "--inf", "inf + 1")) fails ParseError {
+    message: "unknown name inf",
+    ..,
+  }
+
+  expect complaint("x/inf") == "3: unknown name inf"
+}
+
 test "nesting that would overflow the stack is refused" {
   expect complaint("(".repeat(100_000)).ends_with("this is nested too deeply")
   expect complaint("(".repeat(500) + "x" + ")".repeat(500)) == "none"

@@ -3,6 +3,8 @@
 // The rule puts x = lower + width / (1 + e^(-pi sinh t)), and integrates over all t. That's
 // tanh(pi/2 sinh t), scaled to the interval. Working x out in that form would round it to an
 // endpoint, so a node holds the distance from the nearer end instead.
+//
+// If one end is infinite, x is e^(pi sinh t) from the other, and every node holds that distance.
 import parallel
 import ./ball { Ball }
 import ./elementary { exp }
@@ -55,7 +57,8 @@ pub fn Sampler.measure(edit self, take requests: List<Request>) -> List<Outcome>
 
 // Returns roughly where a position is, for a message. It doesn't evaluate the formula.
 pub fn Sampler.locate(self, position: Position) -> Ball {
-  distance = node(position.abs(), @interval.width(), @known_pi, 2).distance
+  near = node(position.abs(), @interval.width(), @known_pi, 2)
+  distance = if @is_far(position) { near.inverted(2).distance } else { near.distance }
   @interval.offset(side_of(position), distance, 2)
 }
 
@@ -91,7 +94,8 @@ fn Sampler.nodes_for(edit self, requests: [Request]) -> List<Node> {
   precision = requests.map(request => request.precision).max() else return []
   @lengthen_pi(precision)
   for side in Side.all {
-    @interval.sharpen(side, @interval.width().least_size().shifted(-64 * precision))
+    width = @interval.width() else continue
+    @interval.sharpen(side, width.least_size().shifted(-64 * precision))
   }
 
   var keys = Map<(Position, Precision), Size>()
@@ -102,7 +106,15 @@ fn Sampler.nodes_for(edit self, requests: [Request]) -> List<Node> {
 
   width = @interval.width()
   distinct = parallel.map(keys.keys(), key => node(key.0, width, @known_pi, key.1))
-  slots.map(slot => distinct[slot])
+  parallel.filled_by(requests.size, i => {
+    near = distinct[slots[i]]
+    if @is_far(requests[i].position) { near.inverted(requests[i].precision) } else { near }
+  })
+}
+
+// Whether a position is past the middle, toward an infinite end.
+fn Sampler.is_far(self, position: Position) -> Bool {
+  position != 0 and @interval.is_infinite(side_of(position))
 }
 
 fn Sampler.lengthen_pi(edit self, precision: Precision) {
@@ -118,8 +130,8 @@ pub fn side_of(position: Position) -> Side {
 }
 
 // With q = e^(-pi sinh t), the distance is width q / (1 + q), and the weight is that distance
-// times pi cosh(t) / (1 + q).
-fn node(position: Position, width: Ball, known_pi: Ball, precision: Precision) -> Node {
+// times pi cosh(t) / (1 + q). In an infinite range, which has no width, they're q and q pi cosh(t).
+fn node(position: Position, width: Ball?, known_pi: Ball, precision: Precision) -> Node {
   one = ball.from_int(1)
   {
     growth = exp(ball.from_int(position).shifted(-ledger.finest_level), precision)
@@ -127,10 +139,18 @@ fn node(position: Position, width: Ball, known_pi: Ball, precision: Precision) -
     pi_sinh = growth.subtract(decay, precision).multiply(known_pi, precision).shifted(-1)
     pi_cosh = growth.add(decay, precision).multiply(known_pi, precision).shifted(-1)
     q = exp(pi_sinh.negated(), precision)
+    span = width else return Node { distance: q, weight: q.multiply(pi_cosh, precision) }
     share = one.divide(one.add(q, precision), precision)
-    distance = width.multiply(q, precision).multiply(share, precision)
+    distance = span.multiply(q, precision).multiply(share, precision)
     Node { distance, weight: distance.multiply(pi_cosh, precision).multiply(share, precision) }
   } catch _ {
     panic("a tail ends where q underflows, long before e^t could overflow")
   }
+}
+
+// Returns the mirror image of a node in an infinite range, whose distance is 1/q. If q has
+// underflowed, it's left as it is, so that it has no point on either side.
+fn Node.inverted(self, precision: Precision) -> Node {
+  distance = ball.from_int(1).divide(@distance, precision) catch _ { return self }
+  Node { distance, weight: @weight.multiply(distance, precision).multiply(distance, precision) }
 }

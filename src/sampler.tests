@@ -23,6 +23,16 @@ test "terms match the textbook rule" {
   ]
 }
 
+// The distances are e^(pi sinh t), and the terms are from mpmath.
+test "terms match the rule for an infinite range" {
+  expected: List<Text> = [
+    "0.0145511347742264624734789999189", "0.116355283466288638461579384566",
+    "0.00260214017287129402533197557730",
+  ]
+  expect terms("1/x^3", "2", "inf", [-1, 0, 1]) == expected
+  expect terms("-1/x^3", "-inf", "-2", [1, 0, -1]) == expected
+}
+
 test "a sample 1e-748 from an end keeps its precision" {
   expect terms("(1 - x^2)^-0.9", "-1", "1", [-7, 7])
     == ["1.52898178817044498424199197650e-72", "1.52898178817044498424199197650e-72"]
@@ -33,6 +43,7 @@ test "a sample that can't be taken says why" {
   expect terms("1/x", "-1", "1", [0]) == ["undefined"]
   expect terms("exp(1/x)", "0", "1", [-4]) == ["too_large"]
   expect terms("1", "0", "1", [-28, 9]) == ["unclear", "unclear"]
+  expect terms("1", "0", "inf", [-28, 28]) == ["unclear", "unclear"]
 }
 
 // Each formula shoots upward at an end that no float holds exactly.
@@ -40,6 +51,8 @@ table Case    | formula: Str                 | from: Str | to: Str {
   tenths      | "((x - 0.1)*(0.3 - x))^-0.5" | "0.1"     | "0.3"
   right_angle | "sqrt(tan(x))"               | "1/3"     | "pi/2"
   narrow      | "1/sqrt(x - pi)"             | "pi"      | "pi + 1e-30"
+  above       | "1/sqrt(x - pi)"             | "pi"      | "inf"
+  below       | "1/sqrt(0.1 - x)"            | "-inf"    | "0.1"
   constant    | "1"                          | "0"       | "1"
 }
 

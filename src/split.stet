@@ -1,5 +1,6 @@
 // Splits the range of integration into pieces, at the points that were given.
 import ./float { Precision }
+import ./formula { Formula }
 import ./interval { BadLimit, Interval, Place }
 
 // The point at this index is below both limits, or above both.
@@ -53,17 +54,21 @@ fn standing(point: Place, from: Place, to: Place, most: Precision, length: Preci
 }
 
 // Cuts a range at points that are inside it, and returns the pieces from the lowest up. Returns
-// none if two points can't be told apart.
+// none if two points can't be told apart. With no points, the whole line is cut at 0.
 pub fn pieces(
   range: Interval,
   take points: List<Place>,
   most: Precision,
   length: Precision,
 ) -> List<Interval>? {
+  (lower, upper) = range.limits()
+  if points.is_empty() and lower is :infinite(_) and upper is :infinite(_) {
+    points.push(:finite(Formula { steps: [:number(float.zero(), 0)] }, is_point: true))
+  }
+
   // Points that can't be told apart may be left in any order, but then some piece isn't forward.
   points.sort_with((a, b) => interval.between(a, b, most, length) is :forward(_))
 
-  (lower, upper) = range.limits()
   var found = List<Interval>(), start = lower
   for stop in points + [upper] {
     match interval.between(start, stop, most, length) {
