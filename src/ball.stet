@@ -16,8 +16,9 @@ pub spec fn Ball.covers(self, low: Int, high: Int) -> Bool { @low() <= low and h
 // Why an operation has no result.
 pub type Trouble =
   | undefined  // It has none at any precision, as with 1/0.
-  | unclear    // The ball is too wide to tell, so more precision may help.
+  | unclear  // The ball is too wide to tell, so more precision may help.
   | too_large  // It's 2^max_exponent or more.
+  | hidden  // A part of the formula overflowed or underflowed. Only infinite tails tell this apart.
 
 // This leaves room to add and multiply exponents in an Int between calls of `in_range`.
 pub const max_exponent = 1 << 40

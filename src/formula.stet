@@ -1,5 +1,6 @@
 // A formula in x, and its value as a ball.
 import ./ball { Ball, Trouble }
+import ./blur { Blurs }
 import ./decimal
 import ./elementary
 import ./float { Float, Precision }
@@ -45,28 +46,59 @@ pub data Precisions { arithmetic: Precision, functions: Precision }
 
 pub fn Formula.uses_pi(self) -> Bool { @steps.any(step => step is :pi | :call(:sin | :cos | :tan)) }
 
-// If the formula uses pi, `known_pi` should be as long as its arithmetic.
-pub fn Formula.evaluate(self, x: Ball, known_pi: Ball, precisions: Precisions) -> Ball {
-  var stack = List<Value>()
+// If the formula uses pi, `known_pi` should be as long as its arithmetic. If x `is_far`, out in an
+// infinite tail, a value that overflow or underflow in a part leaves unknown fails as hidden.
+pub fn Formula.evaluate(
+  self,
+  x: Ball,
+  known_pi: Ball,
+  precisions: Precisions,
+  is_far: Bool = false,
+) -> Ball {
+  var stack = List<Value>(), blurs = Blurs()
   for step in @steps {
-    value = match step {
-      :number(digits, power) =>
-        huge.in_range(decimal.scaled(ball.exact(digits), power, precisions.arithmetic))
-      :x => Value.finite(x)
-      :pi => Value.finite(known_pi.rounded(precisions.arithmetic))
-      :negate => pop(edit stack).negated()
-      :call(function) => call(function, pop(edit stack), known_pi, precisions.functions)
-      :combine(operator) => {
-        right = pop(edit stack)
-        combine(operator, pop(edit stack), right, precisions)
-      }
+    value = if is_far {
+      blurs.follow(edit stack, step.operand_count(), (edit operands) => {
+        run(step, edit operands, x, known_pi, precisions)
+      })
+    } else {
+      run(step, edit stack, x, known_pi, precisions)
     }
 
     stack.push(value)
   }
 
   :finite(value) = pop(edit stack) else fail Trouble.too_large
+  if is_far and blurs.hide(value) { fail Trouble.hidden }
   value
+}
+
+// Takes a step's operands off the stack, and returns its value.
+fn run(
+  step: Step,
+  edit stack: List<Value>,
+  x: Ball,
+  known_pi: Ball,
+  precisions: Precisions,
+) -> Value {
+  match step {
+    :number(digits, power) =>
+      huge.in_range(decimal.scaled(ball.exact(digits), power, precisions.arithmetic))
+    :x => Value.finite(x)
+    :pi => Value.finite(known_pi.rounded(precisions.arithmetic))
+    :negate => pop(edit stack).negated()
+    :call(function) => call(function, pop(edit stack), known_pi, precisions.functions)
+    :combine(operator) => {
+      right = pop(edit stack)
+      combine(operator, pop(edit stack), right, precisions)
+    }
+  }
+}
+
+table Step.operand_count(self) -> Size {
+  :number(_, _) or :x or :pi => 0
+  :negate or :call(_)        => 1
+  :combine(_)                => 2
 }
 
 fn pop(edit stack: List<Value>) -> Value {

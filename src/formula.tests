@@ -81,3 +81,37 @@ test past_overflow {
   "1 / (H * exp(-7e11))"         => "too_large"
   "log(H)"                       => "too_large"
 }
+
+// What's known of a formula far out in an infinite tail, at two words of precision.
+fn far_out(text: Str, x: F64) -> Text {
+  precisions = Precisions { arithmetic: 2, functions: 2 }
+  value = parse_formula(text)
+      .evaluate(exactly(x), trig.pi(2), precisions, is_far: true) catch ball.Trouble(trouble) {
+    return trouble.name
+  }
+
+  if not value.may_be_zero() { return "known" }
+  if value.radius.top_bit() < -1_000_000 { "vanishing" } else { "rounded" }
+}
+
+// From about 7.6e11 on, exp(x) overflows and exp(-x) underflows.
+test far_out {
+  "exp(x)/(exp(x) - 1)^2", 3e11               => "known"
+  "exp(x)/(exp(x) - 1)^2", 5e11               => "hidden"
+  "exp(x)/(exp(x) - 1)^2", 1e12               => "hidden"
+  "1/x + exp(x)/(exp(x) - 1)^2", 5e11         => "hidden"
+  "1 - tanh(x) + exp(x)/(exp(x) - 1)^2", 5e11 => "hidden"
+  "exp(-x)*log(exp(-x))", 1e12                => "hidden"
+  "exp(-x)*exp(x/3)*exp(x/3)*exp(x/4)", 2e12  => "hidden"
+  "1/sqrt(cosh(x))", 1e12                     => "hidden"
+  "exp(-x)", 1e40                             => "vanishing"
+  "x/sinh(x)", 1e40                           => "vanishing"
+  "exp(-x)^0.1", 1e40                         => "vanishing"
+  "1/x + exp(-x)", 1e40                       => "known"
+  "exp(-x) + exp(x - 1e13)", 1e40             => "too_large"
+  "exp(-x)^1e-9 + exp(x - 1e13)", 1e40        => "too_large"
+  "exp(-x) + sqrt(x^2 + 1) - x", 1e80         => "rounded"
+  "exp(-x) + (sqrt(x^2 + 1) - x)", 1e80       => "rounded"
+  "exp(-x)/(sqrt(x^2 + 1) - x)", 1e80         => "unclear"
+  "exp(-x)*sqrt(1e20 - x)", 1e40              => "undefined"
+}

@@ -62,6 +62,7 @@ table problem(trouble: Trouble) -> Str {
   :undefined => "has no real value"
   :unclear   => "is singular or lost in rounding"
   :too_large => "overflows"
+  :hidden    => "is hidden by overflow or underflow"
 }
 
 fn place(x: Ball) -> Text {
