@@ -171,6 +171,39 @@ test "a limit may be infinite" with scenarios {
   })
 }
 
+test "an infinite tail ends where a part overflows or underflows, if it has died away"
+    with scenarios {
+  (formula, estimate) = each(
+    ("x^4*exp(x)/(exp(x)-1)^2", "25.975757609067316596384088716988029666594022846049"),
+    ("exp(-2*cosh(x))*cosh(x)", "0.13986588181652242728459880703541102388723458484152"),
+    ("exp(-x)*log(exp(-x))", "-1." + "0".repeat(49)),
+  )
+
+  with_tool(() => {
+    result = run_command("'{formula}' 0 inf")
+    expect result.exit_code == 0
+    expect result.stdout.starts_with("estimate: {estimate}\ndigits:   50\nstatus:   resolved\n")
+  })
+}
+
+test "an infinite tail is open if the formula overflows, or is hidden too soon" with scenarios {
+  not_dying = "the samples don't die away toward the upper end, so it may diverge"
+  (formula, reason) = each(
+    ("exp(-x)+exp(x-1e13)", "the formula overflows toward the upper end"),
+    ("exp(x)", "the formula overflows toward the upper end"),
+    ("exp(-x)+1e-200*exp(x)/exp(x)", not_dying),
+    (
+      "exp(x)/(1+exp(x))/(1+x^2)",
+      "overflow or underflow hides the formula toward the upper end, where it still matters",
+    ),
+  )
+
+  with_tool(() => {
+    result = run_command("'{formula}' 0 inf")
+    expect result.exit_code == 1 and result.stdout.lines()[2] == "status:   unresolved: {reason}"
+  })
+}
+
 test "an odd formula on the whole line is only zero if each half converges" with scenarios {
   with_tool(() => {
     zero = run_command("'x*exp(-x^2)' -inf inf")

@@ -226,7 +226,12 @@ fn Piece.no_value(self, obstacle: Obstacle) -> NoValue {
 }
 
 // Whether what's left is something that more levels can't mend.
-fn is_stuck(totals: Totals) -> Bool { totals.open_tail is not none or totals.is_drowned }
+fn is_stuck(totals: Totals) -> Bool {
+  obstacle = totals.open_tail else return totals.is_drowned
+
+  // A falling tail that's hidden may yet stop mattering, once there's an estimate to go by.
+  obstacle.trouble is not :hidden or totals.evidence.last_change.is_below(totals.evidence.noise)
+}
 
 fn conclude(reading: Reading, judged: Verdict, digits: Digits, why: Reason) -> Integral {
   claim (result.status is :resolved) == (judged is :settled)

@@ -40,8 +40,11 @@ fn explanation(reason: Reason) -> Text {
 }
 
 fn open_tail(end: Str, trouble: Trouble) -> Text {
-  if trouble is :too_large { return "the formula overflows toward {end}" }
-  "the samples don't die away toward {end}, so it may diverge"
+  match trouble {
+    :too_large => "the formula overflows toward {end}"
+    :hidden => "overflow or underflow hides the formula toward {end}, where it still matters"
+    :unclear | :undefined => "the samples don't die away toward {end}, so it may diverge"
+  }
 }
 
 pub fn no_value(missing: NoValue) -> Text {

@@ -70,17 +70,19 @@ pub fn Sampler.point_past(self, position: Position) -> Ball? {
 // This is the only place where the formula is given an x, and a Point is never an endpoint.
 fn Sampler.weigh(self, take request: Request, point: Point, weight: Ball) -> Outcome {
   proved require point.ends == @interval.ends()
-  claim before Formula.evaluate(formula, x, _, _) {
+  claim before Formula.evaluate(formula, x, _, _, _) {
     formula == @formula and interval.is_strictly_between(x, @interval.ends())
   }
 
   // A request pays for one evaluation, at its own precision.
   claim Formula.evaluate.calls.size <= 1
-  claim before Formula.evaluate(_, _, _, precisions) { precisions.functions == request.precision }
+  claim before Formula.evaluate(_, _, _, precisions, _) {
+    precisions.functions == request.precision
+  }
 
   precision = request.precision
   precisions = Precisions { arithmetic: point.length, functions: precision }
-  term = (@formula.evaluate(point.x, @known_pi, precisions)
+  term = (@formula.evaluate(point.x, @known_pi, precisions, @is_far(request.position))
       .multiply(weight, precision)
       .in_range()) catch trouble {
     return :failed(trouble)

@@ -116,7 +116,7 @@ pub fn Survey.totals(self, book: Ledger) -> Totals {
   estimate = whole.shifted(-@level)
   last_gap = newest.subtract(earlier, precision).greatest_size()
   earlier_gap = newer.subtract(oldest, precision).greatest_size()
-  open_tail = @obstacle_at(book, first * @spacing()) else @obstacle_at(book, last * @spacing())
+  open_tail = @open_tail_at(book, first) else @open_tail_at(book, last)
   (last_odd_change, earlier_odd_change) = @odd_changes(book, first, last)
   evidence = Evidence {
     least: estimate.least_size(),
@@ -209,7 +209,8 @@ fn Survey.reach(self, book: Ledger, direction: Int) -> Int {
     is_past_terms = steps > last_that_matters
     is_far_enough = position.abs() >= @least_reach
     if @obstacle_at(book, position) is some(obstacle) {
-      if not (is_past_terms or is_far_enough) or obstacle.trouble is :undefined { fail obstacle }
+      is_in_tail = is_past_terms or is_far_enough or obstacle.trouble is :hidden
+      if not is_in_tail or obstacle.trouble is :undefined { fail obstacle }
       return steps
     }
 
@@ -218,6 +219,29 @@ fn Survey.reach(self, book: Ledger, direction: Int) -> Int {
     if may_end and is_past_terms and is_far_enough { return steps }
     steps += 1
   }
+}
+
+// Returns what leaves a tail open at its end. A sample that's hidden closes it instead, if the
+// terms have died away by then, and no sample that was taken further out says otherwise.
+fn Survey.open_tail_at(self, book: Ledger, end: Int) -> Obstacle? {
+  obstacle = try @obstacle_at(book, end * @spacing())
+  if obstacle.trouble is not :hidden { return obstacle }
+
+  direction = end.sign()
+  not_dying = Obstacle { ..obstacle, trouble: :unclear }
+  for steps in end.abs() + 1..book.farthest(direction) / @spacing() + 1 {
+    position = direction * steps * @spacing()
+    if @obstacle_at(book, position) is some(further)
+        and further.trouble is :too_large | :undefined {
+      return further
+    }
+
+    if @matters(book, position) { return not_dying }
+  }
+
+  last = (end - direction) * @spacing()
+  if last.abs() < tail_step or fails_to_fall(book, last) { return not_dying }
+  if @tolerance.is_below(@leftover(book, end)) { obstacle } else { none }
 }
 
 // A small term matters too if the tail isn't dying away there, since any amount may lie beyond it.

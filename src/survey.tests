@@ -143,3 +143,36 @@ test "an obstacle at either end leaves a tail open" {
   expect survey(3).totals(book_of(outcomes)).evidence.has_open_tail
   expect survey(3).totals(book_of(outcomes.reversed())).evidence.has_open_tail
 }
+
+const hidden = ledger.Outcome.failed(:hidden)
+
+// Returns what leaves a tail open, on either side, if it goes on from the middle with these.
+fn trouble_of_tail(tail: [ledger.Outcome]) -> Trouble? {
+  outcomes = List.filled(tail.size, term(0)) + [term(1)] + tail
+  book = book_of(if each(false, true) { outcomes.reversed() } else { outcomes })
+  totals = Survey { ..survey(3), least_reach: tail.size * eighth }.totals(book)
+  expect totals.evidence.has_open_tail == (totals.open_tail is not none)
+  totals.open_tail?.trouble
+}
+
+test "a hidden sample ends a tail whose terms are falling and too small to matter" {
+  expect trouble_of_tail([faint(100), faint(87), hidden, hidden, faint(1)]) is none
+}
+
+test "a hidden sample leaves a tail open if its terms aren't falling, or still matter" {
+  (tail, trouble): (List<ledger.Outcome>, Trouble) =
+    each(([faint(100), faint(88), hidden], :unclear), ([term(9), term(1), hidden], :hidden))
+
+  expect trouble_of_tail(tail) == trouble
+}
+
+test "a hidden sample leaves a tail open if a sample beyond it matters, or overflows" {
+  (beyond, trouble) =
+    each((term(1), Trouble.unclear), (ledger.Outcome.failed(:too_large), Trouble.too_large))
+
+  expect trouble_of_tail([faint(9), faint(1), hidden, hidden, beyond, hidden]) == trouble
+}
+
+test "only a hidden sample can end a tail early" {
+  expect trouble_of_tail([faint(9), faint(1), :failed(:too_large)]) == :too_large
+}
