@@ -263,7 +263,7 @@ test "each kind of mistake in a point" with scenarios {
     expect run_command("x 0 1 --split 2*x")
       == refused(2, "--split 2*x, character 3: a point can't depend on x")
     expect run_command("x 0 1 --split -inf")
-      == refused(2, "--split -inf, character 2: unknown name inf")
+      == refused(2, "--split -inf, character 2: a point can't be infinite")
   })
 }
 

@@ -94,6 +94,7 @@ fn Parser.atom(edit self) {
     "" => fail @input.error("expected a number, a name or (")
     "x" if @role is :integrand => @steps.push(:x)
     "x" => fail @input.error_at(start, "a {@role.name} can't depend on x")
+    "inf" if @role is :point => fail @input.error_at(start, "a point can't be infinite")
     "pi" => @steps.push(:pi)
     "e" => @steps.append(steps_for_e())
     else => {
