@@ -38,6 +38,25 @@ test "reversing the limits changes nothing that's printed but the sign" with sce
   })
 }
 
+// Among them are points that are equal, indistinct, at a limit, outside and without a value.
+const points: List<Text> = ["0", "0.5", "1/2", "0.1", "1/10", "-pi/2", "1", "1/0", "x"]
+
+test "the order of the points changes nothing, and that of the limits only the sign"
+    with scenarios {
+  set_time_limit(120s)
+  (formula, from, to) = each(("exp(-abs(x-0.5))", "-inf", "inf"), ("1/x/(x-0.5)", "-1", "1"))
+  with_tool(() => {
+    for i, a in points {
+      for b in points[..i] {
+        start = "-d 3 --max-level 5 '{formula}'"
+        there = run_command("{start} {from} {to} --split {a} --split {b} --split 0.25")
+        back = run_command("--split 0.25 --split {b} --split {a} {start} {to} {from}")
+        expect back == CommandResult { ..there, stdout: with_other_sign(there.stdout) }
+      }
+    }
+  })
+}
+
 fn with_other_sign(output: Str) -> Text {
   if output.starts_with("estimate: 0\n") { return output }
   if output.starts_with("estimate: -") { return output.replace("estimate: -", "estimate: ") }

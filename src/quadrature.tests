@@ -1,5 +1,7 @@
 import ./decimal
+import ./formula { Precisions }
 import ./parser { parse_formula, parse_limit }
+import ./trig
 
 fn integral(text: Str, from: Str, to: Str, digits: Digits = 25) -> Integral {
   goal = Goal { digits, max_level: 7 }
@@ -390,7 +392,155 @@ test "a piece that would be unresolved alone may be too small to matter" {
 }
 
 test "no piece's sample is evaluated twice at the same precision, even if the pieces cancel" {
-  (made, found) = requests_for(each(Integrand.all).text, ["-1", "-1/3", "0", "1"])
+  (made, found) = requests_for(
+    each(Integrand.all).text,
+    each(["-1", "-1/3", "0", "1"], ["-inf", "-1/3", "2", "inf"]),
+  )
   expect Set.of(made).size == made.size
   expect Set.of(made.map(((place, _)) => place)).size == found.sample_count
+}
+
+fn split_at(points: [Text], text: Str, from: Str, to: Str, digits: Digits) -> Integral {
+  goal = Goal { digits, max_level: 9 }
+  places = points.map(point => parser.parse_point(point))
+  integrate(parse_formula(text), parse_limit(from), parse_limit(to), goal, places)
+}
+
+type Seventh = Int where -13 <= it <= 13
+type Sevenths = List<Seventh> where it.size <= 4
+
+// Integrals whose ranges hold every Seventh.
+table Known | text: Str                 | from: Str | to: Str | value: Str {
+  finite    | "cos(x) + x"              | "-2"      | "2"     | "2*sin(2)"
+  cancelled | "sinh(x) + 1e-12"         | "2"       | "-2"    | "-4e-12"
+  above     | "exp(-x)/sqrt(x + 2)"     | "-2"      | "inf"   | "e^2*sqrt(pi)"
+  below     | "(3 - x)^-1.1"            | "-inf"    | "2"     | "10"
+  line      | "1/(1 + x^2)"             | "inf"     | "-inf"  | "-pi"
+  hidden    | "3*exp(x)/(1 + exp(x))^2" | "-inf"    | "inf"   | "3"
+}
+
+// Whether each of an integral's digits is right, but for a unit in the last.
+fn Integral.is_near(self, value: Str) -> Bool {
+  precisions = Precisions { arithmetic: 4, functions: 4 }
+  exact = parse_formula(value).evaluate(ball.from_int(0), trig.pi(4), precisions)
+  miss = decimal.scaled(ball.exact(@estimate).subtract(exact, 4), @digits, 4)
+  miss.greatest_size().is_below(exact.least_size())
+}
+
+test "an integral is the same wherever it's split" (
+  known: Known,
+  sevenths: Sevenths,
+  digits: FewDigits,
+) {
+  found = split_at(sevenths.map(n => "{n}/7"), known.text, known.from, known.to, digits)
+  expect found.status == :resolved and found.is_near(known.value)
+}
+
+test "the formula is never evaluated at a point" {
+  // At any of these, this would fail as undefined. Unsplit, each is the middle of some range.
+  (from, to) = each(("-1", "3"), ("-inf", "3"), ("-1", "inf"), ("-inf", "inf"))
+  found = split_at(["2", "0", "1"], "exp(-x^2) + 0/(x*(x - 1)*(x - 2))", from, to, 10)
+  expect found.status == :resolved
+}
+
+// Odd formulas that diverge on both sides of D = 0: at it, away from it, or toward infinity.
+table Divergence | text: Str {
+  at_the_point   | "exp(-D^2)/D"
+  inside         | "D/(D^2 - 0.49)/(1 + D^2)"
+  slowly         | "D/(1 + D^2)"
+  growing        | "D"
+  hidden         | "sinh(D)/cosh(D)"
+}
+
+test "divergences in two pieces never cancel, and no digit that they disturb is counted" (
+  divergence: Divergence,
+  faintness: Faintness,
+  middle: Seventh,
+  is_zero: Bool,
+  more_digits: FewDigits,
+) {
+  backdrop = if is_zero { "D*exp(-D^2)" } else { "exp(-D^2)" }
+  text = "{backdrop} + 1e-{faintness}*{divergence.text}".replace("D", "(x - {middle}/7)")
+  found = split_at(["{middle}/7"], text, "-inf", "inf", faintness + 3 + more_digits)
+  expect found.status is :unresolved(_)
+  expect found.digits <= if is_zero { 0 } else { faintness + 1 }
+}
+
+// An infinite range from 0, and a formula for the distance from 0.
+table Tail | side: Side | from: Str | to: Str | distance: Str {
+  upward   | :upper     | "0"       | "inf"   | "x"
+  downward | :lower     | "-inf"    | "0"     | "(-x)"
+}
+
+test "an infinite tail is resolved just if it converges, however faint it is" (
+  tail: Tail,
+  damping: Damping,
+  drawn_power: Hundredths?,
+  digits: FewDigits,
+) {
+  power = drawn_power else 100
+  text = "exp(-D) + exp(-{damping})*(1 + D)^-{power}e-2".replace("D", tail.distance)
+  found = split_at([], text, tail.from, tail.to, digits)
+  if power > 100 {
+    expect found.status == :resolved and found.is_near("1 + exp(-{damping})*100/({power} - 100)")
+  } else {
+    expect found.status is :unresolved(:open_tail(side, _)) and side == tail.side
+  }
+}
+
+// Each is 1, until overflow or underflow hides it at about 1e12.
+table Veil  | text: Str {
+  overflow  | "exp(D)/exp(D)"
+  underflow | "log(exp(-D))/-D"
+  blur      | "exp(-2*D)*exp(D/2)*exp(D/2)*exp(D/2)*exp(D/2)"
+}
+
+type Power = Int where 0 <= it <= 6
+
+test "a tail that's hidden is resolved if it has died away, and never if it matters" (
+  tail: Tail,
+  veil: Veil,
+  damping: Damping,
+  power: Power,
+  digits: FewDigits,
+) {
+  text = "exp(-D) + exp(-{damping})*(1 + D)^-{power}*{veil.text}".replace("D", tail.distance)
+  found = split_at([], text, tail.from, tail.to, digits)
+
+  // About how many digits down the terms are, where they're hidden.
+  depth = damping * 43 / 100 + 23 * (power - 1) / 2
+  if power <= 1 or depth < digits + 10 {
+    expect found.status is :unresolved(:open_tail(side, _)) and side == tail.side
+  } else if depth >= digits + 20 {
+    expect found.status == :resolved
+  }
+
+  if found.status is :resolved { expect found.is_near("1 + exp(-{damping})/({power} - 1)") }
+}
+
+test "an infinite tail is sampled 10^(N + 10) out, though its terms underflow long before" (
+  tail: Tail,
+  digits: FewDigits,
+) {
+  text = "exp(-D)*sqrt(1e{digits + 10} - D)".replace("D", tail.distance)
+  expect split_at([], text, tail.from, tail.to, digits) fails NoValue { trouble: :undefined, .. }
+}
+
+test "rounding doesn't end an infinite tail, even beside a part that underflows" {
+  expect split_at([], "exp(-x)/(sqrt(x^2 + 1) - x) + 1/(1 + x^2)", "0", "inf", 50).status
+    == :resolved
+  expect split_at([], "exp(-x)/(x^100 + 1 - x^100)", "0", "inf", 20).status
+    == :unresolved(:open_tail(:upper, :unclear))
+}
+
+test "poles that mirror each other in an infinite range aren't resolved as zero" {
+  expect split_at([], "log(x)/(1 + x^2)", "0", "inf", 15).status is :zero(_)
+  expect split_at([], "log(x)/((x - 2)*(x - 0.5))", "0", "inf", 15).status
+    == :unresolved(:still_changing)
+}
+
+test "a peak far from every limit and point needs a point of its own" {
+  text = "exp(-x^2) + exp(-(x - 1e6)^2)"
+  expect split_at([], text, "-inf", "inf", 15).is_near("sqrt(pi)")
+  expect split_at(["0", "1e6"], text, "-inf", "inf", 15).is_near("2*sqrt(pi)")
 }
