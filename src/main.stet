@@ -58,8 +58,7 @@ fn solve(options: Options) -> Integral {
 
   to = parser.parse_limit(options.to.text()) catch e { fail bad_input(report.bad_syntax("TO", e)) }
 
-  // Once they're sorted, the order that they were given in can't show in any answer.
-  texts = options.split.map(point => point.text()).sorted()
+  texts = sorted_texts(options.split)
   points = texts.map(text => parser.parse_point(text) catch e {
     fail bad_input(report.bad_syntax("--split {text}", e))
   })
@@ -72,6 +71,35 @@ fn solve(options: Options) -> Integral {
       Outside(point) => bad_input(report.outside(texts[point.index]))
       NoValue(missing) => Failure { exit: :no_value, message: report.no_value(missing) }
     }
+  }
+}
+
+// Once they're sorted, the order that the points were given in can't show in any answer.
+fn sorted_texts(points: [cli.AnyText]) -> List<Text> {
+  var texts: List<Text> = points.map(point => point.text())
+  texts.sort()
+  texts
+}
+
+pub proof fn the_order_of_the_points_changes_nothing(given: Options, shuffled: List<cli.AnyText>) {
+  spec other = Options { ..given, split: shuffled }
+
+  require is_permutation(given.split, shuffled)
+
+  claim if solve(given) returns first and solve(other) returns second { first == second }
+  claim if solve(given) fails { not solve(other) returns _ }
+  claim if solve(given) fails first and solve(other) fails second { first == second }
+
+  sorted_texts_agree(given.split, shuffled)
+}
+
+proof fn sorted_texts_agree(a: [cli.AnyText], b: [cli.AnyText]) {
+  require is_permutation(a, b)
+  claim if sorted_texts(a) returns first and sorted_texts(b) returns second { first == second }
+
+  permutation_map(a, b, point => point.text())
+  if sorted_texts(a) returns first and sorted_texts(b) returns second {
+    permutation_sorted(first, second, (x, y) => x < y)
   }
 }
 

@@ -115,15 +115,25 @@ fn integrate_upward(formula: Formula, ranges: [Interval], goal: Goal) -> Integra
   // The harm: the result says more than the samples of some piece's level show.
   claim if succeeds {
     any total.add_up(parts, _) returned whole {
-      parts.size == ranges.size
-        and parts.all(part => 5 <= part.level <= result.level)
-        and parts.all(part => part.least_reach == goal.least_reach())
-        and whole.shares.all(share => result.is_borne_out_by(whole.estimate, share, goal.digits))
+      parts.size == ranges.size and result.rests_on(parts, whole, goal)
     }
+  }
+
+  // The parts that are added up are the surveys' own.
+  claim before total.add_up(parts, _) {
+    every part in parts { Survey.totals(_, _) returned part }
   }
 
   var pieces = ranges.map(range => Piece(formula, range, goal))
   refine(edit pieces, goal, (edit source, requests) => source.measure(requests))
+}
+
+spec fn Integral.rests_on(self, parts: [Totals], whole: Total, goal: Goal) -> Bool {
+  (every part in parts {
+    5 <= part.level <= @level and part.least_reach == goal.least_reach()
+  })
+    and (any part in parts { part.level == @level })
+    and every share in whole.shares { @is_borne_out_by(whole.estimate, share, goal.digits) }
 }
 
 spec fn Integral.is_borne_out_by(self, estimate: Float, evidence: Evidence, asked: Int) -> Bool {
@@ -145,6 +155,21 @@ spec fn Integral.is_borne_out_by(self, estimate: Float, evidence: Evidence, aske
   }
 }
 
+spec fn reach_far_enough(pieces: [Piece], goal: Goal) -> Bool {
+  every i in 0..pieces.size { pieces[i].plan.least_reach == goal.least_reach() }
+}
+
+// Whether the pieces' levels and reaches are the same. Their tolerances may differ.
+spec fn have_same_plans(a: [Piece], b: [Piece]) -> Bool {
+  a.size == b.size and every i in 0..a.size {
+    a[i].plan.level == b[i].plan.level and a[i].plan.least_reach == b[i].plan.least_reach
+  }
+}
+
+spec fn follows(totals: Totals, plan: Survey) -> Bool {
+  totals.level == plan.level and totals.least_reach == plan.least_reach
+}
+
 fn Piece.new(formula: Formula, range: Interval, goal: Goal) -> Piece {
   // Until there's an estimate to compare terms with, none of them matters for its size.
   plan = Survey {
@@ -164,8 +189,17 @@ fn refine<E>(
   goal: Goal,
   measure: fn(edit Sampler, take List<Request>) -> List<Outcome> fails E,
 ) -> Integral {
+  claim if succeeds and reach_far_enough(old pieces, goal) {
+    any total.add_up(parts, _) returned whole {
+      parts.size == (old pieces).size and result.rests_on(parts, whole, goal)
+    }
+  }
+
   var was_zero = false
   loop {
+    invariant pieces.size == (old pieces).size
+    invariant if reach_far_enough(old pieces, goal) { reach_far_enough(pieces, goal) }
+
     reading = complete_levels(edit pieces, goal, measure)
     is_last_level = pieces.map(piece => piece.plan.level >= goal.max_level)
     judged = reading.whole.judge(goal.digits, was_zero, is_last_level)
@@ -181,6 +215,9 @@ fn refine<E>(
 
     was_zero = not is_early and judged.is_sum_zero
     for i in lagging {
+      invariant pieces.size == (old pieces).size
+      invariant if reach_far_enough(old pieces, goal) { reach_far_enough(pieces, goal) }
+
       if not is_last_level[i] { pieces[i].plan.level += 1 }
     }
   }
@@ -193,11 +230,34 @@ fn complete_levels<E>(
   goal: Goal,
   measure: fn(edit Sampler, take List<Request>) -> List<Outcome> fails E,
 ) -> Reading {
+  claim pieces.size == (old pieces).size
+  claim if succeeds { have_same_plans(pieces, old pieces) }
+  claim if succeeds { result.parts.size == pieces.size }
+  claim if succeeds {
+    every i in 0..pieces.size { follows(result.parts[i], pieces[i].plan) }
+  }
+
+  claim if succeeds { total.add_up(result.parts, _) returned result.whole }
+
   loop {
+    invariant have_same_plans(pieces, old pieces)
+
     var parts = List<Totals>()
-    for edit piece in pieces { parts.push(piece.complete(measure)) }
+    for i, edit piece in pieces {
+      invariant have_same_plans(pieces, old pieces)
+      invariant parts.size == i
+        and every done in 0..i { follows(parts[done], (old pieces)[done].plan) }
+
+      parts.push(piece.complete(measure))
+    }
+
     whole = total.add_up(parts, goal.max_precision())
-    for i, edit piece in pieces { piece.plan.tolerance = whole.tolerance(i, goal.digits) }
+    for i, edit piece in pieces {
+      invariant have_same_plans(pieces, old pieces)
+
+      piece.plan.tolerance = whole.tolerance(i, goal.digits)
+    }
+
     if pieces.all(piece => piece.wanted().is_empty()) { return Reading { parts, whole } }
   }
 }
@@ -207,6 +267,9 @@ fn Piece.complete<E>(
   edit self,
   measure: fn(edit Sampler, take List<Request>) -> List<Outcome> fails E,
 ) -> Totals {
+  claim @plan == old @plan
+  claim if succeeds { follows(result, @plan) }
+
   var wanted = @wanted()
   while not wanted.is_empty() {
     requests = wanted.map(position => @book.request(position))
@@ -238,6 +301,13 @@ fn conclude(reading: Reading, judged: Verdict, digits: Digits, why: Reason) -> I
   claim (result.status is :unresolved(_)) == (judged is :unsettled(_))
   claim if judged is :settled { result.digits == digits }
   claim if judged is :unsettled(agreed) { result.digits == agreed }
+  claim every part in reading.parts { part.level <= result.level }
+  claim any part in reading.parts { part.level == result.level }
+  claim every share in reading.whole.shares {
+    if total.bears_out(share, judged, digits) {
+      result.is_borne_out_by(reading.whole.estimate, share, digits)
+    }
+  }
 
   settled = Integral {
     estimate: reading.whole.estimate,

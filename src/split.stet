@@ -61,6 +61,13 @@ pub fn pieces(
   most: Precision,
   length: Precision,
 ) -> List<Interval>? {
+  // The harm: a stretch between two pieces is left out, or is in both.
+  claim if succeeds and result is some(found) {
+    every i, piece in found {
+      piece.limits().0 == if i == 0 { range.limits().0 } else { found[i - 1].limits().1 }
+    }
+  }
+
   (lower, upper) = range.limits()
   if points.is_empty() and lower is :infinite(_) and upper is :infinite(_) {
     points.push(:finite(Formula { steps: [:number(float.zero(), 0)] }, is_point: true))
@@ -69,8 +76,14 @@ pub fn pieces(
   // Points that can't be told apart may be left in any order, but then some piece isn't forward.
   points.sort_with((a, b) => interval.between(a, b, most, length) is :forward(_))
 
+  spec lowest = lower
   var found = List<Interval>(), start = lower
   for stop in points + [upper] {
+    invariant start == if found.is_empty() { lowest } else { found[found.size - 1].limits().1 }
+    invariant every i, piece in found {
+      piece.limits().0 == if i == 0 { lowest } else { found[i - 1].limits().1 }
+    }
+
     match interval.between(start, stop, most, length) {
       :forward(piece) => {
         found.push(piece)

@@ -85,6 +85,10 @@ pub fn Survey.totals(self, book: Ledger) -> Totals {
   }
 
   claim if succeeds { result.ends == (-@reach(book, -1), @reach(book, 1)) }
+  claim if succeeds {
+    result.level == @level and result.least_reach == @least_reach
+  }
+
   claim if succeeds { @has_right_tails(book, result) }
   claim if succeeds { @has_right_estimate(book, result) }
   claim if succeeds { @has_right_changes(book, result) }
@@ -139,7 +143,7 @@ pub fn Survey.totals(self, book: Ledger) -> Totals {
     amount.halve(evidence.earlier_change.amount(), earlier_gap.amount(), @level - 1)
   }
 
-  spec tails = @size_of_term(book, first) + @size_of_term(book, last)
+  spec tails = @size_of_last_term(book, first) + @size_of_last_term(book, last)
   proof estimate_scales(@sum(book, first, last + 1, 1, 0), estimate, evidence, tails, pow2(@level))
 
   // With every term within the tolerance, and t within 32 of 0, the radius couldn't be this large.
@@ -224,12 +228,17 @@ fn Survey.reach(self, book: Ledger, direction: Int) -> Int {
 // Returns what leaves a tail open at its end. A sample that's hidden closes it instead, if the
 // terms have died away by then, and no sample that was taken further out says otherwise.
 fn Survey.open_tail_at(self, book: Ledger, end: Int) -> Obstacle? {
+  claim if result is not none { @is_blocked(book, end) }
+  claim if result is none and @is_blocked(book, end) { @has_died_away(book, end) }
+
   obstacle = try @obstacle_at(book, end * @spacing())
   if obstacle.trouble is not :hidden { return obstacle }
 
   direction = end.sign()
   not_dying = Obstacle { ..obstacle, trouble: :unclear }
   for steps in end.abs() + 1..book.farthest(direction) / @spacing() + 1 {
+    invariant every passed in end.abs() + 1..steps { @is_quiet(book, direction * passed) }
+
     position = direction * steps * @spacing()
     if @obstacle_at(book, position) is some(further)
         and further.trouble is :too_large | :undefined {
@@ -272,7 +281,7 @@ fn fallen(size: Bound) -> Bound { size.minus_rounding_down(size.shifted(-3)) }
 // Terms fall off so fast that all those past a tail's end add up to less than its last one. For an
 // open tail, that's only a guess.
 fn Survey.leftover(self, book: Ledger, end: Int) -> Bound {
-  claim result.amount() >= @size_of_term(book, end)
+  claim result.amount() >= @size_of_last_term(book, end)
 
   last = if @obstacle_at(book, end * @spacing()) is none { end } else { end - end.sign() }
   some(:known(term)) =
@@ -335,11 +344,42 @@ spec fn Survey.size_of_term(self, book: Ledger, index: Int) -> Int {
   max(term.high(), -term.low())
 }
 
-// A tail is reported as open if any sample from one end to the other has no term.
+spec fn Survey.size_of_last_term(self, book: Ledger, end: Int) -> Int {
+  @size_of_term(book, if @is_blocked(book, end) { end - end.sign() } else { end })
+}
+
+// Whether nothing is known of a sample that should keep a tail open.
+spec fn Survey.is_quiet(self, book: Ledger, index: Int) -> Bool {
+  position = Int.of(index * @spacing()) else return true
+  book.outcome_at(position) is not some(:failed(:too_large))
+    and if @matters(book, position) returns matters { not matters }
+}
+
+// Whether a tail ends at a hidden sample, after a term that's falling and negligible, and with
+// nothing further out that matters or overflows.
+spec fn Survey.has_died_away(self, book: Ledger, end: Int) -> Bool {
+  position = Int.of(end * @spacing()) else return false
+  last = Int.of((end - end.sign()) * @spacing()) else return false
+  book.outcome_at(position) is some(:failed(:hidden))
+    and @size_of_last_term(book, end) <= @tolerance.amount()
+    and (if fails_to_fall(book, last) returns is_rising { not is_rising })
+    and every steps in amount.size(end) + 1..Int.max_value() / @spacing() {
+      @is_quiet(book, end.sign() * steps)
+    }
+}
+
+// A tail is reported as open if any sample from one end to the other has no term, unless that's the
+// hidden end of a tail that has died away. It's only reported so if a sample has no term.
 pub spec fn Survey.has_right_tails(self, book: Ledger, totals: Totals) -> Bool {
   (first, last) = totals.ends
-  totals.evidence.has_open_tail
-    == any index in first..=last { book.term_at(index * @spacing()) is none }
+  if totals.evidence.has_open_tail {
+    return any index in first..=last { book.term_at(index * @spacing()) is none }
+  }
+
+  every index in first..=last {
+    book.term_at(index * @spacing()) is not none
+      or ((index == first or index == last) and @has_died_away(book, index))
+  }
 }
 
 // The noise covers all the rounding in the estimate and its terms, and each tail's last term too.
@@ -348,9 +388,12 @@ pub spec fn Survey.has_right_estimate(self, book: Ledger, totals: Totals) -> Boo
   (first, last) = totals.ends
   evidence = totals.evidence
   all = @sum(book, first, last + 1, 1, 0)
-  rounding = evidence.noise.amount() - @size_of_term(book, first) - @size_of_term(book, last)
+  rounding =
+    evidence.noise.amount() - @size_of_last_term(book, first) - @size_of_last_term(book, last)
   (totals.estimate.middle.amount() - rounding) * pow2(@level) <= all.low
     and (totals.estimate.middle.amount() + rounding) * pow2(@level) >= all.high
+    and totals.estimate.low() * pow2(@level) <= all.low
+    and totals.estimate.high() * pow2(@level) >= all.high
     and evidence.least.amount() * pow2(@level) <= all.least_size()
     and evidence.greatest.amount() * pow2(@level) >= all.greatest_size()
 }

@@ -2,10 +2,14 @@
 //
 // Only the estimates are added up. Each piece's errors are judged by themselves, so they can't
 // cancel another's, and nothing that excuses one piece can excuse another.
+part proofs/total
+
+import ./amount
 import ./ball
 import ./bound { Bound }
 import ./float { Float, Precision }
 import ./survey { Totals }
+import ./tens
 import ./verdict { Digits, Evidence, Verdict }
 
 // A share is one piece's evidence about the total. It has the total's sizes, and the errors that
@@ -20,30 +24,42 @@ pub data Judgment {
 
 pub fn add_up(parts: [Totals], precision: Precision) -> Total {
   require not parts.is_empty()
+  claim result.shares.size == parts.size
+  claim every i in 0..parts.size { result.is_right_share(parts, i) }
 
   var sum = ball.exact(parts[0].estimate.middle)
   var radius = parts[0].estimate.radius, mass = parts[0].evidence.mass
-  for part in parts[1..] {
+  for i in 1..parts.size {
+    invariant sum.covers(middles(parts[..i]), middles(parts[..i]))
+    invariant radius.amount() >= radii(parts[..i])
+
+    part = parts[i]
     sum = sum.add(ball.exact(part.estimate.middle), precision)
     radius = radius.plus(part.estimate.radius)
     mass = mass.plus(part.evidence.mass)
   }
 
   whole = sum.widened(radius)
-  count = bound.at_least(parts.size, 0)
+  prove sum.radius.amount() >= amount.size(sum.middle.amount() - middles(parts))
   shares = parts.map(part => Evidence {
     ..part.evidence,
     least: whole.least_size(),
     greatest: whole.greatest_size(),
     mass,
-    last_change: part.evidence.last_change.times(count),
-    earlier_change: part.evidence.earlier_change.times(count),
-    last_odd_change: part.evidence.last_odd_change.times(count),
-    earlier_odd_change: part.evidence.earlier_odd_change.times(count),
-    noise: part.evidence.noise.times(count).plus(sum.radius),
+    last_change: repeated(part.evidence.last_change, parts.size),
+    earlier_change: repeated(part.evidence.earlier_change, parts.size),
+    last_odd_change: repeated(part.evidence.last_odd_change, parts.size),
+    earlier_odd_change: repeated(part.evidence.earlier_odd_change, parts.size),
+    noise: repeated(part.evidence.noise, parts.size).plus(sum.radius),
   })
 
   Total { estimate: sum.middle, shares }
+}
+
+fn repeated(error: Bound, count: Size) -> Bound {
+  claim result.amount() >= count * error.amount()
+
+  error.times(bound.at_least(count, 0))
 }
 
 // How small one piece's terms, or their rounding errors, must be not to matter to the total.
@@ -53,6 +69,11 @@ pub fn Total.tolerance(self, piece: Size, digits: Digits) -> Bound {
 
 // The total only gets a verdict that every piece gives it. `is_last_level` has an item for each.
 pub fn Total.judge(self, digits: Digits, was_zero: Bool, is_last_level: [Bool]) -> Judgment {
+  claim result.of_pieces.size == @shares.size
+
+  // The harm: the total has a digit, or is zero, on the word of some other piece.
+  claim every share in @shares { bears_out(share, result.verdict, digits) }
+
   // A piece that's exact has all the digits of any total, even one that the others only show to be
   // zero.
   prefers_zero = was_zero or @shares.any(share => verdict.judge(share, digits) is :zero(_))
@@ -71,5 +92,80 @@ pub fn Total.judge(self, digits: Digits, was_zero: Bool, is_last_level: [Bool]) 
 }
 
 fn Total.agreed_digits(self, most: Digits) -> Int {
-  @shares.map(share => share.agreed_digits(most)).min() else panic("there's a piece")
+  claim every share in @shares { bears_out(share, :unsettled(result), most) }
+
+  fewest = @shares.map(share => share.agreed_digits(most)).min() else panic("there's a piece")
+  prove every share in @shares { bears_out(share, :unsettled(fewest), most) } by {
+    verdict.fewer_digits(share, share.least, fewest, share.agreed_digits(most))
+  }
+
+  fewest
+}
+
+// The harm: the pieces' errors cancel, or are each too small to notice, and so earn the total a
+// digit or a zero. If every share vouches for these digits, then so do all the errors put together.
+pub proof fn errors_never_cancel(parts: [Totals], whole: Total, size: Bound, digits: Int) {
+  require not parts.is_empty(),
+    every i in 0..parts.size {
+      whole.is_right_share(parts, i) and whole.shares[i].vouches_for(size, digits)
+    }
+
+  spec changes = parts.sum(part => part.evidence.last_change.amount())
+  spec rounding = amount.size(whole.estimate.amount() - middles(parts))
+  spec noise = parts.sum(part => part.evidence.noise.amount()) + rounding
+  claim 4 * changes * pow10(digits) <= size.amount()
+  claim 4 * noise * pow10(digits) <= size.amount()
+
+  spec limit = size.amount() / (4 * pow10(digits))
+  prove every i in 0..parts.size {
+    parts.size * parts[i].evidence.last_change.amount() <= limit
+      and parts.size * parts[i].evidence.noise.amount() <= limit - rounding
+  } by {
+    prove whole.shares[i].last_change.amount() <= limit
+    prove whole.shares[i].noise.amount() <= limit
+  }
+
+  fair_shares(parts.map(part => part.evidence.last_change.amount()), parts.size, limit)
+  fair_shares(parts.map(part => part.evidence.noise.amount()), parts.size, limit - rounding)
+  prove changes <= limit and noise <= limit
+}
+
+// The rest of this file is what the claims above mean.
+
+spec fn middles(parts: [Totals]) -> Int { parts.sum(part => part.estimate.middle.amount()) }
+spec fn radii(parts: [Totals]) -> Int { parts.sum(part => part.estimate.radius.amount()) }
+
+// A share's sizes are true of the sum of the pieces. Its errors are its own piece's, once for each
+// piece that there is, and its noise covers the rounding in the sum too.
+pub spec fn Total.is_right_share(self, parts: [Totals], i: Int) -> Bool {
+  share = @shares.get(i) else return false
+  part = parts.get(i) else return false
+  own = part.evidence
+  count = parts.size
+  share.least.amount() <= max(amount.size(middles(parts)) - radii(parts), 0)
+    and share.greatest.amount() >= amount.size(middles(parts)) + radii(parts)
+    and share.last_change.amount() >= count * own.last_change.amount()
+    and share.earlier_change.amount() >= count * own.earlier_change.amount()
+    and share.last_odd_change.amount() >= count * own.last_odd_change.amount()
+    and share.earlier_odd_change.amount() >= count * own.earlier_odd_change.amount()
+    and share.noise.amount()
+      >= count * own.noise.amount() + amount.size(@estimate.amount() - middles(parts))
+    and share.rim == own.rim
+    and share.has_open_tail == own.has_open_tail
+}
+
+// Whether one share is enough for a verdict, when this many digits were asked for.
+pub spec fn bears_out(share: Evidence, judged: Verdict, asked: Int) -> Bool {
+  match judged {
+    :settled => share.vouches_for(share.least, asked)
+      and not share.has_open_tail
+      and share.has_settled_odd_part(asked)
+    :unsettled(agreed) => agreed == 0
+      or (share.vouches_for(share.least, agreed)
+        and share.vouches_for_odd_part(share.least, agreed))
+    :zero(power) => not share.has_open_tail
+      and share.shows_zero(asked)
+      and share.has_settled_odd_part(asked)
+      and tens.is_below_ten_to(share.greatest_with_doubt(), power)
+  }
 }

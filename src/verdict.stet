@@ -91,6 +91,12 @@ pub fn confirm(
 
   moved = evidence.without_symmetry()
   agreed = evidence.agreed_digits(digits)
+  proof {
+    odd_part_follows(evidence, moved, evidence.least, digits)
+    odd_part_follows(evidence, moved, evidence.rim, digits)
+    odd_part_follows(evidence, moved, evidence.mass, 2 * digits + 20)
+  }
+
   match judged {
     :unsettled(_) => :unsettled(agreed)
     :zero(_) => if moved.would_settle(digits) { judged } else { :unsettled(agreed) }
@@ -105,6 +111,11 @@ pub fn confirm(
 
 // How many digits of the estimate the levels agree on, in its odd part too.
 pub fn Evidence.agreed_digits(self, most: Digits) -> Int {
+  claim 0 <= result <= most
+  claim if result > 0 {
+    @vouches_for(@least, result) and @vouches_for_odd_part(@least, result)
+  }
+
   moved = @without_symmetry()
   agreed = moved.agreed(@least, most)
   proof odd_part_follows(self, moved, @least, agreed)
@@ -169,8 +180,18 @@ fn Evidence.has_smooth_odd_part(self) -> Bool {
   @last_odd_change.shifted(16).is_below(@earlier_odd_change)
 }
 
+// Levels that agree on some digits agree on fewer.
+pub proof fn fewer_digits(evidence: Evidence, size: Bound, fewer: Int, more: Int) {
+  require fewer <= more
+  claim if evidence.vouches_for(size, more) { evidence.vouches_for(size, fewer) }
+  claim if evidence.vouches_for_odd_part(size, more) { evidence.vouches_for_odd_part(size, fewer) }
+
+  pow10_grows(fewer, more)
+  pow10_grows(fewer + 10, more + 10)
+}
+
 // Whether error < size / 10^digits / 4, or there's no error at all.
-spec fn is_dwarfed(error: Bound, size: Bound, digits: Int) -> Bool {
+pub spec fn is_dwarfed(error: Bound, size: Bound, digits: Int) -> Bool {
   error.amount() == 0 or 4 * error.amount() * pow10(digits) < size.amount()
 }
 
