@@ -238,6 +238,9 @@ fn complete_levels<E>(
   }
 
   claim if succeeds { total.add_up(result.parts, _) returned result.whole }
+  claim before total.add_up(parts, _) {
+    every part in parts { Survey.totals(_, _) returned part }
+  }
 
   loop {
     invariant have_same_plans(pieces, old pieces)
@@ -245,6 +248,7 @@ fn complete_levels<E>(
     var parts = List<Totals>()
     for i, edit piece in pieces {
       invariant have_same_plans(pieces, old pieces)
+      invariant every part in parts { Survey.totals(_, _) returned part }
       invariant parts.size == i
         and every done in 0..i { follows(parts[done], (old pieces)[done].plan) }
 

@@ -30,6 +30,7 @@ pub fn add_up(parts: [Totals], precision: Precision) -> Total {
   var sum = ball.exact(parts[0].estimate.middle)
   var radius = parts[0].estimate.radius, mass = parts[0].evidence.mass
   for i in 1..parts.size {
+    // The middles are added as exact numbers, so the radius of `sum` is only its own rounding.
     invariant sum.covers(middles(parts[..i]), middles(parts[..i]))
     invariant radius.amount() >= radii(parts[..i])
 
@@ -117,6 +118,8 @@ pub proof fn errors_never_cancel(parts: [Totals], whole: Total, size: Bound, dig
   claim 4 * noise * pow10(digits) <= size.amount()
 
   spec limit = size.amount() / (4 * pow10(digits))
+
+  // Each of the n pieces uses at most an nth of what the digits allow.
   prove every i in 0..parts.size {
     parts.size * parts[i].evidence.last_change.amount() <= limit
       and parts.size * parts[i].evidence.noise.amount() <= limit - rounding

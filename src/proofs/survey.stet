@@ -22,6 +22,4 @@ proof fn estimate_scales(all: Sum, estimate: Ball, evidence: Evidence, tails: In
   claim (estimate.middle.amount() + rounding) * scale >= all.high
   claim evidence.least.amount() * scale <= all.least_size()
   claim evidence.greatest.amount() * scale >= all.greatest_size()
-
-  amount.scale_both(max(estimate.high(), -estimate.low()), evidence.greatest.amount(), scale)
 }
