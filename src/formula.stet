@@ -74,7 +74,7 @@ pub fn Formula.evaluate(
 }
 
 // Takes a step's operands off the stack, and returns its value.
-fn run(
+inline fn run(
   step: Step,
   edit stack: List<Value>,
   x: Ball,

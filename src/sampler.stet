@@ -108,6 +108,7 @@ fn Sampler.nodes_for(edit self, requests: [Request]) -> List<Node> {
 
   width = @interval.width()
   distinct = parallel.map(keys.keys(), key => node(key.0, width, @known_pi, key.1))
+  if width is not none { return slots.map(slot => distinct[slot]) }
   parallel.filled_by(requests.size, i => {
     near = distinct[slots[i]]
     if @is_far(requests[i].position) { near.inverted(requests[i].precision) } else { near }
