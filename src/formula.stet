@@ -57,15 +57,17 @@ pub fn Formula.evaluate(
 ) -> Ball {
   var stack = List<Value>(), blurs = Blurs()
   for step in @steps {
-    value = if is_far {
-      blurs.follow(edit stack, step.operand_count(), (edit operands) => {
+    // Each branch pushes its own value, which spares a finite range from moving it once more.
+    if is_far {
+      value = blurs.follow(edit stack, step.operand_count(), (edit operands) => {
         run(step, edit operands, x, known_pi, precisions)
       })
-    } else {
-      run(step, edit stack, x, known_pi, precisions)
-    }
 
-    stack.push(value)
+      stack.push(value)
+    } else {
+      value = run(step, edit stack, x, known_pi, precisions)
+      stack.push(value)
+    }
   }
 
   :finite(value) = pop(edit stack) else fail Trouble.too_large
