@@ -1,7 +1,8 @@
 # integrate
 
 Evaluates definite integrals to hundreds of digits by tanh-sinh quadrature, including ones whose
-curves shoot upward at an endpoint. It has its own multiword floats and functions.
+curves shoot upward at an endpoint, or that run to infinity. It has its own multiword floats and
+functions.
 
     $ stet build -o tmp/integrate
     $ tmp/integrate '1/sqrt(1-x^2)' -1 1
@@ -16,6 +17,18 @@ curves shoot upward at an endpoint. It has its own multiword floats and function
     status:   resolved
     level:    5 (295 samples)
 
+    $ tmp/integrate 'exp(-x^2)' -inf inf
+    estimate: 1.7724538509055160272981674833411451827975494561224
+    digits:   50
+    status:   resolved
+    level:    8 (4680 samples)
+
+    $ tmp/integrate --split 0 'log(abs(x))' -1 1
+    estimate: -2.0000000000000000000000000000000000000000000000000
+    digits:   50
+    status:   resolved
+    level:    5 (592 samples)
+
     $ tmp/integrate '1/x' 0 1
     estimate: 8e11
     digits:   0
@@ -24,19 +37,27 @@ curves shoot upward at an endpoint. It has its own multiword floats and function
 
 A formula has `x`, numbers such as `2.5e-7`, `pi`, `e`, `+ - * / ^`, parentheses and the functions
 `abs sqrt cbrt exp expm1 log ln log1p sin cos tan asin acos atan sinh cosh tanh`. A limit is a
-formula without `x`. For a range from 0 to infinity, put `x/(1-x)` for `x`, divide by `(1-x)^2` and
-integrate from 0 to 1.
+formula without `x`, or else `inf`, `+inf` or `-inf`.
+
+`--split POINT` cuts the range at a kink, a peak or a singularity, and may be repeated in any order.
+A point is a formula without `x`, such as `-pi/2`, and from both sides it's treated as an endpoint.
+With no point given, the whole line is split at 0. The four lines describe the total: `digits` are
+its own, however much the pieces cancel, `level` is the highest that any piece reached, and the
+samples are added up.
 
 `--digits N` (or `-d N`, 50 by default) sets how many significant digits to find. Level N has a
-spacing of 2^-N, and `--max-level N` sets the one at which to give up. `digits` is how many digits
-successive levels agree on, up to the number asked for, and the estimate is rounded to that many.
+spacing of 2^-N, and `--max-level N` sets the one at which a piece gives up. `digits` is how many
+digits successive levels agree on, up to the number asked for, and the estimate is rounded to that
+many.
 
 The exit code is 0 if the integral is resolved, 1 if it's unresolved, 2 for a mistake in the
 arguments, 3 if the formula has no value at a sample inside the interval, and 4 if output was lost.
 
 On four cores, a typical integral takes 0.05 s to 300 digits and under a second to 1,000. To 5,000
 it takes about one to three minutes, and up to about 1 GB: 75 s for `sqrt(tan(x))` from 0 to pi/2,
-184 s for `log(x)*log(1-x)` from 0 to 1, and 130 s and 1 GB for `1/sqrt(1-x^4)` from 0 to 1.
+184 s for `log(x)*log(1-x)` from 0 to 1, and 130 s and 1 GB for `1/sqrt(1-x^4)` from 0 to 1. A
+formula that fades as fast as an exponential takes more levels: `exp(-x^2)` over the whole line
+takes about 0.4 s to 300 digits and 8 s to 1,000.
 
 Agreement is evidence and not proof: a spike that's narrow enough to fall between all the samples
 goes unseen. So does a singularity that only shows nearer to an end than the samples go, as in
@@ -47,19 +68,34 @@ resolved as zero. Split the interval at any spike, kink or singularity inside it
 Asking for more digits looks harder. `1+exp(-(x-420)^2)` from 0 to 1000 is resolved as 1000 at 10
 digits, but at 50 it finds its bump and gives 1001.77, which `--max-level 13` then resolves.
 
+An infinite range has three limits of its own:
+- **Slowly fading waves** stay unresolved, as `sin(x)/x` and `cos(x)/(1+x^2)` do from 0 to `inf`.
+- **Anything beyond an overflow** goes unseen. A tail is sampled at least 10^(N + 10) out, for N
+  digits, unless overflow or underflow in a part of the formula hides its value first, as it does
+  `exp(x)/(1+exp(x))^2` from about 4e11 on. If the terms have died away by then, the tail ends
+  there, so adding `exp(x-1e13)` to that formula changes nothing. If they haven't, or the whole
+  formula is known to overflow, as `exp(-x)+exp(x-1e13)` is, the integral is unresolved.
+- **A peak far from every limit and point needs a point of its own.** Over the whole line,
+  `exp(-x^2)+exp(-(x-1e6)^2)` is resolved as if it had only its first peak, unless it's given
+  `--split 0 --split 1e6`.
+
 ## How it works
 - **Every number carries a bound on its error** (src/ball.stet, on src/float.stet and
   src/words.stet). A sample whose error matters, as `(1-cos(x))/x^2` has near 0, is taken again at
   twice the precision.
-- **A sample is a distance from an endpoint** (src/sampler.stet). Its `x` is made long enough to hold
-  both the endpoint and that distance (src/interval.stet), so `1-x^2` or `cos(x)` gets the distance
-  back whole, even when it's 1e-700.
+- **A sample is a distance from an endpoint** (src/sampler.stet). Its `x` is made long enough to
+  hold both the endpoint and that distance (src/interval.stet), so `1-x^2` or `cos(x)` gets the
+  distance back whole, even when it's 1e-700.
 - **Samples are kept by position** (src/ledger.stet), so each level only adds those in between.
   src/survey.stet finds what a level needs, src/verdict.stet counts the agreed digits, and
   src/quadrature.stet goes from level to level.
 - **Symmetry earns no digits.** Mirrored samples cancel a formula's odd part out of the sum, so
   src/survey.stet measures how that part changes from the same samples, and it has to settle too.
   So `tan(x)` from -2 to 2 is unresolved, as it is from -2 to 2.1.
+- **Each piece has its own samples and levels** (src/split.stet). src/total.stet adds up only their
+  estimates, and judges each piece's errors by themselves against that total.
+- **Toward infinity,** a sample is e^(pi sinh t) from its piece's finite end. src/blur.stet tells a
+  value that overflow or underflow hides from one that more precision may mend.
 
 ## What's proved, checked and tested
 A sample's *term* is the formula's value times its weight, with a bound on its error. The proofs
@@ -67,18 +103,25 @@ take the terms as given, and cover the way from them to the result, in exact num
 (src/amount.stet). They're about runs that end without a panic. Longer lemmas are in src/proofs/.
 
 **Proved:**
-- **No sample is evaluated twice at one precision.** An integral has one ledger, and each request
+- **No sample is evaluated twice at one precision.** A piece has one ledger, and each request
   for a sample is at a higher precision than the last. A request can't be copied, and pays for at
   most one evaluation. A level asks again only for a sample that has no term, or too wide a one.
+- **The first piece starts at the lower limit,** and each other one where the one before it stops.
 - **Reversing the limits changes only the sign** of the estimate, and any error but one of syntax
   stays the same. A negative number is written as its opposite is, after a minus sign.
+- **The order of the points changes no result** and no error.
 - **A level's figures are true of its terms.** Its error bound covers every term's error, all the
   rounding in the sum, and each tail's last term. Its bounds on the last two changes between levels
   are no less than those changes.
 - **A digit is only counted** if that error bound and the last change are each below a quarter of a
   unit in that digit, and either the change before is too, or the last is so ten digits further on.
-- **A result that comes from samples is only "resolved"** at level 5 or later, with a term for every
-  sample from one end to the other, and with all N digits counted or as zero. Any other is labeled
+- **Pieces never vouch for each other.** Each of n pieces has to pass the tests for a digit, for
+  zero and for the odd part by itself, against the total, with its own errors and changes counted n
+  times. So the sizes of all the error bounds, with the rounding in the total, add up to no more
+  than a quarter of a unit in any digit that's counted, and so do those of the last changes.
+- **A result that comes from samples is only "resolved"** with every piece at level 5 or later, with
+  a term for every sample from one end of each to the other, and with all N digits counted or as
+  zero. Only a hidden sample that closes a tail needs no term. Any other result is labeled
   "unresolved", and isn't given the exit code for success.
 - **Zero is only declared** if the estimate, its error and the last change are each 2N + 20 digits
   below the level's figure for the integral of the formula's absolute value. Its printed bound is
@@ -88,21 +131,28 @@ take the terms as given, and cover the way from them to the result, in exact num
   it for N digits of the estimate or of the part near the ends, or for zero's 2N + 20. An unresolved
   result's digits pass it as well. If the figures are at most those factors times the sum's own
   changes, they leave the verdict as it was.
-- **A tail isn't closed** short of its least reach, or of a term that has been found to matter.
+- **A tail isn't closed** short of a term that has been found to matter. Nor is it short of its
+  least reach, except at a sample that's hidden. Then the term before is within the tolerance and
+  hasn't been found not to fall, and no sample further out has been found to overflow.
 - **Sums, differences, shifts and sizes** of the multiword floats hold the exact answer within their
   error bounds, and arithmetic on the bounds rounds to the safe side. A value that underflows is
   still within its error bound.
 
-**Checked on every sample:** `x`, with its whole error bound, lies strictly between the endpoints,
-with theirs. It's proved that this check passes no other `x`, and that no sample gets round it.
+**Checked on every sample:** `x`, with its whole error bound, lies strictly between the ends of its
+piece, with theirs. It's proved that this check passes no other `x`, and that no sample gets round
+it.
 
 **Only tested:**
 - That the terms and the limits are right, within their error bounds. That takes in multiplication
   and division, against exact integers, and the functions, against mpmath's digits and identities.
 - That each sample gets an `x` of its own, and that those near an endpoint keep their precision.
+- That every point inside the range ends a piece, so that the formula is never evaluated there, and
+  that the last piece ends at the upper limit. Which points are mistakes, or are ignored.
+- Which samples are hidden: only those in an infinite tail, and never for rounding alone.
 - How far a tail's least reach is, and which terms matter: the large ones, and those in a tail that
   isn't falling.
-- The figures for the integral of the formula's absolute value, and for its part near the ends.
+- The figures for the integral of the formula's absolute value over all the pieces, and for its part
+  near a piece's ends.
 - The figures for the odd part's changes: that mirrored poles show in them, that an even formula
   doesn't, and that a smooth one is still resolved.
 - That the bounds are tight enough for an integral to be resolved at all, and that each request
@@ -111,4 +161,5 @@ with theirs. It's proved that this check passes no other `x`, and that no sample
 - Parsing, the digits that are printed, and the reason that's given for an unresolved result.
 
 **Taken on trust:** that levels which agree are near the true integral, and that a tail goes on
-falling past its end, so that the terms there add up to less than its last one.
+falling past its end, so that the terms there add up to less than its last one. That goes for
+a hidden end too.
