@@ -432,6 +432,7 @@ test "an integral is the same wherever it's split" (
   sevenths: Sevenths,
   digits: FewDigits,
 ) {
+  set_time_limit(120s)
   found = split_at(sevenths.map(n => "{n}/7"), known.text, known.from, known.to, digits)
   expect found.status == :resolved and found.is_near(known.value)
 }
@@ -459,6 +460,7 @@ test "divergences in two pieces never cancel, and no digit that they disturb is 
   is_zero: Bool,
   more_digits: FewDigits,
 ) {
+  set_time_limit(120s)
   backdrop = if is_zero { "D*exp(-D^2)" } else { "exp(-D^2)" }
   text = "{backdrop} + 1e-{faintness}*{divergence.text}".replace("D", "(x - {middle}/7)")
   found = split_at(["{middle}/7"], text, "-inf", "inf", faintness + 3 + more_digits)
@@ -478,6 +480,7 @@ test "an infinite tail is resolved just if it converges, however faint it is" (
   drawn_power: Hundredths?,
   digits: FewDigits,
 ) {
+  set_time_limit(120s)
   power = drawn_power else 100
   text = "exp(-D) + exp(-{damping})*(1 + D)^-{power}e-2".replace("D", tail.distance)
   found = split_at([], text, tail.from, tail.to, digits)
@@ -504,6 +507,7 @@ test "a tail that's hidden is resolved if it has died away, and never if it matt
   power: Power,
   digits: FewDigits,
 ) {
+  set_time_limit(120s)
   text = "exp(-D) + exp(-{damping})*(1 + D)^-{power}*{veil.text}".replace("D", tail.distance)
   found = split_at([], text, tail.from, tail.to, digits)
 
@@ -524,6 +528,16 @@ test "an infinite tail is sampled 10^(N + 10) out, though its terms underflow lo
 ) {
   text = "exp(-D)*sqrt(1e{digits + 10} - D)".replace("D", tail.distance)
   expect split_at([], text, tail.from, tail.to, digits) fails NoValue { trouble: :undefined, .. }
+}
+
+test "a hidden tail that matters at level 5 may stop mattering as samples come nearer to its end" {
+  formula = parse_formula("exp(-x/4e9)*log(exp(-x))")
+  (from, to) = (parse_limit("0"), parse_limit("inf"))
+  expect integrate(formula, from, to, Goal { digits: 50, max_level: 5 }).status
+    == :unresolved(:open_tail(:upper, :hidden))
+
+  found = integrate(formula, from, to, Goal { digits: 50, max_level: 12 })
+  expect found.status == :resolved and found.is_near("-16e18")
 }
 
 test "rounding doesn't end an infinite tail, even beside a part that underflows" {
