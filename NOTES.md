@@ -1,7 +1,7 @@
 # Notes
 
 ## Open questions about the spec
-- Should an overflow that isn't out in an infinite tail be unresolved too? For now it's an error that names the place, as it is between finite limits. So `exp(x)` from 0 to `inf` is unresolved, but from 1e13 to `inf`, where even the first sample overflows, it exits with 3.
+- Should `--bare` withhold an unresolved estimate? Its ticket leaves out the status line and doesn't mention that case, but rule 4 needs a label. For now the number is printed, the label goes to standard error, and the exit code is 1. So a script that ignores both gets `8e11` for `1/x` from 0 to 1.
 
 ## Rules that must always hold
 1. The formula is never evaluated exactly at a limit or a point.
@@ -12,6 +12,7 @@
 6. A sample keeps its precision however near it is to an endpoint, even one that isn't 0.
 7. Symmetry earns no digits. No integral is resolved, as a number or as zero, merely because its mirrored samples cancel.
 8. Pieces never vouch for each other. No digit, and no zero, is earned because their errors or divergences cancel.
+9. A bare number is, character for character, the estimate that the same arguments give without `--bare`, and takes no longer to find.
 
 ## Other rules
 - Sampling starts at level 3, and nothing is resolved before level 5. By default it gives up at level 12, or one later for each doubling of the digits from 256 on.
@@ -26,7 +27,8 @@
 - Each tail is sampled to within 10^-(N + 10) of the interval's width from its end, however small its terms are. It goes further while they're large enough to matter, or lose less than an eighth of their size at each step of level 3. Where rounding hides a step, the latest one that it doesn't hide counts. So a tail that can't be followed until it falls is unresolved, even if it's faint.
 - A sample gets up to about 16 times the first precision, or 64 words if that's more. A formula that cancels beyond that, even `x - x`, is unresolved.
 - A sample comes no nearer to an endpoint other than 0 than about 128 times the first precision, or 1,024 words if that's more. So `(1-x)^-0.99` is resolved at 1, while a power much closer to -1 is only resolved at 0. A function's value only has the sample's precision, so `(1-sqrt(x))^-0.99` at 1 and `(e-x)^-0.99` at `e` are unresolved.
-- Sizes run from 2^-(2^40) to 2^(2^40). A value that overflows can still be divided by, or negated and passed to `exp`. Any other overflow leaves the integral unresolved if it's toward an end, and is an error elsewhere. That's so even if only a part of the formula overflows, except in an infinite tail.
+- Sizes run from 2^-(2^40) to 2^(2^40). A value that overflows can still be divided by, or negated and passed to `exp`. Any other overflow leaves the integral unresolved if it's out in a tail. That's so even if only a part of the formula overflows, except in an infinite tail.
+- An overflow that isn't out in a tail is an error that names the place, whether or not a limit is infinite. So `exp(x)` from 0 to `inf` is unresolved, but from 1e13 to `inf`, where even the first sample overflows, it exits with 3.
 - A sample inside the interval at which the formula has no value, as `sin(x)/x` has none at 0, is an error that names the place. No sample is skipped.
 - Equal limits, such as `inf` and `inf`, give 0 with no samples. Limits that no precision can tell apart, such as `log(4)` and `2*log(2)`, are unresolved.
 - If neither limit has a value, their order doesn't change the error: "has no real value" comes before "is singular or lost in rounding", and that before "overflows".
@@ -48,3 +50,8 @@
 - `digits` are the total's, and zero goes by the formula's absolute value over the whole range. A piece only has to be good to the total's last digit, but with n pieces its errors count n times.
 - A piece that's good enough takes no more levels. `level` is the highest that any piece reached, the samples are added up, and `--max-level` applies to each piece.
 - An open tail in any piece leaves the total unresolved, however small the piece is. The reason names the lowest one, and at a point it says `toward x = 0`, writing the place as errors do.
+
+### The number alone
+- With `--bare`, standard output is the estimate alone, on one line. An integral that's resolved as zero is `0`, without its bound, and so is one between equal limits.
+- An unresolved estimate is printed too, and exits with 1. Its label and reason then go to standard error, as `integrate: unresolved: …`. A resolved one writes nothing there.
+- `--bare` changes no error and no exit code. If the output is lost, that's the only message, even for an unresolved estimate.
