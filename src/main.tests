@@ -223,6 +223,19 @@ test "an infinite tail is open if the formula overflows, or is hidden too soon" 
   })
 }
 
+test "an overflow that isn't out in a tail is an error, even with an infinite limit"
+    with scenarios {
+  (arguments, place) = each(
+    ("'exp(x)' 1e13 inf", "1.00000000000e13"),
+    ("'exp(-x)' -1e13 -inf", "-1.00000000000e13"),
+    ("'exp(x)' 0 inf --split 1e13", "5.00000000000e12"),
+  )
+
+  with_tool(() => {
+    expect run_command(arguments) == refused(3, "the formula overflows near x = {place}")
+  })
+}
+
 test "an odd formula on the whole line is only zero if each half converges" with scenarios {
   with_tool(() => {
     zero = run_command("'x*exp(-x^2)' -inf inf")
