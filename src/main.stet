@@ -1,4 +1,4 @@
-// integrate [--digits N] [--max-level N] [--split POINT]... FORMULA FROM TO
+// integrate [--digits N] [--max-level N] [--split POINT]... [--bare] FORMULA FROM TO
 import cli
 import io
 import system
@@ -19,12 +19,13 @@ claim never uses formula.Formula.evaluate except [interval.End.new, sampler.Samp
 // log ln log1p sin cos tan asin acos atan sinh cosh tanh. A limit or a point is a formula
 // without x. A limit may also be inf or -inf, as in: integrate 'exp(-x^2)' -inf inf
 data Options {
-  formula: cli.AnyText,      // what to integrate
-  from: cli.AnyText,         // where to start
-  to: cli.AnyText,           // where to stop
-  digits: Digits = 50,       // how many significant digits to find
-  max_level: Level?,         // give up when the spacing is 2^-N. The default grows with the digits
+  formula: cli.AnyText,  // what to integrate
+  from: cli.AnyText,  // where to start
+  to: cli.AnyText,  // where to stop
+  digits: Digits = 50,  // how many significant digits to find
+  max_level: Level?,  // give up when the spacing is 2^-N. The default grows with the digits
   split: List<cli.AnyText>,  // split the range at a kink, peak or singularity, as in --split -pi/2
+  bare: Bool,  // print only the estimate. If it's unresolved, say so on standard error
 }
 
 Options is cli.Cli {
@@ -106,17 +107,22 @@ proof fn sorted_texts_agree(a: [cli.AnyText], b: [cli.AnyText]) {
 fn run(options: Options) -> Exit {
   claim if succeeds {
     any solve(_) returned integral {
-      report.text(integral) called
+      (if options.bare { report.bare(integral) called } else { report.text(integral) called })
         and (result is :resolved) == (integral.status is not :unresolved(_))
     }
   }
 
   integral = solve(options)
-  io.with_stdout(add => add(report.text(integral))) catch e {
+  output = if options.bare { report.bare(integral) } else { report.text(integral) }
+  io.with_stdout(add => add(output)) catch e {
     fail Failure { exit: :lost_output, message: "the output is incomplete: {e.text()}" }
   }
 
-  if integral.status is :unresolved(_) { :unresolved } else { :resolved }
+  if integral.status is not :unresolved(_) { return :resolved }
+
+  // A bare number has no status line, and would otherwise look like a resolved one.
+  if options.bare { io.print_error("integrate: {report.label(integral.status)}") }
+  :unresolved
 }
 
 fn main() -> u8 {

@@ -315,9 +315,79 @@ test "each kind of error" with scenarios {
   })
 }
 
-test "a reader that goes away ends the tool with 141" with scenarios {
+test "--bare prints the number alone, wherever it stands" with scenarios {
+  (arguments, number) = each(
+    ("--bare -d 30 'sqrt(tan(x))' 0 pi/2", "2.22144146907918312350794049503"),
+    ("'exp(-x^2)' inf -inf --bare", "-1.7724538509055160272981674833411451827975494561224"),
+    ("-d 20 --split 0 --bare 'x/abs(x)+1e-30' -1 1", "2.0000000000000000000e-30"),
+    ("--digits 12 --max-level 14 --bare '-x^20*exp(-x)' 0 inf", "-2.43290200818e18"),
+    ("-d 3 x --bare -1 0", "-0.500"),
+    ("--bare 'sin(x)' -1 1", "0"),
+    ("--bare x pi pi", "0"),
+  )
+
   with_tool(() => {
-    process = start_command("x 0 1 -d 5")
+    expect run_command(arguments) == CommandResult { stdout: "{number}\n" }
+  })
+}
+
+test "an unresolved bare number is labeled on standard error, and exits with 1" with scenarios {
+  (arguments, number, reason) = each(
+    ("1/x 0 1", "8e11", "the samples don't die away toward the lower end, so it may diverge"),
+    (
+      "'abs(x-0.3)' 0 1 --max-level 8",
+      "0.290",
+      "the levels still disagree. Split the interval at any kink or spike, or raise --max-level",
+    ),
+    ("x 'log(4)' '2*log(2)'", "0", "the limits are too close to tell apart"),
+  )
+
+  with_tool(() => {
+    expect run_command("--bare {arguments}") == CommandResult {
+      exit_code: 1,
+      stdout: "{number}\n",
+      stderr: "integrate: unresolved: {reason}\n",
+    }
+  })
+}
+
+test "an error with --bare leaves standard output empty" with scenarios {
+  with_tool(() => {
+    expect run_command("--bare --split 2 x 0 1") == refused(2, "--split 2 is outside the range")
+    expect run_command("--bare 'exp(x)' 1e13 inf")
+      == refused(3, "the formula overflows near x = 1.00000000000e13")
+  })
+}
+
+test "--bare keeps the estimate, the exit code, any error and any label of unresolved"
+    with scenarios {
+  set_time_limit(120s)
+  formula = each(formulas)
+  with_tool(() => {
+    for i, from in limits {
+      for to in limits[..=i] {
+        arguments = "-d 3 --max-level 5 '{formula}' '{from}' '{to}'"
+        expect run_command("--bare {arguments}") == made_bare(run_command(arguments))
+      }
+    }
+  })
+}
+
+// What a filter would make of the four lines.
+fn made_bare(full: CommandResult) -> CommandResult {
+  [estimate, _, status, _] = full.stdout.lines() else return full
+  label = status.trim_prefix("status:   ")
+  CommandResult {
+    exit_code: full.exit_code,
+    stdout: "{estimate.trim_prefix("estimate: ")}\n",
+    stderr: if label.starts_with("unresolved") { "integrate: {label}\n" } else { "" },
+  }
+}
+
+test "a reader that goes away ends the tool with 141" with scenarios {
+  arguments = each("x 0 1 -d 5", "x 0 1 -d 5 --bare")
+  with_tool(() => {
+    process = start_command(arguments)
     process.close_output()
     expect process.wait_for_exit(1m) == 141
   })

@@ -5,10 +5,9 @@ import ./decimal
 import ./interval { BadLimit }
 import ./quadrature { Integral, NoValue, Reason, Status }
 
-// An estimate is shown to its agreed digits only, or to one if it has none.
 pub fn text(integral: Integral) -> Text {
   """
-    estimate: {decimal.text(integral.estimate, max(integral.digits, 1))}
+    estimate: {estimate(integral)}
     digits:   {integral.digits}
     status:   {label(integral.status)}
     level:    {integral.level} ({integral.sample_count} samples)
@@ -16,7 +15,12 @@ pub fn text(integral: Integral) -> Text {
     """
 }
 
-fn label(status: Status) -> Text {
+pub fn bare(integral: Integral) -> Text { "{estimate(integral)}\n" }
+
+// An estimate is shown to its agreed digits only, or to one if it has none.
+fn estimate(integral: Integral) -> Text { decimal.text(integral.estimate, max(integral.digits, 1)) }
+
+pub fn label(status: Status) -> Text {
   claim result.starts_with("unresolved") == (status is :unresolved(_))
   claim if status is :zero(power) { result.ends_with(" 1e{power}") }
 

@@ -24,6 +24,9 @@ expect_text out 'estimate: 3.1415926535897932384626433832795028841971693993751'
 expect_exit 1 "$PROGRAM" 1/x 0 1
 expect_text out 'status:   unresolved'
 
+expect_exit 1 "$PROGRAM" --bare 1/x 0 1
+expect_text err 'integrate: unresolved'
+
 expect_exit 2 "$PROGRAM" 2x 0 1
 expect_text err 'expected an operator'
 
@@ -39,7 +42,15 @@ expect_text out 'estimate: 0.500000'
 
 expect_exit 0 "$PROGRAM" --help
 expect_text out usage
+expect_text out --bare
 
 if [ -w /dev/full ]; then
   expect_exit 4 sh -c '"$PROGRAM" x 0 1 > /dev/full'
+
+  # Lost output is the only message, even for a bare number that's unresolved.
+  mv err usual_err
+  for formula in x 1/x; do
+    expect_exit 4 sh -c '"$PROGRAM" --bare "$0" 0 1 > /dev/full' "$formula"
+    cmp err usual_err
+  done
 fi
