@@ -104,12 +104,30 @@ proof fn sorted_texts_agree(a: [cli.AnyText], b: [cli.AnyText]) {
   }
 }
 
+pub proof fn bare_changes_no_answer(given: Options) {
+  spec other = Options { ..given, bare: not given.bare }
+
+  claim if solve(given) returns first and solve(other) returns second { first == second }
+  claim if solve(given) fails { not solve(other) returns _ }
+  claim if solve(given) fails first and solve(other) fails second { first == second }
+}
+
 fn run(options: Options) -> Exit {
+  claim solve.calls.size == 1 and solve(options) called
   claim if succeeds {
     any solve(_) returned integral {
-      (if options.bare { report.bare(integral) called } else { report.text(integral) called })
-        and (result is :resolved) == (integral.status is not :unresolved(_))
+      (result is :resolved) == (integral.status is not :unresolved(_))
+        and if options.bare {
+          any report.bare(shown) returned line { shown == integral and io.printed() == line.bytes }
+        } else {
+          any report.text(shown) returned text { shown == integral and io.printed() == text.bytes }
+        }
     }
+  }
+
+  // The harm: an unresolved number is printed with nothing to tell it from a resolved one.
+  claim if succeeds and options.bare and result is not :resolved {
+    any io.print_error(message) returned _ { message.starts_with("integrate: unresolved") }
   }
 
   integral = solve(options)

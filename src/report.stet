@@ -17,6 +17,13 @@ pub fn text(integral: Integral) -> Text {
 
 pub fn bare(integral: Integral) -> Text { "{estimate(integral)}\n" }
 
+// A bare number is one line: the first of the four, without its name.
+pub proof fn bare_is_the_estimate_line(integral: Integral) {
+  claim if bare(integral) returns number and text(integral) returns lines {
+    number.ends_with("\n") and lines.starts_with("estimate: {number}digits:")
+  }
+}
+
 // An estimate is shown to its agreed digits only, or to one if it has none.
 fn estimate(integral: Integral) -> Text { decimal.text(integral.estimate, max(integral.digits, 1)) }
 
