@@ -53,6 +53,21 @@ many.
 The exit code is 0 if the integral is resolved, 1 if it's unresolved, 2 for a mistake in the
 arguments, 3 if the formula has no value at a sample inside the interval, and 4 if output was lost.
 
+`--bare` prints the estimate alone, for scripts. This one writes a table of values:
+
+    for n in 1 2 3; do
+      ref=$(tmp/integrate --bare -d 20 "exp(-x^$n)" 0 inf) || exit
+      echo "$n $ref"
+    done > table.txt
+
+    $ cat table.txt
+    1 1.0000000000000000000
+    2 0.88622692545275801365
+    3 0.89297951156924921122
+
+Check the exit code, as `|| exit` does there. An unresolved estimate is printed too, and may have no
+correct digit. It exits with 1, and `integrate: unresolved:` and the reason go to standard error.
+
 On four cores, a typical integral takes 0.05 s to 300 digits and under a second to 1,000. To 5,000
 it takes about one to three minutes, and up to about 1 GB: 75 s for `sqrt(tan(x))` from 0 to pi/2,
 184 s for `log(x)*log(1-x)` from 0 to 1, and 130 s and 1 GB for `1/sqrt(1-x^4)` from 0 to 1. A
@@ -110,6 +125,9 @@ take the terms as given, and cover the way from them to the result, in exact num
 - **Reversing the limits changes only the sign** of the estimate, and any error but one of syntax
   stays the same. A negative number is written as its opposite is, after a minus sign.
 - **The order of the points changes no result** and no error.
+- **`--bare` changes no result** and no error in finding one, and the integral is still found just
+  once. Standard output is then what the first of the four lines has after `estimate: `. If that's
+  unresolved, and the output isn't lost, the label is written to standard error.
 - **A level's figures are true of its terms.** Its error bound covers every term's error, all the
   rounding in the sum, and each tail's last term. Its bounds on the last two changes between levels
   are no less than those changes.
@@ -158,6 +176,8 @@ it.
 - That the bounds are tight enough for an integral to be resolved at all, and that each request
   gets its evaluation. Whole integrals are compared with closed forms at up to 1,000 digits.
 - Equal limits, limits that are too close to tell apart, and which order of the limits is positive.
+- Which overflows are errors, and which leave the integral unresolved.
+- That an error in the arguments or at a sample leaves standard output empty.
 - Parsing, the digits that are printed, and the reason that's given for an unresolved result.
 
 **Taken on trust:** that levels which agree are near the true integral, and that a tail goes on

@@ -33,10 +33,23 @@ expect_text err 'expected an operator'
 expect_exit 3 "$PROGRAM" 'log(x)' -1 2
 expect_text err 'no real value'
 
+# README.md's table, whose values are gamma(1 + 1/n).
+for n in 1 2 3; do
+  ref=$("$PROGRAM" --bare -d 20 "exp(-x^$n)" 0 inf) || exit
+  echo "$n $ref"
+done > table.txt
+diff - table.txt <<END
+1 1.0000000000000000000
+2 0.88622692545275801365
+3 0.89297951156924921122
+END
+
 # A formula about as long as one argument may be, and one that's nested about as deeply as it may be.
 repeat() { awk -v text="$1" -v count="$2" 'BEGIN { while (count--) printf "%s", text }'; }
 expect_exit 0 "$PROGRAM" -d 6 "x$(repeat +x 49999)" 0 1
 expect_text out 'estimate: 25000.0'
+expect_exit 0 "$PROGRAM" --bare -d 6 "x$(repeat +x 49999)" 0 1
+echo 25000.0 | diff - out
 expect_exit 0 "$PROGRAM" -d 6 "$(repeat 'abs(' 1990)x$(repeat ')' 1990)" 0 1
 expect_text out 'estimate: 0.500000'
 
