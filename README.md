@@ -125,9 +125,9 @@ take the terms as given, and cover the way from them to the result, in exact num
 - **Reversing the limits changes only the sign** of the estimate, and any error but one of syntax
   stays the same. A negative number is written as its opposite is, after a minus sign.
 - **The order of the points changes no result** and no error.
-- **`--bare` changes no result** and no error in finding one, and the integral is still found just
-  once. Standard output is then what the first of the four lines has after `estimate: `. If that's
-  unresolved, and the output isn't lost, the label is written to standard error.
+- **`--bare` changes no result,** nor any error in a formula, a limit or a point, and the integral
+  is still found just once. Unless the output is lost, it's what the first of the four lines has
+  after `estimate: `, and an unresolved one has its label written to standard error.
 - **A level's figures are true of its terms.** Its error bound covers every term's error, all the
   rounding in the sum, and each tail's last term. Its bounds on the last two changes between levels
   are no less than those changes.
