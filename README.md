@@ -113,48 +113,58 @@ An infinite range has three limits of its own:
   value that overflow or underflow hides from one that more precision may mend.
 
 ## What's proved, checked and tested
-A sample's *term* is the formula's value times its weight, with a bound on its error. The proofs
-take the terms as given, and cover the way from them to the result, in exact numbers
-(src/amount.stet). They're about runs that end without a panic. Longer lemmas are in src/proofs/.
+**It isn't proved that a resolved estimate is near the true integral.** The proofs are about what
+the samples show, and levels can agree on a wrong number. Besides the cases above, a fast wave can
+do that: `exp(-x^2)*cos(50*x)^2` from -20 to 20 is resolved as 1.0958…, and is really 0.8862… (see
+REVIEWS.md). It's also taken on trust that a tail goes on falling past its end, even a hidden one,
+so that the terms there add up to less than its last one.
+
+A sample's *term* is the formula's value times its weight, with a bound on its error. A *change* is
+the difference between two levels' estimates, and N is the number of digits asked for.
+
+The proofs take the terms as given, and follow them to the result in exact numbers
+(src/amount.stet). They're about runs that end without a panic. The code on either side is only
+tested: that it hands over the right formula, pieces and options, and that it puts the result's
+digits, status and bound into the four lines, with the exit codes above. Longer lemmas are in
+src/proofs/.
 
 **Proved:**
-- **No sample is evaluated twice at one precision.** A piece has one ledger, and each request
-  for a sample is at a higher precision than the last. A request can't be copied, and pays for at
-  most one evaluation. A level asks again only for a sample that has no term, or too wide a one.
-- **The first piece starts at the lower limit,** and each other one where the one before it stops.
+- **No sample is evaluated twice at one precision.** A sample is only taken again if it has no term,
+  or too wide an error bound, and then at a higher precision.
+- **Each piece starts where the one before it stops,** and the first at the lower limit.
 - **Reversing the limits changes only the sign** of the estimate, and any error but one of syntax
   stays the same. A negative number is written as its opposite is, after a minus sign.
 - **The order of the points changes no result** and no error.
 - **`--bare` changes no result,** nor any error in a formula, a limit or a point, and the integral
   is still found just once. Unless the output is lost, it's what the first of the four lines has
   after `estimate: `, and an unresolved one has its label written to standard error.
-- **A level's figures are true of its terms.** Its error bound covers every term's error, all the
-  rounding in the sum, and each tail's last term. Its bounds on the last two changes between levels
-  are no less than those changes.
-- **A digit is only counted** if that error bound and the last change are each below a quarter of a
-  unit in that digit, and either the change before is too, or the last is so ten digits further on.
-- **Pieces never vouch for each other.** Each of n pieces has to pass the tests for a digit, for
-  zero and for the odd part by itself, against the total, with its own errors and changes counted n
-  times. So the sizes of all the error bounds, with the rounding in the total, add up to no more
-  than a quarter of a unit in any digit that's counted, and so do those of the last changes.
-- **A result that comes from samples is only "resolved"** with every piece at level 5 or later, with
-  a term for every sample from one end of each to the other, and with all N digits counted or as
-  zero. Only a hidden sample that closes a tail needs no term. Any other result is labeled
-  "unresolved", and isn't given the exit code for success.
+- **A level's error bound covers** every term's error, all the rounding in the sum, and each tail's
+  last term. Its last two changes are never understated.
+- **A digit is only counted if the levels agree on it.** The error bound and the last change are
+  each below a quarter of a unit in that digit. So is the change before, unless the last change is
+  ten digits smaller still.
 - **Zero is only declared** if the estimate, its error and the last change are each 2N + 20 digits
-  below the level's figure for the integral of the formula's absolute value. Its printed bound is
-  more than those three put together.
-- **Nothing from samples is resolved, as a number or as zero, until the level's two figures for the
-  odd part's changes pass the test for a digit too,** give or take factors of 256 and 16. They pass
-  it for N digits of the estimate or of the part near the ends, or for zero's 2N + 20. An unresolved
-  result's digits pass it as well. If the figures are at most those factors times the sum's own
-  changes, they leave the verdict as it was.
-- **A tail isn't closed** short of a term that has been found to matter. Nor is it short of its
-  least reach, except at a sample that's hidden. Then the term before is within the tolerance and
-  hasn't been found not to fall, and no sample further out has been found to overflow.
-- **Sums, differences, shifts and sizes** of the multiword floats hold the exact answer within their
-  error bounds, and arithmetic on the bounds rounds to the safe side. A value that underflows is
-  still within its error bound.
+  below the level's figure for the integral of the formula's absolute value. Its bound is more than
+  those three put together.
+- **The odd part has to settle too,** before samples give a number or zero. Its last two changes
+  must pass the test for a digit, though they may be 256 and 16 times as large. It's enough to pass
+  for N digits of the estimate, for N digits of the part near the ends, or for zero's 2N + 20. An
+  unresolved result's digits pass that test too. Changes that are within those factors of the
+  estimate's own never alter a verdict.
+- **Pieces never vouch for each other.** Each of n pieces has to pass those three tests by itself,
+  against the total, with its own errors and changes counted n times. So all the error bounds
+  together, with the rounding in the total, are at most a quarter of a unit in any digit that's
+  counted. So are all the last changes together.
+- **Samples only give a resolved result** if it has all N digits or is zero, and every piece has
+  reached level 5 and has a term for every sample from end to end. Only a hidden sample that closes
+  a tail needs no term. Any other result from samples is unresolved.
+- **A tail isn't cut off early.** It passes every term that's been found to matter, and goes at
+  least a set distance. Only a sample that overflow or underflow hides can close it sooner. Then
+  the term before must be negligible and not known to have stopped falling, and no sample further
+  out may be known to overflow.
+- **Adding, subtracting, rounding and scaling by a power of two** keep the exact answer within the
+  error bound, and so does replacing a number that's too small to keep with 0. Bounds on a number's
+  size, and arithmetic on the bounds, round to the safe side.
 
 **Checked on every sample:** `x`, with its whole error bound, lies strictly between the ends of its
 piece, with theirs. It's proved that this check passes no other `x`, and that no sample gets round
@@ -163,23 +173,22 @@ it.
 **Only tested:**
 - That the terms and the limits are right, within their error bounds. That takes in multiplication
   and division, against exact integers, and the functions, against mpmath's digits and identities.
+  It also takes in an underflow inside `exp`, or from dividing by a value that overflowed.
 - That each sample gets an `x` of its own, and that those near an endpoint keep their precision.
 - That every point inside the range ends a piece, so that the formula is never evaluated there, and
   that the last piece ends at the upper limit. Which points are mistakes, or are ignored.
 - Which samples are hidden: only those in an infinite tail, and never for rounding alone.
-- How far a tail's least reach is, and which terms matter: the large ones, and those in a tail that
-  isn't falling.
+- The distance that a tail has to go, and which terms matter: the large ones, and those in a tail
+  that isn't falling.
 - The figures for the integral of the formula's absolute value over all the pieces, and for its part
   near a piece's ends.
 - The figures for the odd part's changes: that mirrored poles show in them, that an even formula
   doesn't, and that a smooth one is still resolved.
-- That the bounds are tight enough for an integral to be resolved at all, and that each request
-  gets its evaluation. Whole integrals are compared with closed forms at up to 1,000 digits.
-- Equal limits, limits that are too close to tell apart, and which order of the limits is positive.
+- That the bounds are tight enough for an integral to be resolved at all, and that each sample
+  that's asked for is evaluated. Whole integrals are compared with closed forms at up to 1,000
+  digits.
+- Equal limits, limits or points that are too close to tell apart, and which order of the limits is
+  positive.
 - Which overflows are errors, and which leave the integral unresolved.
 - That an error in the arguments or at a sample leaves standard output empty.
 - Parsing, the digits that are printed, and the reason that's given for an unresolved result.
-
-**Taken on trust:** that levels which agree are near the true integral, and that a tail goes on
-falling past its end, so that the terms there add up to less than its last one. That goes for
-a hidden end too.
