@@ -131,6 +131,30 @@ test "an even formula takes no more levels than its sum needs" with scenarios {
   })
 }
 
+test "a fast wave is resolved to the right number" with scenarios {
+  set_time_limit(120s)
+  half_root_pi = "0.88622692545275801364908374167057259139877472806119"
+  (arguments, number) = each(
+    ("'exp(-x^2)*cos(50*x)^2' -20 20", half_root_pi),
+    ("'exp(-x^2)*cos(50*x)^2' -20 21", half_root_pi),
+    ("-d 10 'exp(-x^2)*cos(25*x)^2' 10 -10", "-0.8862269255"),
+  )
+
+  with_tool(() => {
+    expect run_command("--bare {arguments}") == CommandResult { stdout: "{number}\n" }
+  })
+}
+
+// The levels up to 9 agree on 50 digits of 1.0958.
+test "an unresolved wave gets none of the wrong digits that its levels agree on" with scenarios {
+  digits = each(50, 100)
+  with_tool(() => {
+    result = run_command("-d {digits} --max-level 9 'exp(-x^2)*cos(50*x)^2' -20 20")
+    expect result.exit_code == 1
+    expect result.stdout.contains("digits:   0\nstatus:   unresolved: the levels still disagree")
+  })
+}
+
 test "asking for more digits finds a bump that fewer miss" with scenarios {
   set_time_limit(120s)
   with_tool(() => {
