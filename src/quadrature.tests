@@ -558,3 +558,33 @@ test "a peak far from every limit and point needs a point of its own" {
   expect split_at([], text, "-inf", "inf", 15).is_near("sqrt(pi)")
   expect split_at(["0", "1e6"], text, "-inf", "inf", 15).is_near("2*sqrt(pi)")
 }
+
+// Under a narrow bell the samples are evenly spaced, so a wave of some frequency K is in step with
+// them. Less than 1e-170 of each integral lies beyond 20.
+table Wave | text: Str             | value: Str {
+  squared  | "cos(K*x)^2"          | "(1 + exp(-K^2))/2"
+  lopsided | "2 + sin(2*K*x + 1)"  | "2 + sin(1)*exp(-K^2)"
+  faint    | "1 + 1e-6*cos(2*K*x)" | "1 + 1e-6*exp(-K^2)"
+}
+
+table Window | points: List<Text> | from: Str | to: Str {
+  centered   | []                 | "-20"     | "20"
+  moved      | []                 | "-20"     | "21"
+  in_a_piece | ["-20", "20"]      | "-inf"    | "30"
+}
+
+type Frequency = Int where 1 <= it <= 100
+type Fives = Int where 1 <= it <= 4
+
+test "every digit that's counted of a fast wave is right, whether or not it's resolved" (
+  wave: Wave,
+  frequency: Frequency,
+  window: Window,
+  fives: Fives,
+) {
+  set_time_limit(120s)
+  text = "exp(-x^2)*({wave.text})".replace("K", "{frequency}")
+  found = split_at(window.points, text, window.from, window.to, 5 * fives)
+  expect found.status is not :zero(_)
+  expect found.digits == 0 or found.is_near("sqrt(pi)*({wave.value})".replace("K", "{frequency}"))
+}
