@@ -13,10 +13,13 @@
 7. Symmetry earns no digits. No integral is resolved, as a number or as zero, merely because its mirrored samples cancel.
 8. Pieces never vouch for each other. No digit, and no zero, is earned because their errors or divergences cancel.
 9. A bare number is, character for character, the estimate that the same arguments give without `--bare`, and takes no longer to find.
+10. Levels that share their samples never vouch for each other alone. No digit is counted, resolved or not, and no zero is declared, unless the probes agree on it.
+11. The probes change no estimate of a smooth integral that the levels have right, singular ends included, and at most double its time.
 
 ## Other rules
 - Sampling starts at level 3, and nothing is resolved before level 5. By default it gives up at level 12, or one later for each doubling of the digits from 256 on.
-- A digit counts once the last three levels agree on it, or the last two agree on it and on ten digits more.
+- A digit counts once the last three levels agree on it, or the last two agree on it and on ten digits more. The probes only have to agree on the digit itself.
+- A result with no digits that isn't zero takes no probes. A probe at which the formula has no value is an error, as any sample inside the interval is.
 - An integral that's more than 2N + 20 digits below the integral of the formula's absolute value, with N digits asked for, is printed as 0 with a bound and no digits. It counts as resolved. If the levels have already agreed on all N digits of it by then, those are printed instead, and less cancellation than that still gets all N. The bound goes by the last level's samples.
 - The levels have to agree on the formula's odd part about the interval's middle too, so mirrored poles or kinks are unresolved, as they'd be with a limit moved. An even formula has no such part.
   - A number needs that agreement down to its own last digit. At the last level, it's enough that the odd part is still settling fast, and has the digits that it would need with a limit moved.

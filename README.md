@@ -9,25 +9,25 @@ functions.
     estimate: 3.1415926535897932384626433832795028841971693993751
     digits:   50
     status:   resolved
-    level:    5 (343 samples)
+    level:    5 (679 samples)
 
     $ tmp/integrate --digits 30 'sqrt(tan(x))' 0 pi/2
     estimate: 2.22144146907918312350794049503
     digits:   30
     status:   resolved
-    level:    5 (295 samples)
+    level:    5 (572 samples)
 
     $ tmp/integrate 'exp(-x^2)' -inf inf
     estimate: 1.7724538509055160272981674833411451827975494561224
     digits:   50
     status:   resolved
-    level:    8 (4680 samples)
+    level:    8 (7394 samples)
 
     $ tmp/integrate --split 0 'log(abs(x))' -1 1
     estimate: -2.0000000000000000000000000000000000000000000000000
     digits:   50
     status:   resolved
-    level:    5 (592 samples)
+    level:    5 (1132 samples)
 
     $ tmp/integrate '1/x' 0 1
     estimate: 8e11
@@ -49,6 +49,13 @@ samples are added up.
 spacing of 2^-N, and `--max-level N` sets the one at which a piece gives up. `digits` is how many
 digits successive levels agree on, up to the number asked for, and the estimate is rounded to that
 many.
+
+**No digit is counted, and no zero declared, until samples off the levels' grid agree on it too.**
+Each level's samples are among the next one's, so a fast wave that's in step with them can make all
+the levels agree on a wrong number. So before there's an answer, each gap between the last level's
+samples gets a *probe*, 0.382 of the way across, unless the terms are negligible from there to an
+end. If the probes add up to something else, it goes on to the next level, or is unresolved. They're
+in the count of samples, which they nearly double.
 
 The exit code is 0 if the integral is resolved, 1 if it's unresolved, 2 for a mistake in the
 arguments, 3 if the formula has no value at a sample inside the interval, and 4 if output was lost.
@@ -80,6 +87,11 @@ goes unseen. So does a singularity that only shows nearer to an end than the sam
 too: at 50 digits, `exp(x) + 1e-80*tan(x)` from -2 to 2 is resolved, and `x + 1e-80*tan(x)` is
 resolved as zero. Split the interval at any spike, kink or singularity inside it.
 
+The probes have a limit too. A wave with m periods to a gap, for m up to 1,000, may show in them at
+only 1/m² of its size, so one that's faint enough to spoil just the last few digits can get past.
+And where a wave is far too fast for the samples, the levels and the probes can all agree by luck,
+on a digit or two: with `-d 1`, that's about one such integral in a thousand.
+
 Asking for more digits looks harder. `1+exp(-(x-420)^2)` from 0 to 1000 is resolved as 1000 at 10
 digits, but at 50 it finds its bump and gives 1001.77, which `--max-level 13` then resolves.
 
@@ -103,7 +115,7 @@ An infinite range has three limits of its own:
   distance back whole, even when it's 1e-700.
 - **Samples are kept by position** (src/ledger.stet), so each level only adds those in between.
   src/survey.stet finds what a level needs, src/verdict.stet counts the agreed digits, and
-  src/quadrature.stet goes from level to level.
+  src/quadrature.stet goes from level to level. src/probe.stet checks the last one.
 - **Symmetry earns no digits.** Mirrored samples cancel a formula's odd part out of the sum, so
   src/survey.stet measures how that part changes from the same samples, and it has to settle too.
   So `tan(x)` from -2 to 2 is unresolved, as it is from -2 to 2.1.
@@ -114,10 +126,9 @@ An infinite range has three limits of its own:
 
 ## What's proved, checked and tested
 **It isn't proved that a resolved estimate is near the true integral.** The proofs are about what
-the samples show, and levels can agree on a wrong number. Besides the cases above, a fast wave can
-do that: `exp(-x^2)*cos(50*x)^2` from -20 to 20 is resolved as 1.0958…, and is really 0.8862… (see
-REVIEWS.md). It's also taken on trust that a tail goes on falling past its end, even a hidden one,
-so that the terms there add up to less than its last one.
+the samples show, and they can agree on a wrong number, as in the cases above. It's also taken on
+trust that a tail goes on falling past its end, even a hidden one, so that the terms there add up to
+less than its last one.
 
 A sample's *term* is the formula's value times its weight, with a bound on its error. A *change* is
 the difference between two levels' estimates, and N is the number of digits asked for.

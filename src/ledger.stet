@@ -3,14 +3,17 @@
 import ./ball { Ball, Trouble }
 import ./float { Precision }
 
-// A sample's place on the t axis, in steps of the finest possible level. So it has the same
+// A sample's place on the t axis, in steps of 2^-position_bits. So it has the same
 // position at every level. The middle of the interval is 0, and the upper end is positive.
 pub type Position = Int
 
 pub const finest_level = 30
 
+// This leaves room for probes between the samples of the finest level.
+pub const position_bits = finest_level + 20
+
 // The distance between the positions of a level, whose spacing in t is 2^-level.
-pub fn spacing(level: Int) -> Position { 1 << (finest_level - level) }
+pub fn spacing(level: Int) -> Position { 1 << (position_bits - level) }
 
 // A known sample holds its term of the sum: the formula's value times the sample's weight.
 pub type Outcome = known(Ball) | failed(Trouble)

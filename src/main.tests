@@ -8,7 +8,7 @@ fn refused(exit_code: Int, message: Str) -> CommandResult {
 }
 
 test "an integral is printed with the digits that its levels agree on" with scenarios {
-  rest = "digits:   50\nstatus:   resolved\nlevel:    5 (343 samples)\n"
+  rest = "digits:   50\nstatus:   resolved\nlevel:    5 (679 samples)\n"
   pi = "3.1415926535897932384626433832795028841971693993751"
   with_tool(() => {
     expect run_command("'1/sqrt(1-x^2)' -1 1") == CommandResult { stdout: "estimate: {pi}\n{rest}" }
@@ -125,7 +125,7 @@ test "a smooth formula between symmetric limits is resolved" with scenarios {
 
 test "an even formula takes no more levels than its sum needs" with scenarios {
   estimate = "estimate: -28.20283989434343877529216730397551289132\n"
-  rest = "digits:   40\nstatus:   resolved\nlevel:    7 (1139 samples)\n"
+  rest = "digits:   40\nstatus:   resolved\nlevel:    7 (2273 samples)\n"
   with_tool(() => {
     expect run_command("-d 40 '1/cos(x)^2' 1.5 -1.5") == CommandResult { stdout: estimate + rest }
   })
@@ -175,7 +175,7 @@ test "a high power of a value that's lost in rounding is unresolved" with scenar
 
 test "a point at a limit is ignored" with scenarios {
   estimate = "estimate: 3.1415926535897932384626433832795028841971693993751\n"
-  rest = "digits:   50\nstatus:   resolved\nlevel:    5 (343 samples)\n"
+  rest = "digits:   50\nstatus:   resolved\nlevel:    5 (679 samples)\n"
   with_tool(() => {
     expect run_command("--split 1 --split -1 '1/sqrt(1-x^2)' -1 1")
       == CommandResult { stdout: estimate + rest }

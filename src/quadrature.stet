@@ -6,6 +6,7 @@ import ./float { Float, Precision }
 import ./formula { Formula }
 import ./interval { Interval, Place, Side }
 import ./ledger { Ledger, Outcome, Position, Request }
+import ./probe
 import ./sampler { Sampler }
 import ./split
 import ./survey { Obstacle, Survey, Totals }
@@ -40,6 +41,14 @@ unique type Piece { source: Sampler, book: Ledger, plan: Survey }
 
 // What the pieces' levels show, apart and together.
 data Reading { parts: List<Totals>, whole: Total }
+
+// What to make of a Reading.
+data Decision {
+  verdict: Verdict,
+  lagging: List<Int>,  // The pieces that hold the total back.
+  is_over: Bool,       // There are none, or more levels can't help them.
+  is_zero: Bool,       // The sum is zero, whether or not its odd part has settled.
+}
 
 // The formula couldn't be evaluated at a sample that the integral needs.
 pub data NoValue { x: Ball, trouble: Trouble }
@@ -200,26 +209,43 @@ fn refine<E>(
     invariant pieces.size == (old pieces).size
     invariant if reach_far_enough(old pieces, goal) { reach_far_enough(pieces, goal) }
 
-    reading = complete_levels(edit pieces, goal, measure)
-    is_last_level = pieces.map(piece => piece.plan.level >= goal.max_level)
-    judged = reading.whole.judge(goal.digits, was_zero, is_last_level)
-    is_early = pieces.any(piece => piece.plan.level < least_level)
-    lagging = List
-      .filled_by(pieces.size, i => i)
-      .filter(i => is_early or judged.of_pieces[i] is :unsettled(_))
-    is_hopeless = not is_early and lagging.any(i => is_stuck(reading.parts[i]))
-    if is_hopeless or lagging.all(i => is_last_level[i]) {
-      why = reason(pieces, reading.parts, lagging)
-      return conclude(reading, judged.verdict, goal.digits, why)
+    var reading = complete_levels(edit pieces, goal, measure)
+    var next = decide(reading, goal, was_zero)
+
+    // Probes cost as much as all the levels, so they wait until there's an answer to check.
+    if next.is_over and next.verdict != :unsettled(0) {
+      reading = probe_levels(edit pieces, reading.parts, goal, measure)
+      next = decide(reading, goal, was_zero)
     }
 
-    was_zero = not is_early and judged.is_sum_zero
-    for i in lagging {
+    if next.is_over {
+      why = reason(pieces, reading.parts, next.lagging)
+      return conclude(reading, next.verdict, goal.digits, why)
+    }
+
+    was_zero = next.is_zero
+    for i in next.lagging {
       invariant pieces.size == (old pieces).size
       invariant if reach_far_enough(old pieces, goal) { reach_far_enough(pieces, goal) }
 
-      if not is_last_level[i] { pieces[i].plan.level += 1 }
+      if pieces[i].plan.level < goal.max_level { pieces[i].plan.level += 1 }
     }
+  }
+}
+
+fn decide(reading: Reading, goal: Goal, was_zero: Bool) -> Decision {
+  parts = reading.parts
+  is_last_level = parts.map(part => part.level >= goal.max_level)
+  judged = reading.whole.judge(goal.digits, was_zero, is_last_level)
+  is_early = parts.any(part => part.level < least_level)
+  lagging =
+    List.filled_by(parts.size, i => i).filter(i => is_early or judged.of_pieces[i] is :unsettled(_))
+  is_hopeless = not is_early and lagging.any(i => is_stuck(parts[i]))
+  Decision {
+    verdict: judged.verdict,
+    is_over: is_hopeless or lagging.all(i => is_last_level[i]),
+    is_zero: not is_early and judged.is_sum_zero,
+    lagging,
   }
 }
 
@@ -276,12 +302,49 @@ fn Piece.complete<E>(
 
   var wanted = @wanted()
   while not wanted.is_empty() {
-    requests = wanted.map(position => @book.request(position))
-    for i, outcome in take measure(edit @source, requests) { @book.record(wanted[i], outcome) }
+    @take_samples(wanted, measure)
     wanted = @wanted()
   }
 
   @plan.totals(@book) catch obstacle { fail @no_value(obstacle) }
+}
+
+// Checks each piece's level against its probes, and adds the pieces up again.
+fn probe_levels<E>(
+  edit pieces: List<Piece>,
+  parts: [Totals],
+  goal: Goal,
+  measure: fn(edit Sampler, take List<Request>) -> List<Outcome> fails E,
+) -> Reading {
+  var probed = List<Totals>()
+  for i, edit piece in pieces { probed.push(piece.probe(parts[i], measure)) }
+
+  whole = total.add_up(probed, goal.max_precision())
+  Reading { parts: probed, whole }
+}
+
+fn Piece.probe<E>(
+  edit self,
+  totals: Totals,
+  measure: fn(edit Sampler, take List<Request>) -> List<Outcome> fails E,
+) -> Totals {
+  probes = probe.positions(@plan, @book, totals)
+  loop {
+    wanted = probes.filter(position => @plan.wants(@book, position))
+    if wanted.is_empty() { break }
+    @take_samples(wanted, measure)
+  }
+
+  probe.compare(@plan, @book, totals, probes) catch obstacle { fail @no_value(obstacle) }
+}
+
+fn Piece.take_samples<E>(
+  edit self,
+  positions: [Position],
+  measure: fn(edit Sampler, take List<Request>) -> List<Outcome> fails E,
+) {
+  requests = positions.map(position => @book.request(position))
+  for i, outcome in take measure(edit @source, requests) { @book.record(positions[i], outcome) }
 }
 
 fn Piece.wanted(self) -> List<Position> {
@@ -354,5 +417,5 @@ fn Goal.max_length(self) -> Precision { max(128 * @first_precision(), 1024) }
 // The t at which the distance from an end, e^(-pi sinh t), stops mattering to a bounded formula.
 fn Goal.least_reach(self) -> Position {
   t = (F64(verdict.working_bits(@digits)) * F64(2).ln() / math.pi).asinh()
-  t.ldexp(ledger.finest_level).to_int() else panic("t is below 20")
+  t.ldexp(ledger.position_bits).to_int() else panic("t is below 20")
 }

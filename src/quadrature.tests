@@ -86,7 +86,7 @@ test "the digits that an unresolved integral agrees on are right" {
 }
 
 test "a tail reaches to within 10^-(N + 10) of the width, and not much further" (digits: Digits) {
-  t = F64(Goal { digits, max_level: 7 }.least_reach()).ldexp(-ledger.finest_level)
+  t = F64(Goal { digits, max_level: 7 }.least_reach()).ldexp(-ledger.position_bits)
   depth_in_digits = math.pi * t.sinh() / F64(10).ln()
   expect F64(digits + 10) <= depth_in_digits <= F64(digits + 15) * 1.001
 }
@@ -375,7 +375,7 @@ test "a piece that's good enough takes no more levels" {
   wave = "1 + sin(200*(x + abs(x)))"
   (whole, hard) = (in_pieces(wave, ["-1", "0", "1"]), in_pieces(wave, ["0", "1"]))
   expect whole.status == :resolved and whole.level == hard.level and hard.level >= 8
-  expect whole.sample_count < hard.sample_count + 300
+  expect whole.sample_count < hard.sample_count + 2 * 300
 }
 
 test "pieces that cancel are worked on until the total has its digits, or is zero" {
@@ -557,6 +557,12 @@ test "a peak far from every limit and point needs a point of its own" {
   text = "exp(-x^2) + exp(-(x - 1e6)^2)"
   expect split_at([], text, "-inf", "inf", 15).is_near("sqrt(pi)")
   expect split_at(["0", "1e6"], text, "-inf", "inf", 15).is_near("2*sqrt(pi)")
+}
+
+// The wave is too fast for level 9's samples to trace, but isn't in step with them.
+test "a wave that the levels get right takes no more of them for being probed" {
+  found = split_at([], "exp(-x^2)*cos(63*x)^2", "-20", "20", 10)
+  expect found.status == :resolved and found.is_near("sqrt(pi)/2") and found.level == 9
 }
 
 // Under a narrow bell the samples are evenly spaced, so a wave of some frequency K is in step with

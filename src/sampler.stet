@@ -137,7 +137,7 @@ pub fn side_of(position: Position) -> Side {
 fn node(position: Position, width: Ball?, known_pi: Ball, precision: Precision) -> Node {
   one = ball.from_int(1)
   {
-    growth = exp(ball.from_int(position).shifted(-ledger.finest_level), precision)
+    growth = exp(ball.from_int(position).shifted(-ledger.position_bits), precision)
     decay = one.divide(growth, precision)
     pi_sinh = growth.subtract(decay, precision).multiply(known_pi, precision).shifted(-1)
     pi_cosh = growth.add(decay, precision).multiply(known_pi, precision).shifted(-1)

@@ -37,7 +37,7 @@ pub data Totals {
   sample_count: Size,
   estimate: Ball,
   evidence: Evidence,
-  ends: ProofOnly<(Int, Int)>,  // The first and last samples, in spacings from the middle.
+  ends: (Int, Int),  // The first and last samples, in spacings from the middle.
   open_tail: Obstacle?,
   is_drowned: Bool,  // Some terms ran out of precision, and their errors hide what change is left.
 }
@@ -65,16 +65,19 @@ pub fn Survey.wanted(self, book: Ledger) -> List<Position> {
     }
 
     position = index * @spacing()
-    is_wanted = match book.outcome_at(position) {
-      none => true
-      some(:known(term)) => @tolerance.is_below(term.radius) and @may_retry(book, position)
-      some(:failed(_)) => @obstacle_at(book, position) is none
-    }
-
-    if is_wanted { positions.push(position) }
+    if @wants(book, position) { positions.push(position) }
   }
 
   positions
+}
+
+// Whether a sample has yet to be taken, or needs more precision and may have it.
+pub fn Survey.wants(self, book: Ledger, position: Position) -> Bool {
+  match book.outcome_at(position) {
+    none => true
+    some(:known(term)) => @tolerance.is_below(term.radius) and @may_retry(book, position)
+    some(:failed(_)) => @obstacle_at(book, position) is none
+  }
 }
 
 // Adds up a level that wants no more samples. Every second position belongs to the level before it,
@@ -156,7 +159,7 @@ pub fn Survey.totals(self, book: Ledger) -> Totals {
     sample_count: book.sample_count(),
     estimate,
     evidence,
-    ends: proof_only((first, last)),
+    ends: (first, last),
     open_tail,
     is_drowned,
   }
@@ -255,9 +258,12 @@ fn Survey.open_tail_at(self, book: Ledger, end: Int) -> Obstacle? {
 
 // A small term matters too if the tail isn't dying away there, since any amount may lie beyond it.
 fn Survey.matters(self, book: Ledger, position: Position) -> Bool {
-  some(:known(term)) = book.outcome_at(position) else return false
-  @tolerance.is_below(term.least_size())
+  @has_large_term(book, position)
     or (position.abs() >= @least_reach and fails_to_fall(book, position))
+}
+
+pub fn Survey.has_large_term(self, book: Ledger, position: Position) -> Bool {
+  book.outcome_at(position) is some(:known(term)) and @tolerance.is_below(term.least_size())
 }
 
 // Whether the term at a position is too large beside the one a `tail_step` before it. If rounding

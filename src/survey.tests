@@ -1,4 +1,4 @@
-const eighth = 1 << (ledger.finest_level - 3)
+const eighth = 1 << (ledger.position_bits - 3)
 
 fn survey(level: Int) -> Survey {
   Survey { level, tolerance: bound.power_of_two(-10), least_reach: 2 * eighth, max_precision: 4 }

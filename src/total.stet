@@ -52,6 +52,7 @@ pub fn add_up(parts: [Totals], precision: Precision) -> Total {
     last_odd_change: repeated(part.evidence.last_odd_change, parts.size),
     earlier_odd_change: repeated(part.evidence.earlier_odd_change, parts.size),
     noise: repeated(part.evidence.noise, parts.size).plus(sum.radius),
+    probe_gap: part.evidence.probe_gap.map(gap => repeated(gap, parts.size)),
   })
 
   Total { estimate: sum.middle, shares }
@@ -153,6 +154,9 @@ pub spec fn Total.is_right_share(self, parts: [Totals], i: Int) -> Bool {
     and share.earlier_odd_change.amount() >= count * own.earlier_odd_change.amount()
     and share.noise.amount()
       >= count * own.noise.amount() + amount.size(@estimate.amount() - middles(parts))
+    and (if own.probe_gap is some(gap) {
+      share.probe_gap is some(gaps) and gaps.amount() >= count * gap.amount()
+    })
     and share.rim == own.rim
     and share.has_open_tail == own.has_open_tail
 }

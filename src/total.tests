@@ -24,7 +24,7 @@ fn piece(estimate: Ball, change: Int) -> Totals {
     sample_count: 0,
     estimate,
     evidence,
-    ends: proof_only((0, 0)),
+    ends: (0, 0),
     open_tail: none,
     is_drowned: false,
   }
@@ -53,6 +53,18 @@ test "the errors of many pieces add up" {
   idle = piece(ball.from_int(0), 72)
   expect judged([piece(two_to(0), 72)] + List.filled(3, idle)).verdict == :settled
   expect judged([piece(two_to(0), 72)] + List.filled(7, idle)).verdict == :unsettled(19)
+}
+
+test "a piece's probes count once for each piece, and hold only that piece back" {
+  idle = piece(ball.from_int(0), 900)
+  wavy = Totals {
+    ..idle,
+    evidence: Evidence { ..idle.evidence, probe_gap: bound.power_of_two(-71) },
+  }
+
+  expect judged([piece(two_to(0), 900), wavy]).verdict == :settled
+  expect judged([piece(two_to(0), 900), wavy, idle, idle]).of_pieces
+    == [:settled, :unsettled(19), :settled, :settled]
 }
 
 // The pieces are 1 and -1, and one of them is off by 2^-n.

@@ -23,6 +23,7 @@ pub data Evidence {
   earlier_odd_change: Bound,  // which cancels out of the estimate.
   noise: Bound,               // Rounding and the ends of the tails may add this much.
   has_open_tail: Bool,        // The samples ran out before their terms had died away.
+  probe_gap: Bound? = none,   // Once they're taken, the probes' estimate is this near the level's.
 }
 
 pub type Verdict =
@@ -196,11 +197,12 @@ pub spec fn is_dwarfed(error: Bound, size: Bound, digits: Int) -> Bool {
 }
 
 // Whether rounding leaves these digits of a number of this size alone, and the last three levels
-// agree on them, or the last two agree on them and on ten more.
+// agree on them, or the last two agree on them and on ten more. So must any probes.
 pub spec fn Evidence.vouches_for(self, size: Bound, digits: Int) -> Bool {
   is_dwarfed(@noise, size, digits)
     and is_dwarfed(@last_change, size, digits)
     and (is_dwarfed(@earlier_change, size, digits) or is_dwarfed(@last_change, size, digits + 10))
+    and if @probe_gap is some(gap) { is_dwarfed(gap, size, digits) }
 }
 
 // The same for the odd part, whose last change may be 256 times as large, and the earlier one 16.
@@ -254,7 +256,8 @@ fn Evidence.agreed(self, size: Bound, most: Size) -> Int {
 
   last = digits_above(size, @last_change, most + spare_digits)
   three_levels = min(last, digits_above(size, @earlier_change, most))
-  min(max(three_levels, last - spare_digits), digits_above(size, @noise, most))
+  probed = if @probe_gap is some(gap) { digits_above(size, gap, most) } else { most }
+  min(min(max(three_levels, last - spare_digits), probed), digits_above(size, @noise, most))
 }
 
 // How many leading digits of a number an error leaves alone, up to `most`. It takes off three bits,

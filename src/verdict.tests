@@ -30,6 +30,16 @@ test twenty_digits {
   -5, -5, 200  => :unsettled(0)
 }
 
+fn with_probe_gap(gap: Int) -> Verdict {
+  judge(Evidence { ..about_one(500, 500, 500), probe_gap: bound.power_of_two(-gap) }, 20)
+}
+
+test with_probe_gap {
+  70 => :settled
+  69 => :unsettled(19)
+  0  => :unsettled(0)
+}
+
 test "an open tail is never settled, however well the levels agree" {
   expect judge(Evidence { ..about_one(500, 500, 500), has_open_tail: true }, 20) == :unsettled(20)
 }

@@ -1,0 +1,53 @@
+// Checks a level against samples that no level has.
+//
+// Each level's samples are among the next one's. So a wave that fits a whole number of times
+// between two samples looks just as smooth at all the levels before, and they agree on a wrong
+// number. A probe is one more sample in such a gap, where that wave is out of step.
+//
+// The probes lie the same distance on either side of each sample of the level before. So they're
+// that level's grid, moved once each way, and a formula that it gets right needs no more levels.
+// They mirror each other too, so the odd part cancels out of their sum as it does out of a level's.
+import ./ball
+import ./ledger { Ledger, Position }
+import ./survey { Obstacle, Sum, Survey, Totals }
+import ./verdict { Evidence }
+
+// That distance, in 2^-20 of a spacing. It's near the golden section, whose multiples stay as far
+// from whole numbers as any can. It's odd, so each level's probes are in new places.
+const offset = 400_523
+
+// Returns a level's probes: one in each gap, from its first term that isn't negligible to its last.
+pub fn positions(plan: Survey, book: Ledger, totals: Totals) -> List<Position> {
+  (first, last) = totals.ends
+  spacing = ledger.spacing(plan.level)
+  large = List
+    .filled_by(last - first + 1, i => first + i)
+    .filter(index => plan.has_large_term(book, index * spacing))
+  [low, .., high] = large else return []
+
+  distance = offset * ledger.spacing(plan.level + 20)
+  List.filled_by(high - low, i => {
+    index = low + i
+    if index % 2 == 0 { index * spacing + distance } else { (index + 1) * spacing - distance }
+  })
+}
+
+// Returns the level's totals, with how far its estimate is from that of its probes, which have all
+// been taken. Fails with an Obstacle if one has no value.
+pub fn compare(plan: Survey, book: Ledger, totals: Totals, probes: [Position]) -> Totals {
+  var sum = ball.from_int(0)
+  for position in probes {
+    match book.outcome_at(position) else panic("the probes have been taken") {
+      :known(term) => sum = sum.add(term, plan.max_precision)
+      :failed(trouble) => fail Obstacle { position, trouble }
+    }
+  }
+
+  estimate = ball.exact(totals.estimate.middle)
+  gap = sum.shifted(-plan.level).subtract(estimate, plan.max_precision).greatest_size()
+  Totals {
+    ..totals,
+    sample_count: book.sample_count(),
+    evidence: Evidence { ..totals.evidence, probe_gap: gap },
+  }
+}
