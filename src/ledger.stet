@@ -62,13 +62,19 @@ pub fn Ledger.farthest(self, direction: Int) -> Position {
   reach
 }
 
-// Asks for a sample for the first time, or again at twice the precision.
-pub fn Ledger.request(edit self, position: Position) -> Request {
+// Asks for a sample for the first time, at the usual precision unless `first` gives another, or
+// again at twice the precision.
+pub fn Ledger.request(edit self, position: Position, first: Precision? = none) -> Request {
   claim result.position == position
   claim (old self).precision_at(position) < result.precision
   claim @precision_at(position) == result.precision
 
-  precision = if @precisions.get(position) is some(last) { 2 * last } else { @first_precision }
+  precision = if @precisions.get(position) is some(last) {
+    2 * last
+  } else {
+    first else @first_precision
+  }
+
   @precisions[position] = precision
   Request { position, precision }
 }

@@ -8,6 +8,7 @@
 // that level's grid, moved once each way, and a formula that it gets right needs no more levels.
 // They mirror each other too, so the odd part cancels out of their sum as it does out of a level's.
 import ./ball
+import ./float { Precision }
 import ./ledger { Ledger, Position }
 import ./survey { Obstacle, Sum, Survey, Totals }
 import ./verdict { Evidence }
@@ -50,4 +51,25 @@ pub fn compare(plan: Survey, book: Ledger, totals: Totals, probes: [Position]) -
     sample_count: book.sample_count(),
     evidence: Evidence { ..totals.evidence, probe_gap: gap },
   }
+}
+
+// Returns the precision to take a probe at. Toward the ends, the samples beside it turn out to have
+// had more than their small terms needed, and sparing that keeps the probes cheaper than the
+// levels.
+pub fn precision(plan: Survey, book: Ledger, position: Position) -> Precision {
+  spacing = ledger.spacing(plan.level)
+  below = position - position.floor_mod(spacing)
+  above = below + spacing
+
+  // Mirrored probes share most of their work, if their precisions are the same.
+  needs = [below, above, -below, -above].filter_map(beside => needed_words(plan, book, beside))
+  needed = needs.max() else panic("a probe is between two terms")
+  needed.clamp(1, max(book.precision_at(below), book.precision_at(above)))
+}
+
+// A word more than would have kept a sample's error within the tolerance.
+fn needed_words(plan: Survey, book: Ledger, position: Position) -> Int? {
+  some(:known(term)) = book.outcome_at(position) else return none
+  if term.radius.is_zero() { return 1 }
+  book.precision_at(position) + 1 - (plan.tolerance.top_bit() - term.radius.top_bit()) / 64
 }

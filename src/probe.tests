@@ -73,3 +73,24 @@ test "the gap is between the two estimates, with the probes' errors, and the pro
 test "a probe with no value isn't skipped" {
   expect compared(:failed(:too_large), ball.from_int(16)) fails Obstacle { trouble: :too_large, .. }
 }
+
+// Returns the precision for a probe just above the middle, where the samples have ten words. The
+// errors at -1, 0 and 1 spacings are this many words below the tolerance.
+fn precision_beside(mirror: Int, inner: Int, outer: Int) -> Precision {
+  var book = Ledger(10)
+  for i, spare in [mirror, inner, outer] {
+    term = ball.from_int(1).widened(plan_at(3).tolerance.shifted(-64 * spare))
+    book.record(book.request((i - 1) * ledger.spacing(3)).position, :known(term))
+  }
+
+  precision(plan_at(3), book, ledger.spacing(3) / 3)
+}
+
+test precision_beside {
+  1, 1, 1    => 10
+  6, 6, 6    => 5
+  6, 6, 4    => 7
+  4, 6, 6    => 7
+  -5, 6, 6   => 10  // It's never more than the samples beside it had.
+  99, 99, 99 => 1
+}

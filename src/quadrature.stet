@@ -302,7 +302,8 @@ fn Piece.complete<E>(
 
   var wanted = @wanted()
   while not wanted.is_empty() {
-    @take_samples(wanted, measure)
+    requests = wanted.map(position => @book.request(position))
+    @take_samples(requests, measure)
     wanted = @wanted()
   }
 
@@ -332,7 +333,12 @@ fn Piece.probe<E>(
   loop {
     wanted = probes.filter(position => @plan.wants(@book, position))
     if wanted.is_empty() { break }
-    @take_samples(wanted, measure)
+
+    requests = wanted.map(position => {
+      @book.request(position, probe.precision(@plan, @book, position))
+    })
+
+    @take_samples(requests, measure)
   }
 
   probe.compare(@plan, @book, totals, probes) catch obstacle { fail @no_value(obstacle) }
@@ -340,10 +346,10 @@ fn Piece.probe<E>(
 
 fn Piece.take_samples<E>(
   edit self,
-  positions: [Position],
+  take requests: List<Request>,
   measure: fn(edit Sampler, take List<Request>) -> List<Outcome> fails E,
 ) {
-  requests = positions.map(position => @book.request(position))
+  positions = requests.map(request => request.position)
   for i, outcome in take measure(edit @source, requests) { @book.record(positions[i], outcome) }
 }
 

@@ -320,8 +320,8 @@ fn ranges_between(limits: [Str]) -> List<Interval> {
 fn requests_for(
   text: Str,
   limits: [Str] = ["-1", "1"],
+  goal: Goal = Goal { digits: 20, max_level: 6 },
 ) -> (List<((Text, Position), Precision)>, Integral) {
-  goal = Goal { digits: 20, max_level: 6 }
   var pieces = ranges_between(limits).map(range => Piece(parse_formula(text), range, goal))
   var made = List<((Text, Position), Precision)>()
   found = refine(edit pieces, goal, (edit source, requests) => {
@@ -342,6 +342,17 @@ test "no sample is evaluated twice at the same precision" {
 test "a formula that doesn't cancel is evaluated once at each sample, over all the levels" {
   (made, found) = requests_for(each(Integrand.smooth, :singular, :kinked).text)
   expect made.size == found.sample_count and found.level >= 5
+}
+
+test "the probes take fewer evaluations than the levels, and fewer words for each" {
+  text = each("exp(x)", "(1 - x^2)^-0.5", "sin(x)", "(1 - cos(1 + x))/(1 + x)^2")
+  (made, found) = requests_for(text, goal: Goal { digits: 150, max_level: 9 })
+  expect found.status is not :unresolved(_)
+
+  spacing = ledger.spacing(found.level)
+  probes = made.filter(((place, _)) => place.1 % spacing != 0).map(((_, words)) => words)
+  levels = made.filter(((place, _)) => place.1 % spacing == 0).map(((_, words)) => words)
+  expect 0 < probes.size < levels.size and 100 * probes.sum() < 97 * levels.sum()
 }
 
 test "the formula is never evaluated at an endpoint" {
