@@ -214,6 +214,13 @@ test "a limit may be infinite" with scenarios {
   })
 }
 
+test "a point doesn't take away the whole line's split at 0" with scenarios {
+  with_tool(() => {
+    expect run_command("--bare --split 1000 'exp(-x^2)+exp(-abs(x-1000))' -inf inf")
+      == CommandResult { stdout: "3.7724538509055160272981674833411451827975494561224\n" }
+  })
+}
+
 test "an infinite tail ends where a part overflows or underflows, if it has died away"
     with scenarios {
   (formula, estimate) = each(
