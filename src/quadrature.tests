@@ -605,3 +605,25 @@ test "every digit that's counted of a fast wave is right, whether or not it's re
   expect found.status is not :zero(_)
   expect found.digits == 0 or found.is_near("sqrt(pi)*({wave.value})".replace("K", "{frequency}"))
 }
+
+type Decade = Int where -40 <= it <= 40
+data Far { is_negative: Bool, decade: Decade }
+type Fars = List<Far> where it.size <= 2
+
+fn Far.text(self) -> Text { "{if @is_negative { "-" } else { "" }}1e{@decade}" }
+
+test "over the whole line, a point at 0 changes nothing" (fars: Fars, digits: FewDigits) {
+  set_time_limit(120s)
+  points = fars.map(far => far.text())
+  expect split_at(points + ["0"], "exp(-abs(x))", "-inf", "inf", digits)
+    == split_at(points, "exp(-abs(x))", "-inf", "inf", digits)
+}
+
+// The samples may be too coarse for a peak, and then it has to be unresolved.
+test "over the whole line, no peak at 0 or at a point is lost" (far: Far, digits: FewDigits) {
+  set_time_limit(120s)
+  text = "exp(-abs(x)) + exp(-abs(x - {far.text()}))"
+  found = split_at([far.text()], text, "-inf", "inf", digits)
+  expect found.status is not :zero(_) and (found.digits == 0 or found.is_near("4"))
+  if far.decade <= 3 { expect found.status == :resolved }
+}
