@@ -15,6 +15,7 @@
 9. A bare number is, character for character, the estimate that the same arguments give without `--bare`, and takes no longer to find.
 10. Levels that share their samples never vouch for each other alone. No digit is counted, resolved or not, and no zero is declared, unless the probes agree on it.
 11. The probes change no estimate of a smooth integral that the levels have right, singular ends included, and at most double its time.
+12. Over the whole line, adding `--split 0` changes nothing, unless another point can't be told from 0.
 
 ## Other rules
 - Sampling starts at level 3, and nothing is resolved before level 5. By default it gives up at level 12, or one later for each doubling of the digits from 256 on.
@@ -40,7 +41,8 @@
 - At most a million digits can be asked for, a written exponent is at most 10^11, and a formula nests at most 2,000 deep.
 
 ### Infinite limits
-- A limit may be `inf`, `+inf` or `-inf`. Anywhere else, as in `2*inf` or `(inf)`, it's a mistake. With no point given, the whole line is split at 0, which is then a point like any other.
+- A limit may be `inf`, `+inf` or `-inf`. Anywhere else, as in `2*inf` or `(inf)`, it's a mistake. The 0 at which the whole line is split is a point like any other.
+- On the whole line, a piece between two points is sampled to within 10^-(N + 10) of each, however wide it is. A peak at a far point may then need a higher `--max-level`, or a second point near it.
 - A piece with an infinite limit has its middle sample at a distance of 1 from its finite end, and mirrors the distance d to 1/d. Its finite tail is sampled as if its width were 1. So `log(x)/(x^2-1)` from 0 to `inf` needs `--split 1`.
 - An infinite tail is sampled at least 10^(N + 10) out from its piece's finite end, and further by the rule for any tail.
 - If overflow or underflow in a part of the formula hides its value first, that tail ends there, provided its terms are already falling and too small to matter. Otherwise the integral is unresolved. So it is if the whole formula is known to overflow, or if a sample that was taken further out matters.

@@ -41,9 +41,9 @@ formula without `x`, or else `inf`, `+inf` or `-inf`.
 
 `--split POINT` cuts the range at a kink, a peak or a singularity, and may be repeated in any order.
 A point is a formula without `x`, such as `-pi/2`, and from both sides it's treated as an endpoint.
-With no point given, the whole line is split at 0. The four lines describe the total: `digits` are
-its own, however much the pieces cancel, `level` is the highest that any piece reached, and the
-samples are added up.
+The whole line is always split at 0 too, or else at a given point that can't be told from 0, such as
+`sin(pi)`. The four lines describe the total: `digits` are its own, however much the pieces cancel,
+`level` is the highest that any piece reached, and the samples are added up.
 
 `--digits N` (or `-d N`, 50 by default) sets how many significant digits to find. Level N has a
 spacing of 2^-N, and `--max-level N` sets the one at which a piece gives up. `digits` is how many
@@ -104,7 +104,7 @@ An infinite range has three limits of its own:
   formula is known to overflow, as `exp(-x)+exp(x-1e13)` is, the integral is unresolved.
 - **A peak far from every limit and point needs a point of its own.** Over the whole line,
   `exp(-x^2)+exp(-(x-1e6)^2)` is resolved as if it had only its first peak, unless it's given
-  `--split 0 --split 1e6`.
+  `--split 1e6`.
 
 ## How it works
 - **Every number carries a bound on its error** (src/ball.stet, on src/float.stet and

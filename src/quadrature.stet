@@ -133,13 +133,14 @@ fn integrate_upward(formula: Formula, ranges: [Interval], goal: Goal) -> Integra
     every part in parts { Survey.totals(_, _) returned part }
   }
 
-  var pieces = ranges.map(range => Piece(formula, range, goal))
+  is_whole_line = ranges[0].is_infinite(:lower) and ranges[ranges.size - 1].is_infinite(:upper)
+  var pieces = ranges.map(range => Piece(formula, range, goal, is_whole_line))
   refine(edit pieces, goal, (edit source, requests) => source.measure(requests))
 }
 
 spec fn Integral.rests_on(self, parts: [Totals], whole: Total, goal: Goal) -> Bool {
   (every part in parts {
-    5 <= part.level <= @level and part.least_reach == goal.least_reach()
+    5 <= part.level <= @level and part.least_reach >= goal.least_reach()
   })
     and (any part in parts { part.level == @level })
     and every share in whole.shares { @is_borne_out_by(whole.estimate, share, goal.digits) }
@@ -165,7 +166,7 @@ spec fn Integral.is_borne_out_by(self, estimate: Float, evidence: Evidence, aske
 }
 
 spec fn reach_far_enough(pieces: [Piece], goal: Goal) -> Bool {
-  every i in 0..pieces.size { pieces[i].plan.least_reach == goal.least_reach() }
+  every i in 0..pieces.size { pieces[i].plan.least_reach >= goal.least_reach() }
 }
 
 // Whether the pieces' levels and reaches are the same. Their tolerances may differ.
@@ -179,12 +180,25 @@ spec fn follows(totals: Totals, plan: Survey) -> Bool {
   totals.level == plan.level and totals.least_reach == plan.least_reach
 }
 
-fn Piece.new(formula: Formula, range: Interval, goal: Goal) -> Piece {
+fn Piece.new(
+  formula: Formula,
+  range: Interval,
+  goal: Goal,
+  is_on_whole_line: Bool = false,
+) -> Piece {
+  // However far apart the whole line's points are, samples come as near to each as they do in an
+  // infinite piece. Otherwise the cut at 0 could lose one side of a peak at a far point.
+  width_bits = if is_on_whole_line and range.width() is some(width) {
+    max(width.greatest_size().top_bit(), 0)
+  } else {
+    0
+  }
+
   // Until there's an estimate to compare terms with, none of them matters for its size.
   plan = Survey {
     level: survey.first_level,
     tolerance: bound.power_of_two(2 * ball.max_exponent),
-    least_reach: goal.least_reach(),
+    least_reach: max(goal.least_reach(), goal.least_reach(width_bits)),
     max_precision: goal.max_precision(),
   }
 
@@ -421,7 +435,8 @@ fn Goal.max_precision(self) -> Precision { max(16 * @first_precision(), 64) }
 fn Goal.max_length(self) -> Precision { max(128 * @first_precision(), 1024) }
 
 // The t at which the distance from an end, e^(-pi sinh t), stops mattering to a bounded formula.
-fn Goal.least_reach(self) -> Position {
-  t = (F64(verdict.working_bits(@digits)) * F64(2).ln() / math.pi).asinh()
-  t.ldexp(ledger.position_bits).to_int() else panic("t is below 20")
+// With `more_bits`, the distance is that much smaller still.
+fn Goal.least_reach(self, more_bits: Size = 0) -> Position {
+  t = (F64(verdict.working_bits(@digits) + more_bits) * F64(2).ln() / math.pi).asinh()
+  t.ldexp(ledger.position_bits).to_int() else panic("t is below 30")
 }

@@ -567,7 +567,7 @@ test "poles that mirror each other in an infinite range aren't resolved as zero"
 test "a peak far from every limit and point needs a point of its own" {
   text = "exp(-x^2) + exp(-(x - 1e6)^2)"
   expect split_at([], text, "-inf", "inf", 15).is_near("sqrt(pi)")
-  expect split_at(["0", "1e6"], text, "-inf", "inf", 15).is_near("2*sqrt(pi)")
+  expect split_at(["1e6"], text, "-inf", "inf", 15).is_near("2*sqrt(pi)")
 }
 
 // The wave is too fast for level 9's samples to trace, but isn't in step with them.
@@ -617,6 +617,11 @@ test "over the whole line, a point at 0 changes nothing" (fars: Fars, digits: Fe
   points = fars.map(far => far.text())
   expect split_at(points + ["0"], "exp(-abs(x))", "-inf", "inf", digits)
     == split_at(points, "exp(-abs(x))", "-inf", "inf", digits)
+}
+
+test "the cut at 0 doesn't lose half of a peak at a point that's very far away" {
+  found = split_at(["1e28"], "exp(-abs(x - 1e28))", "-inf", "inf", 1)
+  expect found.status == :resolved and found.is_near("2")
 }
 
 // The samples may be too coarse for a peak, and then it has to be unresolved.

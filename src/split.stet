@@ -54,7 +54,8 @@ fn standing(point: Place, from: Place, to: Place, most: Precision, length: Preci
 }
 
 // Cuts a range at points that are inside it, and returns the pieces from the lowest up. Returns
-// none if two points can't be told apart. With no points, the whole line is cut at 0.
+// none if two points can't be told apart. The whole line is cut at 0 too, unless one of the points
+// can't be told from 0 and so takes its place.
 pub fn pieces(
   range: Interval,
   take points: List<Place>,
@@ -69,8 +70,12 @@ pub fn pieces(
   }
 
   (lower, upper) = range.limits()
-  if points.is_empty() and lower is :infinite(_) and upper is :infinite(_) {
-    points.push(:finite(Formula { steps: [:number(float.zero(), 0)] }, is_point: true))
+  zero = Place.finite(Formula { steps: [:number(float.zero(), 0)] }, is_point: true)
+  if lower is :infinite(_)
+      and upper is :infinite(_)
+      and not points.any(point => interval.between(point, zero, most, length) is :indistinct) {
+    // Of equal points the first is kept, so any that equals this one changes nothing.
+    points.insert(0, zero)
   }
 
   // Points that can't be told apart may be left in any order, but then some piece isn't forward.

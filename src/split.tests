@@ -51,6 +51,21 @@ test "the pieces run from each distinct point to the next" (sevenths: List<Seven
   expect found.map(piece => piece.limits().1) == cuts + [parse_limit("9")]
 }
 
+// Returns the points that the whole line is cut at.
+fn cuts_of_line(points: [Str]) -> List<Place>? {
+  :forward(line) = interval.between(parse_limit("-inf"), parse_limit("inf"), 16, 64)
+    else panic("the limits are in order")
+  (try pieces(line, points.map(parse_point), 16, 64))[1..].map(piece => piece.limits().0)
+}
+
+test "the whole line is cut at 0, or at a point that can't be told from it" {
+  expect cuts_of_line(["2", "-1"]) == ["-1", "0", "2"].map(parse_point)
+  expect cuts_of_line(["2", each("0", "1 - 1", "1e99 - 1e99")]) == ["0", "2"].map(parse_point)
+  expect cuts_of_line(["1e-9999"]) == ["0", "1e-9999"].map(parse_point)
+  expect cuts_of_line(["2", "sin(pi)"]) == ["sin(pi)", "2"].map(parse_point)
+  expect cuts_of_line(["0", "sin(pi)"]) is none
+}
+
 test "points that are written differently are equal, or else can't be told apart" {
   expect pieces_of(["0.5", "3", "1/2"])?.size == 3
   expect pieces_of(["0.1", "3", "-2", "1/10"]) is none
