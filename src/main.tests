@@ -267,6 +267,34 @@ test "an overflow that isn't out in a tail is an error, even with an infinite li
   })
 }
 
+// Returns the place that an error names, if the command is refused with this problem.
+fn place_of(problem: Str, result: CommandResult) -> F64? {
+  if result.exit_code != 3 or not result.stdout.is_empty() { return none }
+  (try result.stderr.strip_prefix("integrate: the formula {problem} near x = ")).trim().to_float()
+}
+
+// No precision shows that these exponents are whole, so there's no value below 0.
+test "a formula that has no value over much of the range is an error" with scenarios {
+  arguments = each("'x^(1/0.1)' -1 1", "'x^(0.2*100)' -1 1.5", "'x^(1/0.1)' -2 1")
+  with_tool(() => {
+    expect place_of("is singular or lost in rounding", run_command(arguments)) is some(x)
+      and x <= 0.0
+  })
+}
+
+test "an overflow in the middle is an error that names the place" with scenarios {
+  set_time_limit(120s)
+  (arguments, place) = each(
+    ("'exp(1/(x-0.4)^4)' 0 1", 0.4),
+    ("'exp(tan(x)^4)' 0 2", 1.571),
+    ("--bare 'exp(-x)*exp(1/(x-3)^4)' 0 inf", 3.0),
+  )
+
+  with_tool(() => {
+    expect place_of("overflows", run_command(arguments)) is some(x) and (x - place).abs() < 0.002
+  })
+}
+
 test "an odd formula on the whole line is only zero if each half converges" with scenarios {
   with_tool(() => {
     zero = run_command("'x*exp(-x^2)' -inf inf")

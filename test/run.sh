@@ -67,3 +67,11 @@ if [ -w /dev/full ]; then
     cmp err usual_err
   done
 fi
+
+# An overflow at each place from 0.10 to 0.90, which is within 0.0011 of it.
+for place in $(seq 10 90); do
+  expect_exit 3 "$PROGRAM" "exp(1/(x-0.$place)^4)" 0 1
+  expect_text err 'the formula overflows near x = '
+  [ ! -s out ] || { echo "an estimate was printed for 0.$place"; exit 1; }
+  awk -v place="0.$place" '($NF - place)^2 > 0.0011^2 { print "not near", place, $0; exit 1 }' err
+done
