@@ -632,3 +632,57 @@ test "over the whole line, no peak at 0 or at a point is lost" (far: Far, digits
   expect found.status is not :zero(_) and (found.digits == 0 or found.is_near("4"))
   if far.decade <= 3 { expect found.status == :resolved }
 }
+
+// Formulas that have no value within about 0.01 of D = 0, and do have one further off.
+table Spot  | text: Str {
+  overflow  | "exp(1e4/D^4)"
+  in_a_part | "sqrt(exp(1e4/D^4))"
+  underflow | "log(exp(-1e4/D^4))"
+}
+
+// A range from 0, and the unit that a place in it is measured in.
+table Site | end: Str | unit: Str {
+  finite   | "1"      | "e-2"
+  infinite | "inf"    | "e-1"
+}
+
+type Inner = Int where 2 <= it <= 98
+
+test "trouble that stops short of an end is never blamed on one" (
+  spot: Spot,
+  site: Site,
+  place: Inner,
+  is_mirrored: Bool,
+  digits: FewDigits,
+) {
+  set_time_limit(120s)
+  sign = if is_mirrored { "-" } else { "" }
+  at = "{sign}{place}{site.unit}"
+  text = "exp(-abs(x))*{spot.text}".replace("D", "(x - {at})")
+  found = split_at([], text, "0", "{sign}{site.end}", digits) catch NoValue(missing) {
+    named = decimal.text(missing.x.middle, 12).to_float()
+    expect named is some(x) and at.to_float() is some(wanted) and (x - wanted).abs() < 0.012
+    return
+  }
+
+  // The samples have all missed it.
+  expect found.status == :unresolved(:still_changing)
+}
+
+// Formulas that have no value wherever D is below 0, and are smooth above it.
+table Stretch | text: Str {
+  unclear     | "D^(1/0.1)"
+  overflow    | "1 + exp(-1e30*D)"
+}
+
+type Percent = Int where 3 <= it <= 97
+
+test "trouble that takes up more than the outer fortieth of the range is an error" (
+  stretch: Stretch,
+  percent: Percent,
+  is_mirrored: Bool,
+  digits: FewDigits,
+) {
+  distance = if is_mirrored { "(1 - x - {percent}e-2)" } else { "(x - {percent}e-2)" }
+  expect split_at([], stretch.text.replace("D", distance), "0", "1", digits) fails NoValue { .. }
+}
