@@ -16,6 +16,7 @@
 10. Levels that share their samples never vouch for each other alone. No digit is counted, resolved or not, and no zero is declared, unless the probes agree on it.
 11. The probes change no estimate of a smooth integral that the levels have right, singular ends included, and at most double its time.
 12. Over the whole line, adding `--split 0` changes nothing, unless another point can't be told from 0.
+13. Trouble that isn't out in a tail is never blamed on an end, and no part of the range is dropped for it.
 
 ## Other rules
 - Sampling starts at level 3, and nothing is resolved before level 5. By default it gives up at level 12, or one later for each doubling of the digits from 256 on.
@@ -32,12 +33,12 @@
 - A sample gets up to about 16 times the first precision, or 64 words if that's more. A formula that cancels beyond that, even `x - x`, is unresolved.
 - A sample comes no nearer to an endpoint other than 0 than about 128 times the first precision, or 1,024 words if that's more. So `(1-x)^-0.99` is resolved at 1, while a power much closer to -1 is only resolved at 0. A function's value only has the sample's precision, so `(1-sqrt(x))^-0.99` at 1 and `(e-x)^-0.99` at `e` are unresolved.
 - Sizes run from 2^-(2^40) to 2^(2^40). A value that overflows can still be divided by, or negated and passed to `exp`. Any other overflow leaves the integral unresolved if it's out in a tail. That's so even if only a part of the formula overflows, except in an infinite tail.
-- An overflow that isn't out in a tail is an error that names the place, whether or not a limit is infinite. So `exp(x)` from 0 to `inf` is unresolved, but from 1e13 to `inf`, where even the first sample overflows, it exits with 3.
+- An overflow that isn't out in a tail is an error that names the place, whether or not a limit is infinite. So `exp(x)` from 0 to `inf` is unresolved, but it exits with 3 from 1e13, where even the first sample overflows, and so does `exp(exp(x))` from 0, which overflows at 27. README.md's fortieth is t = 1, which is nearer to 1/41.
 - A sample inside the interval at which the formula has no value, as `sin(x)/x` has none at 0, is an error that names the place. No sample is skipped.
 - Equal limits, such as `inf` and `inf`, give 0 with no samples. Limits that no precision can tell apart, such as `log(4)` and `2*log(2)`, are unresolved.
 - If neither limit has a value, their order doesn't change the error: "has no real value" comes before "is singular or lost in rounding", and that before "overflows".
 - Numbers are exact, so `0.1` is a tenth at every precision. `^` (or `**`) groups to the right and binds tighter than a minus sign, `log` is the natural logarithm, and `0^0` is 1.
-- A negative base needs a whole exponent. Under a root, a value that rounding can't tell from 0 is taken not to be negative.
+- A negative base needs an exponent that's exactly whole in binary arithmetic, which `1/0.1` isn't. Under a root, a value that rounding can't tell from 0 is taken not to be negative.
 - At most a million digits can be asked for, a written exponent is at most 10^11, and a formula nests at most 2,000 deep.
 
 ### Infinite limits
@@ -45,7 +46,7 @@
 - On the whole line, a piece between two points is sampled to within 10^-(N + 10) of each, however wide it is. A peak at a far point may then need a higher `--max-level`, or a second point near it.
 - A piece with an infinite limit has its middle sample at a distance of 1 from its finite end, and mirrors the distance d to 1/d. Its finite tail is sampled as if its width were 1. So `log(x)/(x^2-1)` from 0 to `inf` needs `--split 1`.
 - An infinite tail is sampled at least 10^(N + 10) out from its piece's finite end, and further by the rule for any tail.
-- If overflow or underflow in a part of the formula hides its value first, that tail ends there, provided its terms are already falling and too small to matter. Otherwise the integral is unresolved. So it is if the whole formula is known to overflow, or if a sample that was taken further out matters.
+- If overflow or underflow in a part of the formula hides its value first, that tail ends there, provided its terms are already falling and too small to matter. Otherwise the integral is unresolved, or is an error if that place isn't out in the tail. So it is if the whole formula is known to overflow, or if a sample that was taken further out matters.
 - A value that's still known to be below 2^-(2^30), as `exp(-x)` always is far out, isn't hidden. Nor does rounding end a tail.
 
 ### Points and pieces

@@ -60,6 +60,14 @@ in the count of samples, which they nearly double.
 The exit code is 0 if the integral is resolved, 1 if it's unresolved, 2 for a mistake in the
 arguments, 3 if the formula has no value at a sample inside the interval, and 4 if output was lost.
 
+Overflow or rounding may also leave a sample without a value. **That's out in a tail only if it's
+within a fortieth of its piece's width from an end, and no sample nearer to that end has a value**
+that can be told from 0. In an infinite piece, it has to be more than 40 from the finite end, or
+less than 1/40. In a tail it leaves the integral unresolved, as for `exp(1/x)` from 0 to 1, and any
+digits are those of the part that was sampled. Anywhere else it exits with 3 and names the place, as
+for `exp(1/(x-0.4)^4)`, unless it only hides an infinite tail that has already died away (see
+below).
+
 `--bare` prints the estimate alone, for scripts. This one writes a table of values:
 
     for n in 1 2 3; do
@@ -101,7 +109,7 @@ An infinite range has three limits of its own:
   digits, unless overflow or underflow in a part of the formula hides its value first, as it does
   `exp(x)/(1+exp(x))^2` from about 4e11 on. If the terms have died away by then, the tail ends
   there, so adding `exp(x-1e13)` to that formula changes nothing. If they haven't, or the whole
-  formula is known to overflow, as `exp(-x)+exp(x-1e13)` is, the integral is unresolved.
+  formula is known to overflow, as `exp(-x)+exp(x-1e13)` is, the integral isn't resolved.
 - **A peak far from every limit and point needs a point of its own.** Over the whole line,
   `exp(-x^2)+exp(-(x-1e6)^2)` is resolved as if it had only its first peak, unless it's given
   `--split 1e6`.

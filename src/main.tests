@@ -227,6 +227,7 @@ test "an infinite tail ends where a part overflows or underflows, if it has died
     ("x^4*exp(x)/(exp(x)-1)^2", "25.975757609067316596384088716988029666594022846049"),
     ("exp(-2*cosh(x))*cosh(x)", "0.13986588181652242728459880703541102388723458484152"),
     ("exp(-x)*log(exp(-x))", "-1." + "0".repeat(49)),
+    ("exp(x)*exp(-exp(x))*log(exp(-exp(x)))*e/2", "-1." + "0".repeat(49)),
   )
 
   with_tool(() => {
@@ -288,6 +289,7 @@ test "an overflow in the middle is an error that names the place" with scenarios
     ("'exp(1/(x-0.4)^4)' 0 1", 0.4),
     ("'exp(tan(x)^4)' 0 2", 1.571),
     ("--bare 'exp(-x)*exp(1/(x-3)^4)' 0 inf", 3.0),
+    ("'exp(1e-4/(x-0.01)^4)' 0 1", 0.01),
   )
 
   with_tool(() => {

@@ -233,6 +233,7 @@ fn refine<E>(
     }
 
     if next.is_over {
+      for i, piece in pieces { piece.check_tail(reading.parts[i]) }
       why = reason(pieces, reading.parts, next.lagging)
       return conclude(reading, next.verdict, goal.digits, why)
     }
@@ -369,6 +370,10 @@ fn Piece.take_samples<E>(
 
 fn Piece.wanted(self) -> List<Position> {
   @plan.wanted(@book) catch obstacle { fail @no_value(obstacle) }
+}
+
+fn Piece.check_tail(self, totals: Totals) {
+  @plan.check_tail(@book, totals) catch obstacle { fail @no_value(obstacle) }
 }
 
 fn Piece.no_value(self, obstacle: Obstacle) -> NoValue {

@@ -213,19 +213,39 @@ fn Survey.reach(self, book: Ledger, direction: Int) -> Int {
   var steps = 0
   loop {
     position = direction * steps * @spacing()
-    is_past_terms = steps > last_that_matters
-    is_far_enough = position.abs() >= @least_reach
     if @obstacle_at(book, position) is some(obstacle) {
-      is_in_tail = is_past_terms or is_far_enough or obstacle.trouble is :hidden
-      if not is_in_tail or obstacle.trouble is :undefined { fail obstacle }
+      // The terms may yet turn out to have died away before a hidden one, so `check_tail` waits.
+      if obstacle.trouble is :hidden { return steps }
+      if obstacle.trouble is :undefined or not @is_in_tail(book, position) { fail obstacle }
       return steps
     }
 
     // Ending at a sample that's been taken lets each level cut the tail a little closer.
     may_end = book.outcome_at(position) is not none or position % tail_step == 0
-    if may_end and is_past_terms and is_far_enough { return steps }
+    if may_end and steps > last_that_matters and position.abs() >= @least_reach { return steps }
     steps += 1
   }
+}
+
+// Whether a sample with no value is out in a tail: near an end, with nothing known between it and
+// that end. A term that can't be told from zero, as after an underflow, counts as nothing.
+fn Survey.is_in_tail(self, book: Ledger, position: Position) -> Bool {
+  if position.abs() < rim_start { return false }
+
+  direction = position.sign()
+  for steps in position.abs() / @spacing() + 1..book.farthest(direction) / @spacing() + 1 {
+    some(:known(term)) = book.outcome_at(direction * steps * @spacing()) else continue
+    if not term.may_be_zero() { return false }
+  }
+
+  true
+}
+
+// Fails with an Obstacle if what has left a level's tail open isn't out in that tail.
+pub fn Survey.check_tail(self, book: Ledger, totals: Totals) {
+  open = totals.open_tail else return
+  if @is_in_tail(book, open.position) { return }
+  fail @obstacle_at(book, open.position) else panic("a tail is only open at an obstacle")
 }
 
 // Returns what leaves a tail open at its end. A sample that's hidden closes it instead, if the

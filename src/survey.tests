@@ -17,6 +17,7 @@ fn book_of(outcomes: [ledger.Outcome]) -> Ledger {
 }
 
 fn term(n: Int) -> ledger.Outcome { :known(ball.from_int(n)) }
+fn run(count: Size, n: Int) -> List<ledger.Outcome> { List.filled(count, term(n)) }
 
 // Returns the wanted positions in sixteenths.
 fn wanted_at(level: Int, book: Ledger) -> List<Int> {
@@ -61,13 +62,13 @@ test "where rounding hides a tail's last step, the step before it decides" {
 
 test "a wide or unclear sample is wanted again, until it has the most precision" {
   wide = ledger.Outcome.known(ball.around_zero(bound.power_of_two(0)))
-  var book = book_of([term(0), wide, term(2), :failed(:unclear), term(0)])
-  expect wanted_at(3, book) == [-2, 2]
+  var book = book_of(run(7, 0) + [wide] + run(8, 2) + [ledger.Outcome.failed(:unclear)])
+  expect wanted_at(3, book) == [-2, 16]
 
   book.take_sample(-eighth, wide)
-  book.take_sample(eighth, :failed(:unclear))
+  book.take_sample(8 * eighth, :failed(:unclear))
   expect wanted_at(3, book) == []
-  expect survey(3).totals(book).open_tail == Obstacle { position: eighth, trouble: :unclear }
+  expect survey(3).totals(book).open_tail == Obstacle { position: 8 * eighth, trouble: :unclear }
 }
 
 test "no sample is skipped among the terms that matter" {
@@ -139,7 +140,7 @@ test "the noise is the terms' errors, and the last term of each tail" {
 }
 
 test "an obstacle at either end leaves a tail open" {
-  outcomes = [ledger.Outcome.failed(:too_large), term(1), term(2), term(0), term(0)]
+  outcomes = [ledger.Outcome.failed(:too_large)][..] + run(8, 1) + run(8, 0)
   expect survey(3).totals(book_of(outcomes)).evidence.has_open_tail
   expect survey(3).totals(book_of(outcomes.reversed())).evidence.has_open_tail
 }
@@ -174,5 +175,32 @@ test "a hidden sample leaves a tail open if a sample beyond it matters, or overf
 }
 
 test "only a hidden sample can end a tail early" {
-  expect trouble_of_tail([faint(9), faint(1), :failed(:too_large)]) == :too_large
+  expect trouble_of_tail(run(5, 0) + [faint(9), faint(1), :failed(:too_large)]) == :too_large
+}
+
+// Whether a level refuses a sample with no value, this many eighths out on either side, if the
+// terms before it matter and these come after it.
+fn is_refused(eighths: Size, beyond: [ledger.Outcome]) -> Bool {
+  trouble = each(Trouble.too_large, :unclear, :hidden)
+  tail = run(eighths - 1, 1) + [ledger.Outcome.failed(trouble)] + beyond
+  outcomes = run(tail.size, 0) + [term(1)] + tail
+  book = book_of(if each(false, true) { outcomes.reversed() } else { outcomes })
+  plan = Survey { ..survey(3), max_precision: 2 }
+  plan.check_tail(book, plan.totals(book)) catch obstacle {
+    expect obstacle.position.abs() == eighths * eighth and obstacle.trouble == trouble
+    return true
+  }
+
+  false
+}
+
+test "trouble is only out in a tail from t = 1 on" { expect is_refused(7, []) }
+
+test "trouble isn't out in a tail if a sample beyond it has a value, however faint" {
+  expect is_refused(9, [hidden, faint(1)])
+}
+
+test "trouble from t = 1 on is out in a tail if nothing beyond it can be told from zero" {
+  underflow = ledger.Outcome.known(ball.around_zero(bound.power_of_two(-ball.max_exponent)))
+  expect not is_refused(8, [hidden, underflow, term(0)])
 }
