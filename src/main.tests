@@ -182,6 +182,19 @@ test "a point at a limit is ignored" with scenarios {
   })
 }
 
+test "a number equals itself, however it's written" with scenarios {
+  with_tool(() => {
+    expect run_command("x 0.1 0.10") == CommandResult {
+      stdout: "estimate: 0\ndigits:   50\nstatus:   resolved\nlevel:    0 (0 samples)\n",
+    }
+
+    expect run_command("--bare -d 3 --split 0.10 'abs(x-0.1)' 0.1 1")
+      == CommandResult { stdout: "0.405\n" }
+    expect run_command("--bare -d 20 --split 10e-2 --split 0.3 --split .30 'abs(x-0.3)' 0.1 1")
+      == CommandResult { stdout: "0.26500000000000000000\n" }
+  })
+}
+
 test "the formula may be singular at a point, and the digits are the total's" with scenarios {
   zeros = "0".repeat(49)
   (formula, estimate) = each(
