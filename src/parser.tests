@@ -36,3 +36,31 @@ test "nesting that would overflow the stack is refused" {
   expect complaint("(".repeat(100_000)).ends_with("this is nested too deeply")
   expect complaint("(".repeat(500) + "x" + ")".repeat(500)) == "none"
 }
+
+type Zeros = Int where 0 <= it <= 45
+type Power = Int where -45 <= it <= 45
+
+// A way to write a number: with zeros on either side, and its point some places from the right.
+data Spelling { before: Zeros, after: Zeros, places: Zeros, is_capital: Bool }
+
+// Writes digits * 10^power.
+fn Spelling.text(self, whole: u32, power: Power) -> Text {
+  padded = "{"0".repeat(@before)}{whole}{"0".repeat(@after)}".pad_start(@places, '0')
+  point = padded.size - @places
+  number = if @places == 0 { padded } else { "{padded[..point]}.{padded[point..]}" }
+  exponent = power - @after + @places
+  if exponent == 0 { number } else { "{number}{if @is_capital { "E" } else { "e" }}{exponent}" }
+}
+
+// Nothing after the parser sees the text, so no result can depend on how a number is written.
+test "numbers are parsed alike just if they have the same value" (
+  whole: u32,
+  power: Power,
+  one: Spelling,
+  other: Spelling,
+) {
+  parsed = parse_formula(one.text(whole, power))
+  expect parse_formula(other.text(whole, power)) == parsed
+  expect parse_formula(other.text(whole ^ 1, power)) != parsed
+  if whole != 0 and power != 0 { expect parse_formula(other.text(whole, -power)) != parsed }
+}
