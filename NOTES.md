@@ -17,6 +17,7 @@
 11. The probes change no estimate of a smooth integral that the levels have right, singular ends included, and at most double its time.
 12. Over the whole line, adding `--split 0` changes nothing, unless another point can't be told from 0.
 13. Trouble that isn't out in a tail is never blamed on an end, and no part of the range is dropped for it.
+14. Writing the same number with more zeros, or with an exponent, changes no result.
 
 ## Other rules
 - Sampling starts at level 3, and nothing is resolved before level 5. By default it gives up at level 12, or one later for each doubling of the digits from 256 on.

@@ -37,7 +37,8 @@ functions.
 
 A formula has `x`, numbers such as `2.5e-7`, `pi`, `e`, `+ - * / ^`, parentheses and the functions
 `abs sqrt cbrt exp expm1 log ln log1p sin cos tan asin acos atan sinh cosh tanh`. A limit is a
-formula without `x`, or else `inf`, `+inf` or `-inf`.
+formula without `x`, or else `inf`, `+inf` or `-inf`. Numbers with the same value, such as `0.1`,
+`.10` and `10e-2`, are the same number.
 
 `--split POINT` cuts the range at a kink, a peak or a singularity, and may be repeated in any order.
 A point is a formula without `x`, such as `-pi/2`, and from both sides it's treated as an endpoint.

@@ -4,7 +4,7 @@ import ./float { Float, Precision }
 import ./words
 
 // The most decimal digits that always fit in a word.
-const word_digits = 19
+pub const word_digits = 19
 
 // Returns the exact value of a run of decimal digits.
 pub fn parse_whole(digits: Str) -> Float {

@@ -117,7 +117,18 @@ fn Parser.number(edit self) {
   if whole.is_empty() and fraction.is_empty() { fail @input.error("expected a digit") }
 
   power = if @input.eat("e") or @input.eat("E") { @power_of_ten() } else { 0 }
-  @steps.push(:number(decimal.parse_whole("{whole}{fraction}"), power - fraction.size))
+  @steps.push(number_step("{whole}{fraction}", power - fraction.size))
+}
+
+// Each value has just one step, however it's written, so 0.10 equals 0.1 and is rounded as it is.
+fn number_step(written: Str, power: Int) -> Step {
+  last = written.bytes.find_last_where(digit => digit != '0') else return :number(float.zero(), 0)
+  significant = written[..last + 1]
+  zeros = power + written.size - significant.size
+
+  // A whole number such as 1000 keeps its zeros, which spares each sample a multiplication.
+  kept = if 0 <= zeros <= decimal.word_digits { zeros } else { 0 }
+  :number(decimal.parse_whole(significant + "0".repeat(kept)), zeros - kept)
 }
 
 fn Parser.power_of_ten(edit self) -> Int {
