@@ -163,6 +163,10 @@ src/proofs/.
 - **A digit is only counted if the levels agree on it.** The error bound and the last change are
   each below a quarter of a unit in that digit. So is the change before, unless the last change is
   ten digits smaller still.
+- **No digit or zero comes from samples until every piece has been compared with its probes.** Their
+  sum, with all their errors, is within a quarter of a unit in that digit of the piece's estimate,
+  or for zero 2N + 20 digits down. No probe is skipped for having no value, and they never change
+  the estimate. Where the probes go is only tested.
 - **Zero is only declared** if the estimate, its error and the last change are each 2N + 20 digits
   below the level's figure for the integral of the formula's absolute value. Its bound is more than
   those three put together.
@@ -171,7 +175,7 @@ src/proofs/.
   for N digits of the estimate, for N digits of the part near the ends, or for zero's 2N + 20. An
   unresolved result's digits pass that test too. Changes that are within those factors of the
   estimate's own never alter a verdict.
-- **Pieces never vouch for each other.** Each of n pieces has to pass those three tests by itself,
+- **Pieces never vouch for each other.** Each of n pieces has to pass those four tests by itself,
   against the total, with its own errors and changes counted n times. So all the error bounds
   together, with the rounding in the total, are at most a quarter of a unit in any digit that's
   counted. So are all the last changes together.
@@ -182,6 +186,9 @@ src/proofs/.
   least a set distance. Only a sample that overflow or underflow hides can close it sooner. Then
   the term before must be negligible and not known to have stopped falling, and no sample further
   out may be known to overflow.
+- **Only trouble that's out in a tail cuts a side short,** at t = 1 or beyond, and with no term
+  further out at that level that's known not to be 0. A hidden sample that leaves a tail open is
+  given the same test at the end. That it's given it in every piece is only tested.
 - **Adding, subtracting, rounding and scaling by a power of two** keep the exact answer within the
   error bound, and so does replacing a number that's too small to keep with 0. Bounds on a number's
   size, and arithmetic on the bounds, round to the safe side.
@@ -197,6 +204,9 @@ it.
 - That each sample gets an `x` of its own, and that those near an endpoint keep their precision.
 - That every point inside the range ends a piece, so that the formula is never evaluated there, and
   that the last piece ends at the upper limit. Which points are mistakes, or are ignored.
+- That the whole line is split at 0, and that numbers with the same value are parsed alike.
+- That there's a probe in each gap, that fast waves show in them, and that they cost less than the
+  levels. Which of them need less precision.
 - Which samples are hidden: only those in an infinite tail, and never for rounding alone.
 - The distance that a tail has to go, and which terms matter: the large ones, and those in a tail
   that isn't falling.
@@ -209,6 +219,7 @@ it.
   digits.
 - Equal limits, limits or points that are too close to tell apart, and which order of the limits is
   positive.
-- Which overflows are errors, and which leave the integral unresolved.
+- That trouble which is out in a tail leaves the integral unresolved, and the place that an error
+  names.
 - That an error in the arguments or at a sample leaves standard output empty.
 - Parsing, the digits that are printed, and the reason that's given for an unresolved result.

@@ -7,6 +7,7 @@
 // The probes lie the same distance on either side of each sample of the level before. So they're
 // that level's grid, moved once each way, and a formula that it gets right needs no more levels.
 // They mirror each other too, so the odd part cancels out of their sum as it does out of a level's.
+import ./amount
 import ./ball
 import ./float { Precision }
 import ./ledger { Ledger, Position }
@@ -36,8 +37,29 @@ pub fn positions(plan: Survey, book: Ledger, totals: Totals) -> List<Position> {
 // Returns the level's totals, with how far its estimate is from that of its probes, which have all
 // been taken. Fails with an Obstacle if one has no value.
 pub fn compare(plan: Survey, book: Ledger, totals: Totals, probes: [Position]) -> Totals {
+  claim if succeeds {
+    result == Totals {
+      ..totals,
+      sample_count: book.sample_count(),
+      evidence: Evidence { ..totals.evidence, probe_gap: result.evidence.probe_gap },
+    }
+  }
+
+  // The harm: a probe is skipped, or they're said to be nearer to the estimate than they may be.
+  claim if succeeds {
+    every position in probes { book.term_at(position) is not none }
+  }
+
+  claim if succeeds {
+    result.evidence.probe_gap is some(gap)
+      and (totals.estimate.middle.amount() - gap.amount()) * pow2(plan.level) <= lows(book, probes)
+      and (totals.estimate.middle.amount() + gap.amount()) * pow2(plan.level) >= highs(book, probes)
+  }
+
   var sum = ball.from_int(0)
-  for position in probes {
+  for i, position in probes {
+    invariant sum.covers(lows(book, probes[..i]), highs(book, probes[..i]))
+
     match book.outcome_at(position) else panic("the probes have been taken") {
       :known(term) => sum = sum.add(term, plan.max_precision)
       :failed(trouble) => fail Obstacle { position, trouble }
@@ -45,7 +67,15 @@ pub fn compare(plan: Survey, book: Ledger, totals: Totals, probes: [Position]) -
   }
 
   estimate = ball.exact(totals.estimate.middle)
-  gap = sum.shifted(-plan.level).subtract(estimate, plan.max_precision).greatest_size()
+  own = sum.shifted(-plan.level)
+  gap = own.subtract(estimate, plan.max_precision).greatest_size()
+  proof {
+    amount.halve(own.low(), sum.low(), plan.level)
+    amount.halve(own.high(), sum.high(), plan.level)
+    amount.scale_both(estimate.middle.amount() - gap.amount(), own.low(), pow2(plan.level))
+    amount.scale_both(own.high(), estimate.middle.amount() + gap.amount(), pow2(plan.level))
+  }
+
   Totals {
     ..totals,
     sample_count: book.sample_count(),
@@ -72,4 +102,13 @@ fn needed_words(plan: Survey, book: Ledger, position: Position) -> Int? {
   some(:known(term)) = book.outcome_at(position) else return none
   if term.radius.is_zero() { return 1 }
   book.precision_at(position) + 1 - (plan.tolerance.top_bit() - term.radius.top_bit()) / 64
+}
+
+// The least and the greatest that some terms may add up to.
+spec fn lows(book: Ledger, probes: [Position]) -> Int {
+  probes.sum(position => if book.term_at(position) is some(term) { term.low() } else { 0 })
+}
+
+spec fn highs(book: Ledger, probes: [Position]) -> Int {
+  probes.sum(position => if book.term_at(position) is some(term) { term.high() } else { 0 })
 }

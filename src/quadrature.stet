@@ -128,10 +128,14 @@ fn integrate_upward(formula: Formula, ranges: [Interval], goal: Goal) -> Integra
     }
   }
 
-  // The parts that are added up are the surveys' own.
+  // The parts that are added up are the surveys' own, with or without their probes.
   claim before total.add_up(parts, _) {
-    every part in parts { Survey.totals(_, _) returned part }
+    every part in parts {
+      Survey.totals(_, _) returned part or probe.compare returned part
+    }
   }
+
+  claim before probe.compare(_, _, part, _) { Survey.totals(_, _) returned part }
 
   is_whole_line = ranges[0].is_infinite(:lower) and ranges[ranges.size - 1].is_infinite(:upper)
   var pieces = ranges.map(range => Piece(formula, range, goal, is_whole_line))
@@ -144,7 +148,10 @@ spec fn Integral.rests_on(self, parts: [Totals], whole: Total, goal: Goal) -> Bo
   })
     and (any part in parts { part.level == @level })
     and every share in whole.shares { @is_borne_out_by(whole.estimate, share, goal.digits) }
+    and (@is_no_answer() or every share in whole.shares { share.probe_gap is not none })
 }
+
+spec fn Integral.is_no_answer(self) -> Bool { @status is :unresolved(_) and @digits == 0 }
 
 spec fn Integral.is_borne_out_by(self, estimate: Float, evidence: Evidence, asked: Int) -> Bool {
   has_true_digits =
@@ -178,6 +185,12 @@ spec fn have_same_plans(a: [Piece], b: [Piece]) -> Bool {
 
 spec fn follows(totals: Totals, plan: Survey) -> Bool {
   totals.level == plan.level and totals.least_reach == plan.least_reach
+}
+
+spec fn is_probed(after: Totals, before: Totals) -> Bool {
+  after.level == before.level
+    and after.least_reach == before.least_reach
+    and after.evidence.probe_gap is not none
 }
 
 fn Piece.new(
@@ -249,6 +262,11 @@ fn refine<E>(
 }
 
 fn decide(reading: Reading, goal: Goal, was_zero: Bool) -> Decision {
+  claim every share in reading.whole.shares { total.bears_out(share, result.verdict, goal.digits) }
+  claim if result.is_over {
+    every part in reading.parts { part.level >= 5 }
+  }
+
   parts = reading.parts
   is_last_level = parts.map(part => part.level >= goal.max_level)
   judged = reading.whole.judge(goal.digits, was_zero, is_last_level)
@@ -332,8 +350,32 @@ fn probe_levels<E>(
   goal: Goal,
   measure: fn(edit Sampler, take List<Request>) -> List<Outcome> fails E,
 ) -> Reading {
+  claim pieces.size == (old pieces).size
+  claim if succeeds { have_same_plans(pieces, old pieces) }
+  claim if succeeds { result.parts.size == pieces.size }
+  claim if succeeds {
+    every i in 0..pieces.size { is_probed(result.parts[i], parts[i]) }
+  }
+
+  claim if succeeds { total.add_up(result.parts, _) returned result.whole }
+  claim if succeeds {
+    every share in result.whole.shares { share.probe_gap is not none }
+  }
+
+  claim before total.add_up(probed, _) {
+    every part in probed { probe.compare returned part }
+  }
+
+  claim before probe.compare(_, _, part, _) { parts.has(part) }
+
   var probed = List<Totals>()
-  for i, edit piece in pieces { probed.push(piece.probe(parts[i], measure)) }
+  for i, edit piece in pieces {
+    invariant have_same_plans(pieces, old pieces)
+    invariant every part in probed { probe.compare returned part }
+    invariant probed.size == i and every done in 0..i { is_probed(probed[done], parts[done]) }
+
+    probed.push(piece.probe(parts[i], measure))
+  }
 
   whole = total.add_up(probed, goal.max_precision())
   Reading { parts: probed, whole }
@@ -344,6 +386,9 @@ fn Piece.probe<E>(
   totals: Totals,
   measure: fn(edit Sampler, take List<Request>) -> List<Outcome> fails E,
 ) -> Totals {
+  claim @plan == old @plan
+  claim if succeeds { is_probed(result, totals) }
+
   probes = probe.positions(@plan, @book, totals)
   loop {
     wanted = probes.filter(position => @plan.wants(@book, position))

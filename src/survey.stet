@@ -73,6 +73,10 @@ pub fn Survey.wanted(self, book: Ledger) -> List<Position> {
 
 // Whether a sample has yet to be taken, or needs more precision and may have it.
 pub fn Survey.wants(self, book: Ledger, position: Position) -> Bool {
+  claim if result and book.term_at(position) is some(term) {
+    term.radius.amount() > @tolerance.amount()
+  }
+
   match book.outcome_at(position) {
     none => true
     some(:known(term)) => @tolerance.is_below(term.radius) and @may_retry(book, position)
@@ -201,6 +205,12 @@ fn Survey.reach(self, book: Ledger, direction: Int) -> Int {
     }
   }
 
+  // The harm: a side is cut short by trouble that isn't near its end.
+  claim if succeeds and @is_blocked(book, direction * result) {
+    book.outcome_at(direction * result * @spacing()) is some(:failed(:hidden))
+      or @is_out_in_a_tail(book, direction * result * @spacing())
+  }
+
   var last_that_matters = 0
   for steps in 0..book.farthest(direction) / @spacing() + 1 {
     invariant every passed in last_that_matters + 1..steps {
@@ -208,6 +218,13 @@ fn Survey.reach(self, book: Ledger, direction: Int) -> Int {
     }
 
     if @matters(book, direction * steps * @spacing()) { last_that_matters = steps }
+  }
+
+  proof @nothing_lies_beyond(book, direction)
+  prove every later in last_that_matters + 1..Int.max_value() / @spacing() {
+    if @matters(book, direction * later * @spacing()) returns matters { not matters }
+  } by {
+    cases later <= book.farthest(direction) / @spacing()
   }
 
   var steps = 0
@@ -230,10 +247,15 @@ fn Survey.reach(self, book: Ledger, direction: Int) -> Int {
 // Whether a sample with no value is out in a tail: near an end, with nothing known between it and
 // that end. A term that can't be told from zero, as after an underflow, counts as nothing.
 fn Survey.is_in_tail(self, book: Ledger, position: Position) -> Bool {
+  claim if result { @is_out_in_a_tail(book, position) }
+
   if position.abs() < rim_start { return false }
 
   direction = position.sign()
-  for steps in position.abs() / @spacing() + 1..book.farthest(direction) / @spacing() + 1 {
+  next = position.abs() / @spacing() + 1
+  for steps in next..book.farthest(direction) / @spacing() + 1 {
+    invariant every passed in next..steps { @may_be_nothing(book, direction * passed) }
+
     some(:known(term)) = book.outcome_at(direction * steps * @spacing()) else continue
     if not term.may_be_zero() { return false }
   }
@@ -243,6 +265,8 @@ fn Survey.is_in_tail(self, book: Ledger, position: Position) -> Bool {
 
 // Fails with an Obstacle if what has left a level's tail open isn't out in that tail.
 pub fn Survey.check_tail(self, book: Ledger, totals: Totals) {
+  claim if succeeds and totals.open_tail is some(open) { @is_out_in_a_tail(book, open.position) }
+
   open = totals.open_tail else return
   if @is_in_tail(book, open.position) { return }
   fail @obstacle_at(book, open.position) else panic("a tail is only open at an obstacle")
@@ -271,6 +295,11 @@ fn Survey.open_tail_at(self, book: Ledger, end: Int) -> Obstacle? {
     if @matters(book, position) { return not_dying }
   }
 
+  proof if end != 0 { @nothing_lies_beyond(book, direction) }
+  prove every later in end.abs() + 1..Int.max_value() / @spacing() {
+    end == 0 or @is_quiet(book, direction * later)
+  }
+
   last = (end - direction) * @spacing()
   if last.abs() < tail_step or fails_to_fall(book, last) { return not_dying }
   if @tolerance.is_below(@leftover(book, end)) { obstacle } else { none }
@@ -278,6 +307,7 @@ fn Survey.open_tail_at(self, book: Ledger, end: Int) -> Obstacle? {
 
 // A small term matters too if the tail isn't dying away there, since any amount may lie beyond it.
 fn Survey.matters(self, book: Ledger, position: Position) -> Bool {
+  if book.outcome_at(position) is not some(:known(_)) { return false }
   @has_large_term(book, position)
     or (position.abs() >= @least_reach and fails_to_fall(book, position))
 }
@@ -372,6 +402,20 @@ spec fn Survey.size_of_term(self, book: Ledger, index: Int) -> Int {
 
 spec fn Survey.size_of_last_term(self, book: Ledger, end: Int) -> Int {
   @size_of_term(book, if @is_blocked(book, end) { end - end.sign() } else { end })
+}
+
+// Whether a place is at t = 1 or beyond, and no term further out is known not to be zero.
+spec fn Survey.is_out_in_a_tail(self, book: Ledger, position: Int) -> Bool {
+  amount.size(position) >= 1 << ledger.position_bits and every steps: Int {
+    if steps * @spacing() > amount.size(position) {
+      @may_be_nothing(book, if position < 0 { -steps } else { steps })
+    }
+  }
+}
+
+spec fn Survey.may_be_nothing(self, book: Ledger, index: Int) -> Bool {
+  term = book.term_at(index * @spacing()) else return true
+  term.may_be_zero()
 }
 
 // Whether nothing is known of a sample that should keep a tail open.

@@ -23,3 +23,12 @@ proof fn estimate_scales(all: Sum, estimate: Ball, evidence: Evidence, tails: In
   claim evidence.least.amount() * scale <= all.least_size()
   claim evidence.greatest.amount() * scale >= all.greatest_size()
 }
+
+proof fn Survey.nothing_lies_beyond(self, book: Ledger, direction: Int) {
+  require direction == 1 or direction == -1
+  claim if book.farthest(direction) returns farthest {
+    every steps in farthest / @spacing() + 1..Int.max_value() / @spacing() {
+      book.outcome_at(direction * steps * @spacing()) is none
+    }
+  }
+}
