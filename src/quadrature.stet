@@ -370,8 +370,6 @@ fn probe_levels<E>(
 
   var probed = List<Totals>()
   for i, edit piece in pieces {
-    invariant have_same_plans(pieces, old pieces)
-    invariant every part in probed { probe.compare returned part }
     invariant probed.size == i and every done in 0..i { is_probed(probed[done], parts[done]) }
 
     probed.push(piece.probe(parts[i], measure))

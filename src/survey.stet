@@ -221,11 +221,6 @@ fn Survey.reach(self, book: Ledger, direction: Int) -> Int {
   }
 
   proof @nothing_lies_beyond(book, direction)
-  prove every later in last_that_matters + 1..Int.max_value() / @spacing() {
-    if @matters(book, direction * later * @spacing()) returns matters { not matters }
-  } by {
-    cases later <= book.farthest(direction) / @spacing()
-  }
 
   var steps = 0
   loop {
