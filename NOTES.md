@@ -1,7 +1,8 @@
 # Notes
 
 ## Open questions about the spec
-- Should `--bare` withhold an unresolved estimate? Its ticket leaves out the status line and doesn't mention that case, but rule 4 needs a label. For now the number is printed, the label goes to standard error, and the exit code is 1. So a script that ignores both gets `8e11` for `1/x` from 0 to 1.
+- What if a wave leaves an estimate wrong by less than a unit in its last digit, so that it prints rightly by luck? The probes can't tell that from a wrong digit, so rule 10 outranks rule 11 there: it takes more levels, and so more than twice the time, or is unresolved if they run out. At 10 digits, that's about one in a hundred of the waves `exp(-x^2)*cos(k*x)^2`, and it grows with fewer digits.
+- Should an open tail count no digits at all? For now they're the digits of the part that was sampled, and are labeled unresolved. So `x^(0.2*20)` from -0.0006 to 1, which has no value below 0, gets 17 digits of 0.2, though the rest would change the last.
 
 ## Rules that must always hold
 1. The formula is never evaluated exactly at a limit or a point.

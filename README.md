@@ -61,13 +61,15 @@ in the count of samples, which they nearly double.
 The exit code is 0 if the integral is resolved, 1 if it's unresolved, 2 for a mistake in the
 arguments, 3 if the formula has no value at a sample inside the interval, and 4 if output was lost.
 
-Overflow or rounding may also leave a sample without a value. **That's out in a tail only if it's
-within a fortieth of its piece's width from an end, and no sample nearer to that end has a value**
-that can be told from 0. In an infinite piece, it has to be more than 40 from the finite end, or
-less than 1/40. In a tail it leaves the integral unresolved, as for `exp(1/x)` from 0 to 1, and any
-digits are those of the part that was sampled. Anywhere else it exits with 3 and names the place, as
-for `exp(1/(x-0.4)^4)`, unless it only hides an infinite tail that has already died away (see
-below).
+Where overflow, underflow or rounding leaves a sample without a value, what happens goes by the
+place. **It's out in a tail only if it's within a fortieth of its piece's width from an end, and no
+sample nearer to that end has a value** that can be told from 0. In an infinite piece, it has to be
+more than 40 from the finite end, or less than 1/40.
+- In a tail, it leaves the integral unresolved, as for `exp(1/x)` from 0 to 1. Any digits are then
+  those of the part that was sampled.
+- Anywhere else, it exits with 3 and names the place, as for `exp(1/(x-0.4)^4)`.
+- Wherever it is, it does no harm if it only hides an infinite tail that has already died away (see
+  below).
 
 `--bare` prints the estimate alone, for scripts. This one writes a table of values:
 
@@ -84,11 +86,15 @@ below).
 Check the exit code, as `|| exit` does there. An unresolved estimate is printed too, and may have no
 correct digit. It exits with 1, and `integrate: unresolved:` and the reason go to standard error.
 
-On four cores, a typical integral takes 0.05 s to 300 digits and under a second to 1,000. To 5,000
-it takes about one to three minutes, and up to about 1 GB: 75 s for `sqrt(tan(x))` from 0 to pi/2,
-184 s for `log(x)*log(1-x)` from 0 to 1, and 130 s and 1 GB for `1/sqrt(1-x^4)` from 0 to 1. A
+A bare `0` may stand for an integral that's tiny beside its formula, and not exactly zero: more than
+2N + 20 digits below the integral of its absolute value, for N digits. So `1e200*x+1` from -1 to 1
+is `0`, and not 2. Without `--bare`, the four lines give its bound, as in `resolved as zero, to
+within 1e81`.
+
+On four cores, a typical integral takes 0.1 s to 300 digits and a second or two to 1,000. To 5,000
+it takes some minutes, and up to about 2 GB: 310 s and 1.9 GB for `1/sqrt(1-x^4)` from 0 to 1. A
 formula that fades as fast as an exponential takes more levels: `exp(-x^2)` over the whole line
-takes about 0.4 s to 300 digits and 8 s to 1,000.
+takes about 1 s to 300 digits and 24 s to 1,000.
 
 Agreement is evidence and not proof: a spike that's narrow enough to fall between all the samples
 goes unseen. So does a singularity that only shows nearer to an end than the samples go, as in
@@ -99,7 +105,7 @@ resolved as zero. Split the interval at any spike, kink or singularity inside it
 The probes have a limit too. A wave with m periods to a gap, for m up to 1,000, may show in them at
 only 1/m² of its size, so one that's faint enough to spoil just the last few digits can get past.
 And where a wave is far too fast for the samples, the levels and the probes can all agree by luck,
-on a digit or two: with `-d 1`, that's about one such integral in a thousand.
+on a digit or two: of 1,800 waves that were tried with `-d 1`, one was wrong.
 
 Asking for more digits looks harder. `1+exp(-(x-420)^2)` from 0 to 1000 is resolved as 1000 at 10
 digits, but at 50 it finds its bump and gives 1001.77, which `--max-level 13` then resolves.

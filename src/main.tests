@@ -397,6 +397,7 @@ test "--bare prints the number alone, wherever it stands" with scenarios {
     ("--digits 12 --max-level 14 --bare '-x^20*exp(-x)' 0 inf", "-2.43290200818e18"),
     ("-d 3 x --bare -1 0", "-0.500"),
     ("--bare 'sin(x)' -1 1", "0"),
+    ("--bare '1e200*x+1' -1 1", "0"),
     ("--bare x pi pi", "0"),
   )
 

@@ -11,7 +11,7 @@ import ./amount
 import ./ball
 import ./float { Precision }
 import ./ledger { Ledger, Position }
-import ./survey { Obstacle, Sum, Survey, Totals }
+import ./survey { Obstacle, Survey, Totals }
 import ./verdict { Evidence }
 
 // That distance, in 2^-20 of a spacing. It's near the golden section, whose multiples stay as far

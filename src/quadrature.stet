@@ -211,6 +211,7 @@ fn Piece.new(
   plan = Survey {
     level: survey.first_level,
     tolerance: bound.power_of_two(2 * ball.max_exponent),
+    // The second is never the less, but a proof can't see that through `asinh`.
     least_reach: max(goal.least_reach(), goal.least_reach(width_bits)),
     max_precision: goal.max_precision(),
   }
