@@ -71,7 +71,9 @@ fi
 # An overflow at each place from 0.10 to 0.90, which is within 0.0011 of it.
 for place in $(seq 10 90); do
   expect_exit 3 "$PROGRAM" "exp(1/(x-0.$place)^4)" 0 1
-  expect_text err 'the formula overflows near x = '
+  # The middle sample is at exactly 0.5, where the formula divides by zero.
+  if [ "$place" = 50 ]; then problem='has no real value'; else problem=overflows; fi
+  expect_text err "the formula $problem near x = "
   [ ! -s out ] || { echo "an estimate was printed for 0.$place"; exit 1; }
   awk -v place="0.$place" '($NF - place)^2 > 0.0011^2 { print "not near", place, $0; exit 1 }' err
 done
