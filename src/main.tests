@@ -17,6 +17,39 @@ test "an integral is printed with the digits that its levels agree on" with scen
   })
 }
 
+// Returns what a command that prints these four lines gives.
+fn printed(exit_code: Int, estimate: Str, digits: Int, status: Str, level: Str) -> CommandResult {
+  stdout = "estimate: {estimate}\ndigits:   {digits}\nstatus:   {status}\nlevel:    {level}\n"
+  CommandResult { exit_code, stdout }
+}
+
+test "each kind of result takes a known level and count of samples" with scenarios {
+  product = "0.35506593315177356352758483335397481078105009879320156226444177062999"
+    + "25295967991261663710993802412947"
+  hidden = "overflow or underflow hides the formula toward the upper end, where it still matters"
+  (arguments, expected) = each(
+    ("-d 100 'log(x)*log(1-x)' 0 1", printed(0, product, 100, "resolved", "6 (1227 samples)")),
+    (
+      "'sin(x)+1e-125*cos(x)' -1 1",
+      printed(0, "0", 0, "resolved as zero, to within 1e-119", "6 (1449 samples)"),
+    ),
+    (
+      "x 'log(4)' '2*log(2)'",
+      printed(1, "0", 0, "unresolved: the limits are too close to tell apart", "0 (0 samples)"),
+    ),
+    (
+      "-d 20 'exp(x)/(1+exp(x))/(1+x^2)' 0 inf",
+      printed(1, "1.1831777", 8, "unresolved: {hidden}", "5 (447 samples)"),
+    ),
+    (
+      "-d 20 'exp(exp(x))/(1+exp(exp(x)))^2*exp(x)' 0 inf",
+      printed(0, "0.26894142136999512075", 20, "resolved", "8 (2404 samples)"),
+    ),
+  )
+
+  with_tool(() => { expect run_command(arguments) == expected })
+}
+
 // These lead to every status and every exit code that a pair of limits can.
 const formulas: List<Text> = ["exp(x)", "x", "1/x", "log(x)", "abs(x-0.3)", "exp(1/(x-1))"]
 
@@ -234,6 +267,13 @@ test "a point doesn't take away the whole line's split at 0" with scenarios {
   })
 }
 
+test "a point that can't be told from 0 takes the place of the whole line's split" with scenarios {
+  with_tool(() => {
+    expect run_command("--bare --split 'sin(pi)' 'exp(-x^2)*sin(x)/x' -inf inf")
+      == CommandResult { stdout: "1.6351985923318520188859714332999214937506543663564\n" }
+  })
+}
+
 test "an infinite tail ends where a part overflows or underflows, if it has died away"
     with scenarios {
   (formula, estimate) = each(
@@ -307,6 +347,16 @@ test "an overflow in the middle is an error that names the place" with scenarios
 
   with_tool(() => {
     expect place_of("overflows", run_command(arguments)) is some(x) and (x - place).abs() < 0.002
+  })
+}
+
+// The whole line is split at 0, so one of these is in the first piece and one in the last.
+test "a hidden sample that isn't out in a tail is an error, in whichever piece it is"
+    with scenarios {
+  (distance, place) = each(("x+3", "-3.00812357973"), ("x-3", "3.00812357973"))
+  with_tool(() => {
+    expect run_command("'exp(-abs(x))*sqrt(exp(1e4/({distance})^4))' -inf inf")
+      == refused(3, "the formula is hidden by overflow or underflow near x = {place}")
   })
 }
 
