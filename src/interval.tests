@@ -1,16 +1,9 @@
-import ./parser { parse_limit }
+import ./fixtures { range_of, span }
 import ./reference { exactly, is_tight, overlap }
-
-fn span(from: Str, to: Str) -> Span { between(parse_limit(from), parse_limit(to), 16, 64) }
-
-fn interval(from: Str, to: Str) -> Interval {
-  :forward(found) = span(from, to) else panic("the test's limits are in order")
-  found
-}
 
 test "limits are put in order, however close they are" {
   expect span("pi", "pi + 1e-200") is :forward(_)
-  expect span("pi + 1e-200", "pi") == :backward(interval("pi", "pi + 1e-200"))
+  expect span("pi + 1e-200", "pi") == :backward(range_of("pi", "pi + 1e-200"))
   expect span("pi", "pi") is :empty
   expect span("0.5", "1/2") is :empty
   expect span("log(4)", "2*log(2)") is :indistinct
@@ -28,7 +21,7 @@ test "if both limits are bad, their order doesn't change the error" {
 }
 
 test "a point near either end gives its distance back" {
-  var range = interval("-1/3", "pi/2")
+  var range = range_of("-1/3", "pi/2")
   distance = exactly(1.0).divide_by_int(7, 2).shifted(-2000)
   for side in Side.all {
     expect range.point(side, distance, 2) is none
@@ -40,7 +33,7 @@ test "a point near either end gives its distance back" {
 }
 
 test "a point is never at an endpoint or beyond one" {
-  range = interval("0", "1")
+  range = range_of("0", "1")
   for side in Side.all {
     for distance in [0.0, 1.0, -0.5, 1.5] { expect range.point(side, exactly(distance), 2) is none }
     expect range.point(side, exactly(1.0).shifted(-2 * ball.max_exponent), 2) is none
@@ -49,8 +42,8 @@ test "a point is never at an endpoint or beyond one" {
 
 test "only an end that isn't 0 limits how near a point can be" {
   distance = exactly(1.0).shifted(-1_000_000)
-  expect interval("0", "1").point(:lower, distance, 2)?.x == distance
-  expect interval("0", "1").point(:upper, distance, 2) is none
+  expect range_of("0", "1").point(:lower, distance, 2)?.x == distance
+  expect range_of("0", "1").point(:upper, distance, 2) is none
 }
 
 test "infinite limits are in order too" {
@@ -62,9 +55,9 @@ test "infinite limits are in order too" {
 
 test "both sides of an infinite range are measured from its finite end, and never reach it" {
   side = each(Side.all)
-  expect interval("3", "inf").point(side, exactly(8.0), 2)?.x == exactly(11.0)
-  expect interval("-inf", "3").point(side, exactly(8.0), 2)?.x == exactly(-5.0)
-  for range in [interval("3", "inf"), interval("-inf", "3")] {
+  expect range_of("3", "inf").point(side, exactly(8.0), 2)?.x == exactly(11.0)
+  expect range_of("-inf", "3").point(side, exactly(8.0), 2)?.x == exactly(-5.0)
+  for range in [range_of("3", "inf"), range_of("-inf", "3")] {
     for distance in [0.0, -0.5] { expect range.point(side, exactly(distance), 2) is none }
     expect range.point(side, exactly(1.0).shifted(ball.max_exponent), 2) is none
   }

@@ -1,30 +1,16 @@
 import math
 import ./ball { Ball }
 import ./bound
+import ./fixtures { book_of, plan_at, take_sample, term, terms }
 import ./survey { Level }
-
-fn plan_at(level: Level) -> Survey {
-  least_reach = 4 * ledger.spacing(level)
-  Survey { level, tolerance: bound.power_of_two(-10), least_reach, max_precision: 4 }
-}
-
-// Returns a ledger with a level's nine samples, from -4 spacings to 4.
-fn book_of(level: Level, terms: [Int; 9]) -> Ledger {
-  var book = Ledger(2)
-  for i, term in terms {
-    book.record(book.request((i - 4) * ledger.spacing(level)).position, :known(ball.from_int(term)))
-  }
-
-  book
-}
 
 fn probes_of(level: Level, book: Ledger) -> List<Position> {
   positions(plan_at(level), book, plan_at(level).totals(book))
 }
 
 // Returns the probes in hundredths of a spacing.
-fn places(terms: [Int; 9]) -> List<Int> {
-  probes_of(3, book_of(3, terms)).map(position => 100 * position / ledger.spacing(3))
+fn places(values: [Int]) -> List<Int> {
+  probes_of(3, book_of(terms(values))).map(position => 100 * position / ledger.spacing(3))
 }
 
 test "there's a probe in each gap between the first large term and the last" {
@@ -36,7 +22,7 @@ test "there's a probe in each gap between the first large term and the last" {
 test "a level's probes are where no sample or probe has been before" {
   var seen = Set<Position>()
   for level in survey.first_level..=ledger.finest_level {
-    for position in probes_of(level, book_of(level, [0, 1, 1, 1, 1, 1, 1, 1, 0])) {
+    for position in probes_of(level, book_of(terms([0, 1, 1, 1, 1, 1, 1, 1, 0]), level)) {
       expect position % ledger.spacing(level) != 0 and not seen.has(position)
       seen.add(position)
     }
@@ -45,7 +31,7 @@ test "a level's probes are where no sample or probe has been before" {
 
 test "a wave with m periods in a gap shows in the probes at 1/m² of its size or more" {
   spacing = F64(ledger.spacing(3))
-  for position in probes_of(3, book_of(3, [0, 1, 1, 1, 1, 1, 1, 1, 0])) {
+  for position in probes_of(3, book_of(terms([0, 1, 1, 1, 1, 1, 1, 1, 0]))) {
     for m in 1..=1000 {
       expect F64(m * m) * (1.0 - (math.tau * F64(m) * F64(position) / spacing).cos()) >= 1.0
     }
@@ -54,19 +40,19 @@ test "a wave with m periods in a gap shows in the probes at 1/m² of its size or
 
 // The level's estimate is 16/8, and it has two probes.
 fn compared(first: ledger.Outcome, second: Ball) -> Totals {
-  var book = book_of(3, [0, 0, 0, 4, 8, 4, 0, 0, 0])
+  var book = book_of(terms([0, 0, 0, 4, 8, 4, 0, 0, 0]))
   (totals, probes) = (plan_at(3).totals(book), probes_of(3, book))
-  book.record(book.request(probes[0]).position, first)
-  book.record(book.request(probes[1]).position, :known(second))
+  take_sample(edit book, probes[0], first)
+  take_sample(edit book, probes[1], :known(second))
   compare(plan_at(3), book, totals, probes)
 }
 
 test "the gap is between the two estimates, with the probes' errors, and the probes are counted" {
-  agreeing = compared(:known(ball.from_int(7)), ball.from_int(9))
+  agreeing = compared(term(7), ball.from_int(9))
   expect agreeing.evidence.probe_gap == bound.zero and agreeing.sample_count == 11
 
   second = each(ball.from_int(1), ball.from_int(17), ball.from_int(9).widened(bound.at_most(8, 0)))
-  gap = compared(:known(ball.from_int(7)), second).evidence.probe_gap else panic("it's probed")
+  gap = compared(term(7), second).evidence.probe_gap else panic("it's probed")
   expect gap.top_bit() == 1
 }
 
@@ -77,13 +63,11 @@ test "a probe with no value isn't skipped" {
 // Returns the precision for a probe just above the middle, where the samples have ten words. The
 // errors at -1, 0 and 1 spacings are this many words below the tolerance.
 fn precision_beside(mirror: Int, inner: Int, outer: Int) -> Precision {
-  var book = Ledger(10)
-  for i, spare in [mirror, inner, outer] {
-    term = ball.from_int(1).widened(plan_at(3).tolerance.shifted(-64 * spare))
-    book.record(book.request((i - 1) * ledger.spacing(3)).position, :known(term))
-  }
+  outcomes = [mirror, inner, outer].map(spare => {
+    ledger.Outcome.known(ball.from_int(1).widened(plan_at(3).tolerance.shifted(-64 * spare)))
+  })
 
-  precision(plan_at(3), book, ledger.spacing(3) / 3)
+  precision(plan_at(3), book_of(outcomes, precision: 10), ledger.spacing(3) / 3)
 }
 
 test precision_beside {

@@ -1,4 +1,5 @@
 import ./decimal
+import ./fixtures { range_of }
 import ./formula { Precisions }
 import ./parser { parse_formula, parse_limit }
 import ./trig
@@ -309,11 +310,7 @@ test "reversing the limits changes only the sign" (
 
 // Returns the pieces between each limit and the next.
 fn ranges_between(limits: [Str]) -> List<Interval> {
-  List.filled_by(limits.size - 1, i => {
-    span = interval.between(parse_limit(limits[i]), parse_limit(limits[i + 1]), 64, 1024)
-    :forward(range) = span else panic("the limits are in order")
-    range
-  })
+  List.filled_by(limits.size - 1, i => range_of(limits[i], limits[i + 1], 64, 1024))
 }
 
 // Returns the piece, position and precision of every request that an integral makes.

@@ -1,4 +1,5 @@
 import ./ball { Trouble }
+import ./fixtures { range_of }
 import ./parser { parse_limit, parse_point }
 
 // Returns how many of the points are inside, whichever way round the limits are.
@@ -37,9 +38,7 @@ test "a value that's missing is blamed on the point or the limit that lacks it" 
 }
 
 fn pieces_of(points: [Text]) -> List<Interval>? {
-  :forward(range) = interval.between(parse_limit("-9"), parse_limit("9"), 16, 64)
-    else panic("the limits are in order")
-  pieces(range, points.map(text => parse_point(text)), 16, 64)
+  pieces(range_of("-9", "9"), points.map(text => parse_point(text)), 16, 64)
 }
 
 type Seventh = Int where -20 <= it <= 20
@@ -53,8 +52,7 @@ test "the pieces run from each distinct point to the next" (sevenths: List<Seven
 
 // Returns the points that the whole line is cut at.
 fn cuts_of_line(points: [Str]) -> List<Place>? {
-  :forward(line) = interval.between(parse_limit("-inf"), parse_limit("inf"), 16, 64)
-    else panic("the limits are in order")
+  line = range_of("-inf", "inf")
   (try pieces(line, points.map(parse_point), 16, 64))[1..].map(piece => piece.limits().0)
 }
 

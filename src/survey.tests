@@ -1,27 +1,12 @@
+import ./fixtures { book_of, plan_at, take_sample, term, terms }
+
 const eighth = 1 << (ledger.position_bits - 3)
 
-fn survey(level: Int) -> Survey {
-  Survey { level, tolerance: bound.power_of_two(-10), least_reach: 2 * eighth, max_precision: 4 }
-}
-
-fn Ledger.take_sample(edit self, position: Position, outcome: ledger.Outcome) {
-  @record(@request(position).position, outcome)
-}
-
-// Returns a ledger with these outcomes at level 3, the middle one at 0.
-fn book_of(outcomes: [ledger.Outcome]) -> Ledger {
-  var book = Ledger(2)
-  for i, outcome in outcomes { book.take_sample((i - outcomes.size / 2) * eighth, outcome) }
-
-  book
-}
-
-fn term(n: Int) -> ledger.Outcome { :known(ball.from_int(n)) }
 fn run(count: Size, n: Int) -> List<ledger.Outcome> { List.filled(count, term(n)) }
 
 // Returns the wanted positions in sixteenths.
 fn wanted_at(level: Int, book: Ledger) -> List<Int> {
-  survey(level).wanted(book).map(position => position / (eighth / 2))
+  plan_at(level).wanted(book).map(position => position / (eighth / 2))
 }
 
 test "a new level wants only the positions between the old ones" {
@@ -65,10 +50,10 @@ test "a wide or unclear sample is wanted again, until it has the most precision"
   var book = book_of(run(7, 0) + [wide] + run(8, 2) + [ledger.Outcome.failed(:unclear)])
   expect wanted_at(3, book) == [-2, 16]
 
-  book.take_sample(-eighth, wide)
-  book.take_sample(8 * eighth, :failed(:unclear))
+  take_sample(edit book, -eighth, wide)
+  take_sample(edit book, 8 * eighth, :failed(:unclear))
   expect wanted_at(3, book) == []
-  expect survey(3).totals(book).open_tail == Obstacle { position: 8 * eighth, trouble: :unclear }
+  expect plan_at(3).totals(book).open_tail == Obstacle { position: 8 * eighth, trouble: :unclear }
 }
 
 test "no sample is skipped among the terms that matter" {
@@ -90,8 +75,8 @@ test "no sample is skipped among the terms that matter" {
 
 test "three levels are added up from the same terms" {
   // The levels' sums are 16/2 = 8, (16 + 16)/4 = 8 and (16 + 16 + 8)/8 = 5.
-  terms = [0, 1, 8, 3, 16, 4, 8, 0, 0].map(n => term(n))
-  totals = survey(3).totals(book_of(terms))
+  book = book_of(terms([0, 1, 8, 3, 16, 4, 8, 0, 0]))
+  totals = plan_at(3).totals(book)
   expect totals.estimate == ball.from_int(5)
   expect totals.evidence.last_change == ball.from_int(3).middle.size_rounded_up()
   expect totals.evidence.earlier_change.is_zero() and totals.open_tail is none
@@ -105,7 +90,7 @@ fn is_about(size: Bound, eighths: Int) -> Bool {
 }
 
 test "the mass is the sum of the terms' sizes, whatever their signs" {
-  evidence = survey(3).totals(book_of([0, -5, 2, 4, 0].map(n => term(n)))).evidence
+  evidence = plan_at(3).totals(book_of(terms([0, -5, 2, 4, 0]))).evidence
   expect is_about(evidence.mass, 11)
     and is_about(evidence.least, 1)
     and is_about(evidence.greatest, 1)
@@ -113,7 +98,7 @@ test "the mass is the sum of the terms' sizes, whatever their signs" {
 
 test "the rim is the part of the mass from t = 1 outward" {
   sizes = [0, 3, 5][..] + List.filled(15, 100) + [-7, 2, 0]
-  expect is_about(survey(3).totals(book_of(sizes.map(n => term(n)))).evidence.rim, 17)
+  expect is_about(plan_at(3).totals(book_of(terms(sizes))).evidence.rim, 17)
 }
 
 type Height = Int where 50 <= it <= 1000
@@ -126,14 +111,14 @@ test "the odd changes show the terms' odd part, whatever their even part is" (
 ) {
   // At t = 1/8, 2/8 and 3/8 the odd part is 40, 4 and 8. So the integral of t times it is
   // 2 * (40 + 8 + 24)/64 at this level and 2 * 8/32 at the last. The grids' sums are 16 and -16.
-  terms = [0, c - 8, b - 4, a - 40, middle, a + 40, b + 4, c + 8, 0].map(n => term(n))
-  evidence = survey(3).totals(book_of(terms)).evidence
+  book = book_of(terms([0, c - 8, b - 4, a - 40, middle, a + 40, b + 4, c + 8, 0]))
+  evidence = plan_at(3).totals(book).evidence
   expect is_about(evidence.last_odd_change, 14) and is_about(evidence.earlier_odd_change, 128)
 }
 
 test "the noise is the terms' errors, and the last term of each tail" {
   // The last terms are 1 and 2, which count whole and not as eighths, and the error is 3.
-  plan = Survey { ..survey(3), tolerance: bound.at_most(4, 0) }
+  plan = Survey { ..plan_at(3), tolerance: bound.at_most(4, 0) }
   wide = ledger.Outcome.known(ball.from_int(50).widened(bound.at_most(3, 0)))
   evidence = plan.totals(book_of([term(-1), term(9), wide, term(9), term(2)])).evidence
   expect is_about(evidence.noise, 8 + 16 + 3) and not evidence.has_open_tail
@@ -141,8 +126,8 @@ test "the noise is the terms' errors, and the last term of each tail" {
 
 test "an obstacle at either end leaves a tail open" {
   outcomes = [ledger.Outcome.failed(:too_large)][..] + run(8, 1) + run(8, 0)
-  expect survey(3).totals(book_of(outcomes)).evidence.has_open_tail
-  expect survey(3).totals(book_of(outcomes.reversed())).evidence.has_open_tail
+  expect plan_at(3).totals(book_of(outcomes)).evidence.has_open_tail
+  expect plan_at(3).totals(book_of(outcomes.reversed())).evidence.has_open_tail
 }
 
 const hidden = ledger.Outcome.failed(:hidden)
@@ -151,7 +136,7 @@ const hidden = ledger.Outcome.failed(:hidden)
 fn trouble_of_tail(tail: [ledger.Outcome]) -> Trouble? {
   outcomes = List.filled(tail.size, term(0)) + [term(1)] + tail
   book = book_of(if each(false, true) { outcomes.reversed() } else { outcomes })
-  totals = Survey { ..survey(3), least_reach: tail.size * eighth }.totals(book)
+  totals = Survey { ..plan_at(3), least_reach: tail.size * eighth }.totals(book)
   expect totals.evidence.has_open_tail == (totals.open_tail is not none)
   totals.open_tail?.trouble
 }
@@ -185,7 +170,7 @@ fn is_refused(eighths: Size, beyond: [ledger.Outcome]) -> Bool {
   tail = run(eighths - 1, 1) + [ledger.Outcome.failed(trouble)] + beyond
   outcomes = run(tail.size, 0) + [term(1)] + tail
   book = book_of(if each(false, true) { outcomes.reversed() } else { outcomes })
-  plan = Survey { ..survey(3), max_precision: 2 }
+  plan = Survey { ..plan_at(3), max_precision: 2 }
   plan.check_tail(book, plan.totals(book)) catch obstacle {
     expect obstacle.position.abs() == eighths * eighth and obstacle.trouble == trouble
     return true

@@ -1,0 +1,46 @@
+// Ranges, plans and ledgers, for the tests of each module that needs some.
+import ./ball
+import ./bound
+import ./float { Precision }
+import ./interval { Interval, Span }
+import ./ledger { Ledger, Outcome, Position }
+import ./parser { parse_limit }
+import ./survey { Level, Survey }
+
+pub fn span(from: Str, to: Str, max_precision: Precision = 16, max_length: Precision = 64) -> Span {
+  interval.between(parse_limit(from), parse_limit(to), max_precision, max_length)
+}
+
+pub fn range_of(
+  from: Str,
+  to: Str,
+  max_precision: Precision = 16,
+  max_length: Precision = 64,
+) -> Interval {
+  :forward(range) =
+    span(from, to, max_precision, max_length) else panic("the test's limits are in order")
+  range
+}
+
+// Its tails go at least two spacings, and a term of 1 is large.
+pub fn plan_at(level: Level) -> Survey {
+  least_reach = 2 * ledger.spacing(level)
+  Survey { level, tolerance: bound.power_of_two(-10), least_reach, max_precision: 4 }
+}
+
+// Returns a ledger with these outcomes a spacing apart, the middle one at 0.
+pub fn book_of(outcomes: [Outcome], level: Level = 3, precision: Precision = 2) -> Ledger {
+  var book = Ledger(precision)
+  for i, outcome in outcomes {
+    take_sample(edit book, (i - outcomes.size / 2) * ledger.spacing(level), outcome)
+  }
+
+  book
+}
+
+pub fn take_sample(edit book: Ledger, position: Position, outcome: Outcome) {
+  book.record(book.request(position).position, outcome)
+}
+
+pub fn term(n: Int) -> Outcome { :known(ball.from_int(n)) }
+pub fn terms(values: [Int]) -> List<Outcome> { values.map(n => term(n)) }
