@@ -1,16 +1,10 @@
 import ./decimal
 import ./fixtures { range_of }
-import ./formula { Precisions }
-import ./parser { parse_formula, parse_limit }
-import ./trig
-
-fn integral(text: Str, from: Str, to: Str, digits: Digits = 25) -> Integral {
-  goal = Goal { digits, max_level: 7 }
-  integrate(parse_formula(text), parse_limit(from), parse_limit(to), goal)
-}
+import ./integrals { integral, is_near }
+import ./parser { parse_formula }
 
 fn resolved(text: Str, from: Str, to: Str) -> Text {
-  found = integral(text, from, to)
+  found = integral(text, from, to, max_level: 7)
   if found.status is :resolved { decimal.text(found.estimate, found.digits) } else { "unresolved" }
 }
 
@@ -31,7 +25,9 @@ test resolved {
   "1/0", "pi", "pi"            => "0"
 }
 
-fn status(text: Str, from: Str, to: Str) -> Status { integral(text, from, to, 15).status }
+fn status(text: Str, from: Str, to: Str) -> Status {
+  integral(text, from, to, 15, max_level: 7).status
+}
 
 test status {
   "1e1000 + x - 1e1000", "0", "1" => :resolved
@@ -65,9 +61,9 @@ test "rounding that hides only the later digits leaves the earlier ones right" {
 }
 
 test "zero's bound goes by the digits that were asked for, and by the formula's size" {
-  expect integral("x", "-1", "1", 60).status == :zero(-139)
-  expect integral("1e300*x", "-1", "1", 60).status == :zero(161)
-  expect integral("1e-300*x", "-1", "1", 60).status == :zero(-439)
+  expect integral("x", "-1", "1", 60, max_level: 7).status == :zero(-139)
+  expect integral("1e300*x", "-1", "1", 60, max_level: 7).status == :zero(161)
+  expect integral("1e-300*x", "-1", "1", 60, max_level: 7).status == :zero(-439)
 }
 
 test "cancellation of just under 2N + 20 digits still gets all N" {
@@ -81,7 +77,7 @@ test "zero stays zero over the levels that only its odd part needs" {
 }
 
 test "the digits that an unresolved integral agrees on are right" {
-  kinked = integral("abs(x - 0.3)", "0", "1")
+  kinked = integral("abs(x - 0.3)", "0", "1", max_level: 7)
   expect kinked.digits >= 2
   expect decimal.text(kinked.estimate, kinked.digits) == "0.29" + "0".repeat(kinked.digits - 2)
 }
@@ -95,11 +91,7 @@ test "a tail reaches to within 10^-(N + 10) of the width, and not much further" 
 // The power has died away long before the step at 1e-22 from the end, which adds 1e-22 to 1/201.
 test "a tail whose terms die away and then grow again is followed" {
   (text, from, to) = each(("x^200 + exp(-1e22*x)", "0", "1"), ("x^200 + exp(1e22*x)", "-1", "0"))
-  found = integrate(parse_formula(text), parse_limit(from), parse_limit(to), Goal {
-    digits: 21,
-    max_level: 10,
-  })
-
+  found = integral(text, from, to, 21, max_level: 10)
   expect found.status == :resolved
   expect decimal.text(found.estimate, found.digits) == "0.00497512437810945273642"
 }
@@ -144,8 +136,7 @@ fn damped_power(
   digits: FewDigits,
 ) -> Status {
   text = "exp({damping}*(D - 1))*{factor.text}/D^{power}e-2".replace("D", end.distance)
-  goal = Goal { digits, max_level: 9 }
-  integrate(parse_formula(text), parse_limit("0"), parse_limit("1"), goal).status
+  integral(text, "0", "1", digits).status
 }
 
 test "a power of the distance from an end is resolved just if it converges, however faint it is" (
@@ -181,7 +172,8 @@ type Middle = Int where -9 <= it <= 9
 
 // Integrates a formula in D, the distance above the middle, from D = -1 to 1.
 fn about(middle: Middle, text: Str, digits: Digits) -> Integral {
-  integral(text.replace("D", "(x - {middle}/3)"), "{middle}/3 - 1", "{middle}/3 + 1", digits)
+  in_x = text.replace("D", "(x - {middle}/3)")
+  integral(in_x, "{middle}/3 - 1", "{middle}/3 + 1", digits, max_level: 7)
 }
 
 // Odd formulas whose integrals diverge at D = C and at D = -C.
@@ -255,7 +247,8 @@ test "a smooth odd part changes no result, if it would be resolved with a limit 
   digits: FewDigits,
 ) {
   text = odd.text.replace("K", "{steepness}")
-  if integral(text.replace("D", "x"), "-1", "1.05", digits + 5).status is not :resolved { return }
+  moved = integral(text.replace("D", "x"), "-1", "1.05", digits + 5, max_level: 7)
+  if moved.status is not :resolved { return }
 
   if depth is some(power) {
     found = about(middle, "{text} + 1e-{power}", digits + 5)
@@ -302,8 +295,8 @@ test "reversing the limits changes only the sign" (
   b: Limit,
   digits: FewDigits,
 ) {
-  forward = integral(f.text, a.text, b.text, digits)
-  backward = integral(f.text, b.text, a.text, digits)
+  forward = integral(f.text, a.text, b.text, digits, max_level: 7)
+  backward = integral(f.text, b.text, a.text, digits, max_level: 7)
   expect backward.estimate.add(forward.estimate, 1000) == (float.zero(), bound.zero)
   expect Integral { ..backward, estimate: forward.estimate } == forward
 }
@@ -354,49 +347,39 @@ test "the probes take fewer evaluations than the levels, and fewer words for eac
 
 test "the formula is never evaluated at an endpoint" {
   // At either end, this would fail as undefined.
-  found = integral("1 + 0/((x - 1)*(x - 2))", "1", "2", each(1, 15, 40))
+  found = integral("1 + 0/((x - 1)*(x - 2))", "1", "2", each(1, 15, 40), max_level: 7)
   expect found.status == :resolved
 }
 
 test "a bounded formula may overflow partway through" {
-  goal = Goal { digits: 20, max_level: 9 }
-  found = integrate(
-    parse_formula("1/cosh(x/(1 - x))/(1 - x)^2"),
-    parse_limit("0"),
-    parse_limit("1"),
-    goal,
-  )
+  found = integral("1/cosh(x/(1 - x))/(1 - x)^2", "0", "1", 20)
   expect found.status == :resolved and decimal.text(found.estimate, 20) == "1.5707963267948966192"
 }
 
-fn in_pieces(text: Str, limits: [Str]) -> Integral {
-  integrate_upward(parse_formula(text), ranges_between(limits), Goal { digits: 25, max_level: 9 })
-}
-
 test "pieces are added up, and so are their samples" {
-  (whole, half) = (in_pieces("abs(x)", ["-1", "0", "1"]), in_pieces("x", ["0", "1"]))
+  (whole, half) = (integral("abs(x)", "-1", "1", points: ["0"]), integral("x", "0", "1"))
   expect whole.status == :resolved and decimal.text(whole.estimate, 25) == "1." + "0".repeat(24)
   expect whole.level == half.level and whole.sample_count == 2 * half.sample_count
 }
 
 test "a piece that's good enough takes no more levels" {
   wave = "1 + sin(200*(x + abs(x)))"
-  (whole, hard) = (in_pieces(wave, ["-1", "0", "1"]), in_pieces(wave, ["0", "1"]))
+  (whole, hard) = (integral(wave, "-1", "1", points: ["0"]), integral(wave, "0", "1"))
   expect whole.status == :resolved and whole.level == hard.level and hard.level >= 8
   expect whole.sample_count < hard.sample_count + 2 * 300
 }
 
 test "pieces that cancel are worked on until the total has its digits, or is zero" {
-  found = in_pieces("exp(x) - (e^2 - 1)/2 + 1e-40", ["0", "0.3", "2"])
+  found = integral("exp(x) - (e^2 - 1)/2 + 1e-40", "0", "2", points: ["0.3"])
   expect found.status == :resolved
   expect decimal.text(found.estimate, 25) == "2." + "0".repeat(24) + "e-40"
-  expect in_pieces("exp(x) - (e^2 - 1)/2", ["0", "0.3", "2"]).status == :zero(-69)
+  expect integral("exp(x) - (e^2 - 1)/2", "0", "2", points: ["0.3"]).status == :zero(-69)
 }
 
 test "a piece that would be unresolved alone may be too small to matter" {
   (text, point) = each(("exp(100*x)*abs(x + 0.7)", "-0.5"), ("abs(x) + x", "0"))
-  expect in_pieces(text, ["-1", point]).status is :unresolved(_)
-  expect in_pieces(text, ["-1", point, "1"]).status == :resolved
+  expect integral(text, "-1", point).status is :unresolved(_)
+  expect integral(text, "-1", "1", points: [point]).status == :resolved
 }
 
 test "no piece's sample is evaluated twice at the same precision, even if the pieces cancel" {
@@ -406,12 +389,6 @@ test "no piece's sample is evaluated twice at the same precision, even if the pi
   )
   expect Set.of(made).size == made.size
   expect Set.of(made.map(((place, _)) => place)).size == found.sample_count
-}
-
-fn split_at(points: [Text], text: Str, from: Str, to: Str, digits: Digits) -> Integral {
-  goal = Goal { digits, max_level: 9 }
-  places = points.map(point => parser.parse_point(point))
-  integrate(parse_formula(text), parse_limit(from), parse_limit(to), goal, places)
 }
 
 type Seventh = Int where -13 <= it <= 13
@@ -427,28 +404,20 @@ table Known | text: Str                 | from: Str | to: Str | value: Str {
   hidden    | "3*exp(x)/(1 + exp(x))^2" | "-inf"    | "inf"   | "3"
 }
 
-// Whether each of an integral's digits is right, but for a unit in the last.
-fn Integral.is_near(self, value: Str) -> Bool {
-  precisions = Precisions { arithmetic: 4, functions: 4 }
-  exact = parse_formula(value).evaluate(ball.from_int(0), trig.pi(4), precisions)
-  miss = decimal.scaled(ball.exact(@estimate).subtract(exact, 4), @digits, 4)
-  miss.greatest_size().is_below(exact.least_size())
-}
-
 test "an integral is the same wherever it's split" (
   known: Known,
   sevenths: Sevenths,
   digits: FewDigits,
 ) {
   set_time_limit(120s)
-  found = split_at(sevenths.map(n => "{n}/7"), known.text, known.from, known.to, digits)
-  expect found.status == :resolved and found.is_near(known.value)
+  found = integral(known.text, known.from, known.to, digits, points: sevenths.map(n => "{n}/7"))
+  expect found.status == :resolved and is_near(found, known.value)
 }
 
 test "the formula is never evaluated at a point" {
   // At any of these, this would fail as undefined. Unsplit, each is the middle of some range.
   (from, to) = each(("-1", "3"), ("-inf", "3"), ("-1", "inf"), ("-inf", "inf"))
-  found = split_at(["2", "0", "1"], "exp(-x^2) + 0/(x*(x - 1)*(x - 2))", from, to, 10)
+  found = integral("exp(-x^2) + 0/(x*(x - 1)*(x - 2))", from, to, 10, points: ["2", "0", "1"])
   expect found.status == :resolved
 }
 
@@ -471,7 +440,7 @@ test "divergences in two pieces never cancel, and no digit that they disturb is 
   set_time_limit(120s)
   backdrop = if is_zero { "D*exp(-D^2)" } else { "exp(-D^2)" }
   text = "{backdrop} + 1e-{faintness}*{divergence.text}".replace("D", "(x - {middle}/7)")
-  found = split_at(["{middle}/7"], text, "-inf", "inf", faintness + 3 + more_digits)
+  found = integral(text, "-inf", "inf", faintness + 3 + more_digits, points: ["{middle}/7"])
   expect found.status is :unresolved(_)
   expect found.digits <= if is_zero { 0 } else { faintness + 1 }
 }
@@ -491,9 +460,9 @@ test "an infinite tail is resolved just if it converges, however faint it is" (
   set_time_limit(120s)
   power = drawn_power else 100
   text = "exp(-D) + exp(-{damping})*(1 + D)^-{power}e-2".replace("D", tail.distance)
-  found = split_at([], text, tail.from, tail.to, digits)
+  found = integral(text, tail.from, tail.to, digits)
   if power > 100 {
-    expect found.status == :resolved and found.is_near("1 + exp(-{damping})*100/({power} - 100)")
+    expect found.status == :resolved and is_near(found, "1 + exp(-{damping})*100/({power} - 100)")
   } else {
     expect found.status is :unresolved(:open_tail(side, _)) and side == tail.side
   }
@@ -517,7 +486,7 @@ test "a tail that's hidden is resolved if it has died away, and never if it matt
 ) {
   set_time_limit(120s)
   text = "exp(-D) + exp(-{damping})*(1 + D)^-{power}*{veil.text}".replace("D", tail.distance)
-  found = split_at([], text, tail.from, tail.to, digits)
+  found = integral(text, tail.from, tail.to, digits)
 
   // About how many digits down the terms are, where they're hidden.
   depth = damping * 43 / 100 + 23 * (power - 1) / 2
@@ -527,7 +496,7 @@ test "a tail that's hidden is resolved if it has died away, and never if it matt
     expect found.status == :resolved
   }
 
-  if found.status is :resolved { expect found.is_near("1 + exp(-{damping})/({power} - 1)") }
+  if found.status is :resolved { expect is_near(found, "1 + exp(-{damping})/({power} - 1)") }
 }
 
 test "an infinite tail is sampled 10^(N + 10) out, though its terms underflow long before" (
@@ -535,42 +504,40 @@ test "an infinite tail is sampled 10^(N + 10) out, though its terms underflow lo
   digits: FewDigits,
 ) {
   text = "exp(-D)*sqrt(1e{digits + 10} - D)".replace("D", tail.distance)
-  expect split_at([], text, tail.from, tail.to, digits) fails NoValue { trouble: :undefined, .. }
+  expect integral(text, tail.from, tail.to, digits) fails NoValue { trouble: :undefined, .. }
 }
 
 test "a hidden tail that matters at level 5 may stop mattering as samples come nearer to its end" {
-  formula = parse_formula("exp(-x/4e9)*log(exp(-x))")
-  (from, to) = (parse_limit("0"), parse_limit("inf"))
-  expect integrate(formula, from, to, Goal { digits: 50, max_level: 5 }).status
+  text = "exp(-x/4e9)*log(exp(-x))"
+  expect integral(text, "0", "inf", 50, max_level: 5).status
     == :unresolved(:open_tail(:upper, :hidden))
 
-  found = integrate(formula, from, to, Goal { digits: 50, max_level: 12 })
-  expect found.status == :resolved and found.is_near("-16e18")
+  found = integral(text, "0", "inf", 50, max_level: 12)
+  expect found.status == :resolved and is_near(found, "-16e18")
 }
 
 test "rounding doesn't end an infinite tail, even beside a part that underflows" {
-  expect split_at([], "exp(-x)/(sqrt(x^2 + 1) - x) + 1/(1 + x^2)", "0", "inf", 50).status
-    == :resolved
-  expect split_at([], "exp(-x)/(x^100 + 1 - x^100)", "0", "inf", 20).status
+  expect integral("exp(-x)/(sqrt(x^2 + 1) - x) + 1/(1 + x^2)", "0", "inf", 50).status == :resolved
+  expect integral("exp(-x)/(x^100 + 1 - x^100)", "0", "inf", 20).status
     == :unresolved(:open_tail(:upper, :unclear))
 }
 
 test "poles that mirror each other in an infinite range aren't resolved as zero" {
-  expect split_at([], "log(x)/(1 + x^2)", "0", "inf", 15).status is :zero(_)
-  expect split_at([], "log(x)/((x - 2)*(x - 0.5))", "0", "inf", 15).status
+  expect integral("log(x)/(1 + x^2)", "0", "inf", 15).status is :zero(_)
+  expect integral("log(x)/((x - 2)*(x - 0.5))", "0", "inf", 15).status
     == :unresolved(:still_changing)
 }
 
 test "a peak far from every limit and point needs a point of its own" {
   text = "exp(-x^2) + exp(-(x - 1e6)^2)"
-  expect split_at([], text, "-inf", "inf", 15).is_near("sqrt(pi)")
-  expect split_at(["1e6"], text, "-inf", "inf", 15).is_near("2*sqrt(pi)")
+  expect is_near(integral(text, "-inf", "inf", 15), "sqrt(pi)")
+  expect is_near(integral(text, "-inf", "inf", 15, points: ["1e6"]), "2*sqrt(pi)")
 }
 
 // The wave is too fast for level 9's samples to trace, but isn't in step with them.
 test "a wave that the levels get right takes no more of them for being probed" {
-  found = split_at([], "exp(-x^2)*cos(63*x)^2", "-20", "20", 10)
-  expect found.status == :resolved and found.is_near("sqrt(pi)/2") and found.level == 9
+  found = integral("exp(-x^2)*cos(63*x)^2", "-20", "20", 10)
+  expect found.status == :resolved and is_near(found, "sqrt(pi)/2") and found.level == 9
 }
 
 // Under a narrow bell the samples are evenly spaced, so a wave of some frequency K is in step with
@@ -598,9 +565,9 @@ test "every digit that's counted of a fast wave is right, whether or not it's re
 ) {
   set_time_limit(120s)
   text = "exp(-x^2)*({wave.text})".replace("K", "{frequency}")
-  found = split_at(window.points, text, window.from, window.to, 5 * fives)
+  found = integral(text, window.from, window.to, 5 * fives, points: window.points)
   expect found.status is not :zero(_)
-  expect found.digits == 0 or found.is_near("sqrt(pi)*({wave.value})".replace("K", "{frequency}"))
+  expect found.digits == 0 or is_near(found, "sqrt(pi)*({wave.value})".replace("K", "{frequency}"))
 }
 
 type Decade = Int where -40 <= it <= 40
@@ -612,21 +579,21 @@ fn Far.text(self) -> Text { "{if @is_negative { "-" } else { "" }}1e{@decade}" }
 test "over the whole line, a point at 0 changes nothing" (fars: Fars, digits: FewDigits) {
   set_time_limit(120s)
   points = fars.map(far => far.text())
-  expect split_at(points + ["0"], "exp(-abs(x))", "-inf", "inf", digits)
-    == split_at(points, "exp(-abs(x))", "-inf", "inf", digits)
+  expect integral("exp(-abs(x))", "-inf", "inf", digits, points + ["0"])
+    == integral("exp(-abs(x))", "-inf", "inf", digits, points)
 }
 
 test "the cut at 0 doesn't lose half of a peak at a point that's very far away" {
-  found = split_at(["1e28"], "exp(-abs(x - 1e28))", "-inf", "inf", 1)
-  expect found.status == :resolved and found.is_near("2")
+  found = integral("exp(-abs(x - 1e28))", "-inf", "inf", 1, points: ["1e28"])
+  expect found.status == :resolved and is_near(found, "2")
 }
 
 // The samples may be too coarse for a peak, and then it has to be unresolved.
 test "over the whole line, no peak at 0 or at a point is lost" (far: Far, digits: FewDigits) {
   set_time_limit(120s)
   text = "exp(-abs(x)) + exp(-abs(x - {far.text()}))"
-  found = split_at([far.text()], text, "-inf", "inf", digits)
-  expect found.status is not :zero(_) and (found.digits == 0 or found.is_near("4"))
+  found = integral(text, "-inf", "inf", digits, points: [far.text()])
+  expect found.status is not :zero(_) and (found.digits == 0 or is_near(found, "4"))
   if far.decade <= 3 { expect found.status == :resolved }
 }
 
@@ -656,7 +623,7 @@ test "trouble that stops short of an end is never blamed on one" (
   sign = if is_mirrored { "-" } else { "" }
   at = "{sign}{place}{site.unit}"
   text = "exp(-abs(x))*{spot.text}".replace("D", "(x - {at})")
-  found = split_at([], text, "0", "{sign}{site.end}", digits) catch NoValue(missing) {
+  found = integral(text, "0", "{sign}{site.end}", digits) catch NoValue(missing) {
     named = decimal.text(missing.x.middle, 12).to_float()
     expect named is some(x) and at.to_float() is some(wanted) and (x - wanted).abs() < 0.012
     return
@@ -681,5 +648,5 @@ test "trouble that takes up more than the outer fortieth of the range is an erro
   digits: FewDigits,
 ) {
   distance = if is_mirrored { "(1 - x - {percent}e-2)" } else { "(x - {percent}e-2)" }
-  expect split_at([], stretch.text.replace("D", distance), "0", "1", digits) fails NoValue { .. }
+  expect integral(stretch.text.replace("D", distance), "0", "1", digits) fails NoValue { .. }
 }

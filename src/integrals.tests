@@ -1,0 +1,29 @@
+// Runs whole integrals from their texts, for the tests of each topic.
+import ./ball
+import ./decimal
+import ./formula { Precisions }
+import ./parser { parse_formula, parse_limit, parse_point }
+import ./quadrature { Goal, Integral, Level }
+import ./trig
+import ./verdict { Digits }
+
+pub fn integral(
+  text: Str,
+  from: Str,
+  to: Str,
+  digits: Digits = 25,
+  points: [Text] = [],
+  max_level: Level = 9,
+) -> Integral {
+  (formula, goal) = (parse_formula(text), Goal { digits, max_level })
+  places = points.map(point => parse_point(point))
+  quadrature.integrate(formula, parse_limit(from), parse_limit(to), goal, places)
+}
+
+// Whether each of an integral's digits is right, but for a unit in the last.
+pub fn is_near(found: Integral, value: Str) -> Bool {
+  precisions = Precisions { arithmetic: 4, functions: 4 }
+  exact = parse_formula(value).evaluate(ball.from_int(0), trig.pi(4), precisions)
+  miss = decimal.scaled(ball.exact(found.estimate).subtract(exact, 4), found.digits, 4)
+  miss.greatest_size().is_below(exact.least_size())
+}
