@@ -1,11 +1,15 @@
 // Runs whole integrals from their texts, for the tests of each topic.
-import ./ball
-import ./decimal
-import ./formula { Precisions }
-import ./parser { parse_formula, parse_limit, parse_point }
-import ./quadrature { Goal, Integral, Level }
-import ./trig
-import ./verdict { Digits }
+import ../ball
+import ../decimal
+import ../formula { Precisions }
+import ../parser { parse_formula, parse_limit, parse_point }
+import ../quadrature { Goal, Integral, Level, Status }
+import ../trig
+import ../verdict { Digits }
+
+pub type FewDigits = Int where 1 <= it <= 20
+pub type Faintness = Int where 0 <= it <= 20
+pub type Seventh = Int where -13 <= it <= 13
 
 pub fn integral(
   text: Str,
@@ -18,6 +22,17 @@ pub fn integral(
   (formula, goal) = (parse_formula(text), Goal { digits, max_level })
   places = points.map(point => parse_point(point))
   quadrature.integrate(formula, parse_limit(from), parse_limit(to), goal, places)
+}
+
+// Returns the estimate to 25 digits, if it has them by level 7.
+pub fn resolved(text: Str, from: Str, to: Str) -> Text {
+  found = integral(text, from, to, max_level: 7)
+  if found.status is :resolved { decimal.text(found.estimate, found.digits) } else { "unresolved" }
+}
+
+// Returns how far it gets toward 15 digits by level 7.
+pub fn status(text: Str, from: Str, to: Str) -> Status {
+  integral(text, from, to, 15, max_level: 7).status
 }
 
 // Whether each of an integral's digits is right, but for a unit in the last.
