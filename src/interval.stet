@@ -14,10 +14,11 @@ pub type Side = lower | upper
 // Where an interval starts or stops: a limit of the integral, or a point at which it's split.
 pub type Place = finite(formula: Formula, is_point: Bool) | infinite(Side)
 
-pub type BadLimit { pub readonly trouble: Trouble, pub readonly is_point: Bool }
+// A limit or a point has no value.
+pub type BadPlace { pub readonly trouble: Trouble, pub readonly is_point: Bool }
 
 // Which of two errors is reported, so that it doesn't depend on the order of the limits.
-pub fn BadLimit.precedes(self, other: BadLimit) -> Bool {
+pub fn BadPlace.precedes(self, other: BadPlace) -> Bool {
   (Int(@trouble), @is_point) < (Int(other.trouble), other.is_point)
 }
 
@@ -40,8 +41,8 @@ pub type Span =
   | empty       // The limits are equal.
   | indistinct  // They may be equal, as log(4) and 2*log(2) are, but no precision can show it.
 
-// An x that's strictly inside the interval, and the precision that holds all of it.
-pub type Point {
+// A sample's x, which is strictly inside the interval, and the precision that holds all of it.
+pub type Abscissa {
   pub readonly x: Ball,
   pub readonly length: Precision,
   pub readonly ends: ProofOnly<(Ball?, Ball?)>,
@@ -54,7 +55,7 @@ pub spec fn is_strictly_between(x: Ball, ends: (Ball?, Ball?)) -> Bool {
     and (if ends.1 is some(upper) { x.high() < upper.low() } else { true })
 }
 
-// Limits are compared at up to `max_precision` words. A point may lie up to `max_length` words
+// Limits are compared at up to `max_precision` words. A sample may lie up to `max_length` words
 // below the top of the end that it's near.
 pub fn between(from: Place, to: Place, max_precision: Precision, max_length: Precision) -> Span {
   order(from, to, 2, max_precision, max_length)
@@ -131,7 +132,7 @@ fn End.new(place: Place, least: Precision, most: Precision) -> End {
     known_pi = if formula.uses_pi() { trig.pi(precision) } else { ball.from_int(0) }
     precisions = Precisions { arithmetic: precision, functions: precision }
     value = formula.evaluate(unused_x, known_pi, precisions) catch trouble {
-      if trouble is not :unclear or precision >= most { fail BadLimit { trouble, is_point } }
+      if trouble is not :unclear or precision >= most { fail BadPlace { trouble, is_point } }
       precision *= 2
       continue
     }
@@ -146,7 +147,7 @@ pub fn Interval.width(self) -> Ball? { (try @upper.value).subtract(try @lower.va
 pub fn Interval.is_infinite(self, side: Side) -> Bool { @end(side).value is none }
 
 // Returns the value of one end, if that's a point and not a limit.
-pub fn Interval.split_at(self, side: Side) -> Ball? {
+pub fn Interval.point_at(self, side: Side) -> Ball? {
   if @end(side).place is :finite(_, true) { @end(side).value } else { none }
 }
 
@@ -172,11 +173,11 @@ pub fn Interval.sharpen(edit self, side: Side, error: Bound) {
   }
 }
 
-// Returns the point at a distance from a side's origin. It's long enough to hold that end and all
+// Returns the x at a distance from a side's origin. It's long enough to hold that end and all
 // of the distance's own words, so subtracting the end gives the distance back. Returns none if that
-// would be too long, or if the point can't be told from an endpoint.
-pub fn Interval.point(self, side: Side, distance: Ball, precision: Precision) -> Point? {
-  claim if result is some(point) { point.ends == @ends() }
+// would be too long, or if x can't be told from an endpoint.
+pub fn Interval.abscissa(self, side: Side, distance: Ball, precision: Precision) -> Abscissa? {
+  claim if result is some(found) { found.ends == @ends() }
 
   end = @origin_value(side)
   gap = end.greatest_size().top_bit() - distance.greatest_size().top_bit()
@@ -185,7 +186,7 @@ pub fn Interval.point(self, side: Side, distance: Ball, precision: Precision) ->
 
   x = @offset(side, distance, length).in_range() catch _ { return none }
   if not @surrounds(x, length) { return none }
-  Point { x, length, ends: proof_only(@ends()) }
+  Abscissa { x, length, ends: proof_only(@ends()) }
 }
 
 // Moves inward from a side's origin.

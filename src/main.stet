@@ -3,9 +3,9 @@ import cli
 import io
 import system
 import ./formula
-import ./interval { BadLimit }
+import ./interval { BadPlace }
 import ./parser
-import ./quadrature { Goal, Integral, Level, NoValue }
+import ./quadrature { Goal, Integral, MaxLevel, NoValue }
 import ./report
 import ./sampler
 import ./split { Outside }
@@ -23,7 +23,7 @@ data Options {
   from: cli.AnyText,  // where to start
   to: cli.AnyText,  // where to stop
   digits: Digits = 50,  // how many significant digits to find
-  max_level: Level?,  // give up when the spacing is 2^-N. The default grows with the digits
+  max_level: MaxLevel?,  // give up when the spacing is 2^-N. The default grows with the digits
   split: List<cli.AnyText>,  // split the range at a kink, peak or singularity, as in --split -pi/2
   bare: Bool,  // print only the estimate. If it's unresolved, say so on standard error
 }
@@ -68,7 +68,7 @@ fn solve(options: Options) -> Integral {
   goal = Goal { digits: options.digits, max_level }
   quadrature.integrate(formula, from, to, goal, points) catch e {
     fail match e {
-      BadLimit(limit) => bad_input(report.bad_limit(limit))
+      BadPlace(place) => bad_input(report.bad_place(place))
       Outside(point) => bad_input(report.outside(texts[point.index]))
       NoValue(missing) => Failure { exit: :no_value, message: report.no_value(missing) }
     }

@@ -17,12 +17,12 @@ import ./verdict { Digits, Evidence, Verdict }
 // Coarser levels have so few samples that they could all miss a feature, and agree.
 const least_level = 5
 
-pub type Level = Int where least_level <= it <= ledger.finest_level
-pub data Goal { digits: Digits, max_level: Level }
+pub type MaxLevel = Int where least_level <= it <= ledger.finest_level
+pub data Goal { digits: Digits, max_level: MaxLevel }
 
 // Each level about doubles the digits, so this is some 16 times the work that a smooth formula
 // needs.
-pub fn default_max_level(digits: Digits) -> Level { max(u64(digits).bit_width() + 4, 12) }
+pub fn default_max_level(digits: Digits) -> MaxLevel { max(u64(digits).bit_width() + 4, 12) }
 
 pub data Integral { estimate: Float, digits: Int, status: Status, level: Int, sample_count: Size }
 
@@ -31,8 +31,8 @@ pub type Status = resolved | zero(power_of_ten: Int) | unresolved(Reason)
 pub type Reason =
   | still_changing
   | rounding
-  | open_tail(Side, Trouble)
-  | open_tail_at(point: Ball, Trouble)
+  | open_tail_at_limit(Side, Trouble)
+  | open_tail_at_point(point: Ball, Trouble)
   | indistinct_limits
   | indistinct_points
 
@@ -465,10 +465,10 @@ fn reason(pieces: [Piece], parts: [Totals], lagging: [Int]) -> Reason {
   for i in lagging {
     obstacle = parts[i].open_tail else continue
     if pieces[i].source.point_past(obstacle.position) is some(point) {
-      return :open_tail_at(point, obstacle.trouble)
+      return :open_tail_at_point(point, obstacle.trouble)
     }
 
-    return :open_tail(sampler.side_of(obstacle.position), obstacle.trouble)
+    return :open_tail_at_limit(sampler.side_of(obstacle.position), obstacle.trouble)
   }
 
   if lagging.any(i => parts[i].is_drowned) { :rounding } else { :still_changing }

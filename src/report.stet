@@ -2,7 +2,7 @@
 import scan { ParseError }
 import ./ball { Ball, Trouble }
 import ./decimal
-import ./interval { BadLimit }
+import ./interval { BadPlace }
 import ./quadrature { Integral, NoValue, Reason, Status }
 
 pub fn text(integral: Integral) -> Text {
@@ -43,8 +43,8 @@ fn explanation(reason: Reason) -> Text {
     :still_changing =>
       "the levels still disagree. Split the interval at any kink or spike, or raise --max-level"
     :rounding => "rounding or underflow hides the formula's value"
-    :open_tail(side, trouble) => open_tail("the {side} end", trouble)
-    :open_tail_at(point, trouble) => open_tail("x = {place(point)}", trouble)
+    :open_tail_at_limit(side, trouble) => open_tail("the {side} end", trouble)
+    :open_tail_at_point(point, trouble) => open_tail("x = {place(point)}", trouble)
     :indistinct_limits => "the limits are too close to tell apart"
     :indistinct_points => "a point and a limit, or two points, are too close to tell apart"
   }
@@ -62,7 +62,7 @@ pub fn no_value(missing: NoValue) -> Text {
   "the formula {problem(missing.trouble)} near x = {place(missing.x)}"
 }
 
-pub fn bad_limit(bad: BadLimit) -> Text {
+pub fn bad_place(bad: BadPlace) -> Text {
   "a {if bad.is_point { "--split point" } else { "limit" }} {problem(bad.trouble)}"
 }
 

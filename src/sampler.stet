@@ -10,7 +10,7 @@ import ./ball { Ball }
 import ./elementary { exp }
 import ./float { Precision }
 import ./formula { Formula, Precisions }
-import ./interval { Interval, Point, Side }
+import ./interval { Abscissa, Interval, Side }
 import ./ledger { Outcome, Position, Request }
 import ./trig
 
@@ -19,7 +19,7 @@ pub type Sampler { formula: Formula, interval: Interval, known_pi: Ball, pi_prec
 // The weight is dx/dt.
 data Node { distance: Ball, weight: Ball }
 
-// A request until it's used, and then its outcome. One that has no point stays unclear.
+// A request until it's used, and then its outcome. One that has no x stays unclear.
 type Job { request: Request?, outcome: Outcome = :failed(:unclear) }
 
 pub fn Sampler.new(take formula: Formula, take interval: Interval) -> Sampler {
@@ -34,19 +34,20 @@ pub fn Sampler.measure(edit self, take requests: List<Request>) -> List<Outcome>
     @interval.sharpen(side_of(request.position), error)
   }
 
-  points = parallel.filled_by(requests.size, i => {
-    @interval.point(side_of(requests[i].position), nodes[i].distance, requests[i].precision)
+  abscissas = parallel.filled_by(requests.size, i => {
+    @interval.abscissa(side_of(requests[i].position), nodes[i].distance, requests[i].precision)
   })
 
-  if @formula.uses_pi() and points.filter_map(point => point?.length).max() is some(longest) {
+  if @formula.uses_pi()
+      and abscissas.filter_map(abscissa => abscissa?.length).max() is some(longest) {
     @lengthen_pi(longest)
   }
 
   var jobs = List<Job>()
   for request in take requests { jobs.push(Job { request }) }
   jobs.parallel_each((i, edit job) => {
-    if points[i] is some(point) and job.request.take() is some(request) {
-      job.outcome = @weigh(request, point, nodes[i].weight)
+    if abscissas[i] is some(abscissa) and job.request.take() is some(request) {
+      job.outcome = @weigh(request, abscissa, nodes[i].weight)
     }
   })
 
@@ -64,12 +65,12 @@ pub fn Sampler.locate(self, position: Position) -> Ball {
 
 // Returns the point that a position's tail runs toward, unless it runs toward a limit.
 pub fn Sampler.point_past(self, position: Position) -> Ball? {
-  @interval.split_at(side_of(position))
+  @interval.point_at(side_of(position))
 }
 
-// This is the only place where the formula is given an x, and a Point is never an endpoint.
-fn Sampler.weigh(self, take request: Request, point: Point, weight: Ball) -> Outcome {
-  proved require point.ends == @interval.ends()
+// This is the only place where the formula is given an x, and an Abscissa is never an endpoint.
+fn Sampler.weigh(self, take request: Request, abscissa: Abscissa, weight: Ball) -> Outcome {
+  proved require abscissa.ends == @interval.ends()
   claim before Formula.evaluate(formula, x, _, _, _) {
     formula == @formula and interval.is_strictly_between(x, @interval.ends())
   }
@@ -81,8 +82,8 @@ fn Sampler.weigh(self, take request: Request, point: Point, weight: Ball) -> Out
   }
 
   precision = request.precision
-  precisions = Precisions { arithmetic: point.length, functions: precision }
-  term = (@formula.evaluate(point.x, @known_pi, precisions, @is_far(request.position))
+  precisions = Precisions { arithmetic: abscissa.length, functions: precision }
+  term = (@formula.evaluate(abscissa.x, @known_pi, precisions, @is_far(request.position))
       .multiply(weight, precision)
       .in_range()) catch trouble {
     return :failed(trouble)
@@ -152,7 +153,7 @@ fn node(position: Position, width: Ball?, known_pi: Ball, precision: Precision) 
 }
 
 // Returns the mirror image of a node in an infinite range, whose distance is 1/q. If q has
-// underflowed, it's left as it is, so that it has no point on either side.
+// underflowed, it's left as it is, so that it has no x on either side.
 fn Node.inverted(self, precision: Precision) -> Node {
   distance = ball.from_int(1).divide(@distance, precision) catch _ { return self }
   Node { distance, weight: @weight.multiply(distance, precision).multiply(distance, precision) }

@@ -1,13 +1,13 @@
 // Splits the range of integration into pieces, at the points that were given.
 import ./float { Precision }
 import ./formula { Formula }
-import ./interval { BadLimit, Interval, Place }
+import ./interval { BadPlace, Interval, Place }
 
 // The point at this index is below both limits, or above both.
 pub data Outside { index: Size }
 
 // Where a point stands, as to the two limits.
-type Standing = inside | at_limit | indistinct | outside | no_value(BadLimit)
+type Standing = inside | at_limit | indistinct | outside | no_value(BadPlace)
 
 // Returns the points that are strictly between the limits, which may be in either order. Returns
 // none if one can't be told from a limit, so long as no point is a mistake.

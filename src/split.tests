@@ -26,12 +26,12 @@ test "a point outside the range is a mistake, even beside one that's indistinct"
 test "a value that's missing is blamed on the point or the limit that lacks it" {
   // At first, rounding can't tell that this is the root of a negative number.
   hidden = "sqrt(1 - 1e-200 - 1)"
-  expect count_inside([each("1/0", hidden)], "0", "1") fails BadLimit {
+  expect count_inside([each("1/0", hidden)], "0", "1") fails BadPlace {
     trouble: Trouble.undefined,
     is_point: true,
   }
 
-  expect count_inside(["0"], hidden, "1") fails BadLimit {
+  expect count_inside(["0"], hidden, "1") fails BadPlace {
     trouble: Trouble.undefined,
     is_point: false,
   }

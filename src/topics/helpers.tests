@@ -3,7 +3,7 @@ import ../ball
 import ../decimal
 import ../formula { Precisions }
 import ../parser { parse_formula, parse_limit, parse_point }
-import ../quadrature { Goal, Integral, Level, Status }
+import ../quadrature { Goal, Integral, MaxLevel, Status }
 import ../trig
 import ../verdict { Digits }
 
@@ -17,7 +17,7 @@ pub fn integral(
   to: Str,
   digits: Digits = 25,
   points: [Text] = [],
-  max_level: Level = 9,
+  max_level: MaxLevel = 9,
 ) -> Integral {
   (formula, goal) = (parse_formula(text), Goal { digits, max_level })
   places = points.map(point => parse_point(point))

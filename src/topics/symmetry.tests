@@ -44,14 +44,15 @@ test "mirrored poles are unresolved, and no digit that they disturb is counted" 
 
   // The tangent has a pole at each odd multiple of C, and the ends may be among them.
   has_poles_at_ends = poles is :periodic and 1000 % (2 * place) == place
-  expect found.status
-    == :unresolved(if has_poles_at_ends { :open_tail(:lower, :unclear) } else { :still_changing })
+  expect found.status == :unresolved(
+    if has_poles_at_ends { :open_tail_at_limit(:lower, :unclear) } else { :still_changing }
+  )
   expect found.digits <= if backdrop.is_zero { 0 } else { faintness + 1 }
 }
 
 test "mirrored poles at the ends leave a tail open" {
   expect about(0, "1 + 1e30*D + tan(pi/2*D/8e-3)", 4).status
-    == :unresolved(:open_tail(:lower, :unclear))
+    == :unresolved(:open_tail_at_limit(:lower, :unclear))
 }
 
 test "poles where the formula has all but died away aren't resolved as zero" {
@@ -60,7 +61,7 @@ test "poles where the formula has all but died away aren't resolved as zero" {
 
 test "mirrored poles cost digits when a tail is open too" {
   found = integral("1000 + tan(x) + 1e-20/(2 - x)", "-2", "2")
-  expect found.status is :unresolved(:open_tail(:upper, _)) and found.digits <= 2
+  expect found.status is :unresolved(:open_tail_at_limit(:upper, _)) and found.digits <= 2
 }
 
 test "poles that mirror each other in an infinite range aren't resolved as zero" {

@@ -18,7 +18,8 @@ test "a tail whose terms are tiny but still growing is followed" {
 }
 
 test "a pole at an end isn't resolved just because its terms start out tiny" {
-  expect status("exp(-x^2)/(20 - x)^2", "0", "20") == :unresolved(:open_tail(:upper, :unclear))
+  expect status("exp(-x^2)/(20 - x)^2", "0", "20")
+    == :unresolved(:open_tail_at_limit(:upper, :unclear))
 }
 
 test "a pole isn't resolved just because its tiny terms are then lost in rounding" {
@@ -58,7 +59,7 @@ test "a power of the distance from an end is resolved just if it converges, howe
   if power < 100 {
     expect found == :resolved
   } else {
-    expect found is :unresolved(:open_tail(side, _)) and side == end.side
+    expect found is :unresolved(:open_tail_at_limit(side, _)) and side == end.side
   }
 }
 
@@ -101,7 +102,7 @@ test "an infinite tail is resolved just if it converges, however faint it is" (
   if power > 100 {
     expect found.status == :resolved and is_near(found, "1 + exp(-{damping})*100/({power} - 100)")
   } else {
-    expect found.status is :unresolved(:open_tail(side, _)) and side == tail.side
+    expect found.status is :unresolved(:open_tail_at_limit(side, _)) and side == tail.side
   }
 }
 
@@ -136,7 +137,7 @@ test "a tail that's hidden is resolved if it has died away, and never if it matt
   // About how many digits down the terms are, where they're hidden.
   depth = damping * 43 / 100 + 23 * (power - 1) / 2
   if power <= 1 or depth < digits + 10 {
-    expect found.status is :unresolved(:open_tail(side, _)) and side == tail.side
+    expect found.status is :unresolved(:open_tail_at_limit(side, _)) and side == tail.side
   } else if depth >= digits + 20 {
     expect found.status == :resolved
   }
@@ -147,7 +148,7 @@ test "a tail that's hidden is resolved if it has died away, and never if it matt
 test "a hidden tail that matters at level 5 may stop mattering as samples come nearer to its end" {
   text = "exp(-x/4e9)*log(exp(-x))"
   expect integral(text, "0", "inf", 50, max_level: 5).status
-    == :unresolved(:open_tail(:upper, :hidden))
+    == :unresolved(:open_tail_at_limit(:upper, :hidden))
 
   found = integral(text, "0", "inf", 50, max_level: 12)
   expect found.status == :resolved and is_near(found, "-16e18")
@@ -156,7 +157,7 @@ test "a hidden tail that matters at level 5 may stop mattering as samples come n
 test "rounding doesn't end an infinite tail, even beside a part that underflows" {
   expect integral("exp(-x)/(sqrt(x^2 + 1) - x) + 1/(1 + x^2)", "0", "inf", 50).status == :resolved
   expect integral("exp(-x)/(x^100 + 1 - x^100)", "0", "inf", 20).status
-    == :unresolved(:open_tail(:upper, :unclear))
+    == :unresolved(:open_tail_at_limit(:upper, :unclear))
 }
 
 // Formulas that have no value within about 0.01 of D = 0, and do have one further off.
