@@ -11,7 +11,7 @@ import ./amount
 import ./ball
 import ./float { Precision }
 import ./ledger { Ledger, Position }
-import ./survey { Obstacle, Survey, Totals }
+import ./survey { Obstacle, Subtotal, Survey }
 import ./verdict { Evidence }
 
 // That distance, in 2^-20 of a spacing. It's near the golden section, whose multiples stay as far
@@ -19,8 +19,8 @@ import ./verdict { Evidence }
 const offset = 400_523
 
 // Returns a level's probes: one in each gap, from its first term that isn't negligible to its last.
-pub fn positions(plan: Survey, book: Ledger, totals: Totals) -> List<Position> {
-  (first, last) = totals.ends
+pub fn positions(plan: Survey, book: Ledger, subtotal: Subtotal) -> List<Position> {
+  (first, last) = subtotal.ends
   spacing = ledger.spacing(plan.level)
   large = List
     .filled_by(last - first + 1, i => first + i)
@@ -34,14 +34,14 @@ pub fn positions(plan: Survey, book: Ledger, totals: Totals) -> List<Position> {
   })
 }
 
-// Returns the level's totals, with how far its estimate is from that of its probes, which have all
-// been taken. Fails with an Obstacle if one has no value.
-pub fn compare(plan: Survey, book: Ledger, totals: Totals, probes: [Position]) -> Totals {
+// Returns the level's subtotal, with how far its estimate is from that of its probes, which have
+// all been taken. Fails with an Obstacle if one has no value.
+pub fn compare(plan: Survey, book: Ledger, subtotal: Subtotal, probes: [Position]) -> Subtotal {
   claim if succeeds {
-    result == Totals {
-      ..totals,
+    result == Subtotal {
+      ..subtotal,
       sample_count: book.sample_count(),
-      evidence: Evidence { ..totals.evidence, probe_gap: result.evidence.probe_gap },
+      evidence: Evidence { ..subtotal.evidence, probe_gap: result.evidence.probe_gap },
     }
   }
 
@@ -52,8 +52,10 @@ pub fn compare(plan: Survey, book: Ledger, totals: Totals, probes: [Position]) -
 
   claim if succeeds {
     result.evidence.probe_gap is some(gap)
-      and (totals.estimate.middle.amount() - gap.amount()) * pow2(plan.level) <= lows(book, probes)
-      and (totals.estimate.middle.amount() + gap.amount()) * pow2(plan.level) >= highs(book, probes)
+      and (subtotal.estimate.middle.amount() - gap.amount()) * pow2(plan.level)
+        <= lows(book, probes)
+      and (subtotal.estimate.middle.amount() + gap.amount()) * pow2(plan.level)
+        >= highs(book, probes)
   }
 
   var sum = ball.from_int(0)
@@ -66,7 +68,7 @@ pub fn compare(plan: Survey, book: Ledger, totals: Totals, probes: [Position]) -
     }
   }
 
-  estimate = ball.exact(totals.estimate.middle)
+  estimate = ball.exact(subtotal.estimate.middle)
   own = sum.shifted(-plan.level)
   gap = own.subtract(estimate, plan.max_precision).greatest_size()
   proof {
@@ -76,10 +78,10 @@ pub fn compare(plan: Survey, book: Ledger, totals: Totals, probes: [Position]) -
     amount.scale_both(own.high(), estimate.middle.amount() + gap.amount(), pow2(plan.level))
   }
 
-  Totals {
-    ..totals,
+  Subtotal {
+    ..subtotal,
     sample_count: book.sample_count(),
-    evidence: Evidence { ..totals.evidence, probe_gap: gap },
+    evidence: Evidence { ..subtotal.evidence, probe_gap: gap },
   }
 }
 

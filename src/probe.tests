@@ -5,7 +5,7 @@ import ./fixtures { book_of, plan_at, take_sample, term, terms }
 import ./survey { Level }
 
 fn probes_of(level: Level, book: Ledger) -> List<Position> {
-  positions(plan_at(level), book, plan_at(level).totals(book))
+  positions(plan_at(level), book, plan_at(level).subtotal(book))
 }
 
 // Returns the probes in hundredths of a spacing.
@@ -39,12 +39,12 @@ test "a wave with m periods in a gap shows in the probes at 1/m² of its size or
 }
 
 // The level's estimate is 16/8, and it has two probes.
-fn compared(first: ledger.Outcome, second: Ball) -> Totals {
+fn compared(first: ledger.Outcome, second: Ball) -> Subtotal {
   var book = book_of(terms([0, 0, 0, 4, 8, 4, 0, 0, 0]))
-  (totals, probes) = (plan_at(3).totals(book), probes_of(3, book))
+  (subtotal, probes) = (plan_at(3).subtotal(book), probes_of(3, book))
   take_sample(edit book, probes[0], first)
   take_sample(edit book, probes[1], :known(second))
-  compare(plan_at(3), book, totals, probes)
+  compare(plan_at(3), book, subtotal, probes)
 }
 
 test "the gap is between the two estimates, with the probes' errors, and the probes are counted" {

@@ -9,7 +9,7 @@ import ./ledger { Ledger, Outcome, Position, Request }
 import ./probe
 import ./sampler { Sampler }
 import ./split
-import ./survey { Obstacle, Survey, Totals }
+import ./survey { Obstacle, Subtotal, Survey }
 import ./tens
 import ./total { Total }
 import ./verdict { Digits, Evidence, Verdict }
@@ -40,7 +40,7 @@ pub type Reason =
 unique type Piece { source: Sampler, book: Ledger, plan: Survey }
 
 // What the pieces' levels show, apart and together.
-data Reading { parts: List<Totals>, whole: Total }
+data Reading { parts: List<Subtotal>, whole: Total }
 
 // What to make of a Reading.
 data Decision {
@@ -131,18 +131,18 @@ fn integrate_upward(formula: Formula, ranges: [Interval], goal: Goal) -> Integra
   // The parts that are added up are the surveys' own, with or without their probes.
   claim before total.add_up(parts, _) {
     every part in parts {
-      Survey.totals(_, _) returned part or probe.compare returned part
+      Survey.subtotal(_, _) returned part or probe.compare returned part
     }
   }
 
-  claim before probe.compare(_, _, part, _) { Survey.totals(_, _) returned part }
+  claim before probe.compare(_, _, part, _) { Survey.subtotal(_, _) returned part }
 
   is_whole_line = ranges[0].is_infinite(:lower) and ranges[ranges.size - 1].is_infinite(:upper)
   var pieces = ranges.map(range => Piece(formula, range, goal, is_whole_line))
   refine(edit pieces, goal, (edit source, requests) => source.measure(requests))
 }
 
-spec fn Integral.rests_on(self, parts: [Totals], whole: Total, goal: Goal) -> Bool {
+spec fn Integral.rests_on(self, parts: [Subtotal], whole: Total, goal: Goal) -> Bool {
   (every part in parts {
     5 <= part.level <= @level and part.least_reach >= goal.least_reach()
   })
@@ -183,11 +183,11 @@ spec fn have_same_plans(a: [Piece], b: [Piece]) -> Bool {
   }
 }
 
-spec fn follows(totals: Totals, plan: Survey) -> Bool {
-  totals.level == plan.level and totals.least_reach == plan.least_reach
+spec fn follows(subtotal: Subtotal, plan: Survey) -> Bool {
+  subtotal.level == plan.level and subtotal.least_reach == plan.least_reach
 }
 
-spec fn is_probed(after: Totals, before: Totals) -> Bool {
+spec fn is_probed(after: Subtotal, before: Subtotal) -> Bool {
   after.level == before.level
     and after.least_reach == before.least_reach
     and after.evidence.probe_gap is not none
@@ -299,16 +299,16 @@ fn complete_levels<E>(
 
   claim if succeeds { total.add_up(result.parts, _) returned result.whole }
   claim before total.add_up(parts, _) {
-    every part in parts { Survey.totals(_, _) returned part }
+    every part in parts { Survey.subtotal(_, _) returned part }
   }
 
   loop {
     invariant have_same_plans(pieces, old pieces)
 
-    var parts = List<Totals>()
+    var parts = List<Subtotal>()
     for i, edit piece in pieces {
       invariant have_same_plans(pieces, old pieces)
-      invariant every part in parts { Survey.totals(_, _) returned part }
+      invariant every part in parts { Survey.subtotal(_, _) returned part }
       invariant parts.size == i
         and every done in 0..i { follows(parts[done], (old pieces)[done].plan) }
 
@@ -330,7 +330,7 @@ fn complete_levels<E>(
 fn Piece.complete<E>(
   edit self,
   measure: fn(edit Sampler, take List<Request>) -> List<Outcome> fails E,
-) -> Totals {
+) -> Subtotal {
   claim @plan == old @plan
   claim if succeeds { follows(result, @plan) }
 
@@ -341,13 +341,13 @@ fn Piece.complete<E>(
     wanted = @wanted()
   }
 
-  @plan.totals(@book) catch obstacle { fail @no_value(obstacle) }
+  @plan.subtotal(@book) catch obstacle { fail @no_value(obstacle) }
 }
 
 // Checks each piece's level against its probes, and adds the pieces up again.
 fn probe_levels<E>(
   edit pieces: List<Piece>,
-  parts: [Totals],
+  parts: [Subtotal],
   goal: Goal,
   measure: fn(edit Sampler, take List<Request>) -> List<Outcome> fails E,
 ) -> Reading {
@@ -369,7 +369,7 @@ fn probe_levels<E>(
 
   claim before probe.compare(_, _, part, _) { parts.has(part) }
 
-  var probed = List<Totals>()
+  var probed = List<Subtotal>()
   for i, edit piece in pieces {
     invariant probed.size == i and every done in 0..i { is_probed(probed[done], parts[done]) }
 
@@ -382,13 +382,13 @@ fn probe_levels<E>(
 
 fn Piece.probe<E>(
   edit self,
-  totals: Totals,
+  subtotal: Subtotal,
   measure: fn(edit Sampler, take List<Request>) -> List<Outcome> fails E,
-) -> Totals {
+) -> Subtotal {
   claim @plan == old @plan
-  claim if succeeds { is_probed(result, totals) }
+  claim if succeeds { is_probed(result, subtotal) }
 
-  probes = probe.positions(@plan, @book, totals)
+  probes = probe.positions(@plan, @book, subtotal)
   loop {
     wanted = probes.filter(position => @plan.wants(@book, position))
     if wanted.is_empty() { break }
@@ -400,7 +400,7 @@ fn Piece.probe<E>(
     @take_samples(requests, measure)
   }
 
-  probe.compare(@plan, @book, totals, probes) catch obstacle { fail @no_value(obstacle) }
+  probe.compare(@plan, @book, subtotal, probes) catch obstacle { fail @no_value(obstacle) }
 }
 
 fn Piece.take_samples<E>(
@@ -416,8 +416,8 @@ fn Piece.wanted(self) -> List<Position> {
   @plan.wanted(@book) catch obstacle { fail @no_value(obstacle) }
 }
 
-fn Piece.check_tail(self, totals: Totals) {
-  @plan.check_tail(@book, totals) catch obstacle { fail @no_value(obstacle) }
+fn Piece.check_tail(self, subtotal: Subtotal) {
+  @plan.check_tail(@book, subtotal) catch obstacle { fail @no_value(obstacle) }
 }
 
 fn Piece.no_value(self, obstacle: Obstacle) -> NoValue {
@@ -425,11 +425,11 @@ fn Piece.no_value(self, obstacle: Obstacle) -> NoValue {
 }
 
 // Whether what's left is something that more levels can't mend.
-fn is_stuck(totals: Totals) -> Bool {
-  obstacle = totals.open_tail else return totals.is_drowned
+fn is_stuck(subtotal: Subtotal) -> Bool {
+  obstacle = subtotal.open_tail else return subtotal.is_drowned
 
   // A falling tail that's hidden may yet stop mattering, once there's an estimate to go by.
-  obstacle.trouble is not :hidden or totals.evidence.last_change.is_below(totals.evidence.noise)
+  obstacle.trouble is not :hidden or subtotal.evidence.last_change.is_below(subtotal.evidence.noise)
 }
 
 fn conclude(reading: Reading, judged: Verdict, digits: Digits, why: Reason) -> Integral {
@@ -461,7 +461,7 @@ fn conclude(reading: Reading, judged: Verdict, digits: Digits, why: Reason) -> I
 }
 
 // Why the pieces that are lagging haven't settled. Of several open tails, it's the lowest.
-fn reason(pieces: [Piece], parts: [Totals], lagging: [Int]) -> Reason {
+fn reason(pieces: [Piece], parts: [Subtotal], lagging: [Int]) -> Reason {
   for i in lagging {
     obstacle = parts[i].open_tail else continue
     if pieces[i].source.point_past(obstacle.position) is some(point) {

@@ -31,7 +31,8 @@ pub data Survey {
 // A place where the formula couldn't be evaluated, at any precision that's allowed.
 pub data Obstacle { position: Position, trouble: Trouble }
 
-pub data Totals {
+// What one piece's level adds up to. src/total.stet adds up the pieces.
+pub data Subtotal {
   level: Level,
   least_reach: Position,
   sample_count: Size,
@@ -86,7 +87,7 @@ pub fn Survey.wants(self, book: Ledger, position: Position) -> Bool {
 
 // Adds up a level that wants no more samples. Every second position belongs to the level before it,
 // and every fourth to the one before that, so all three sums come from the same terms.
-pub fn Survey.totals(self, book: Ledger) -> Totals {
+pub fn Survey.subtotal(self, book: Ledger) -> Subtotal {
   proved require if @reach(book, -1) returns lower and @reach(book, 1) returns upper {
     every index in -lower..=upper { @is_answered(book, index) }
   }
@@ -157,7 +158,7 @@ pub fn Survey.totals(self, book: Ledger) -> Totals {
   is_drowned = @tolerance.shifted(7).is_below(estimate.radius)
     and evidence.last_change.is_below(estimate.radius.shifted(2))
     and evidence.without_symmetry() == evidence
-  Totals {
+  Subtotal {
     level: @level,
     least_reach: @least_reach,
     sample_count: book.sample_count(),
@@ -259,10 +260,10 @@ fn Survey.is_in_tail(self, book: Ledger, position: Position) -> Bool {
 }
 
 // Fails with an Obstacle if what has left a level's tail open isn't out in that tail.
-pub fn Survey.check_tail(self, book: Ledger, totals: Totals) {
-  claim if succeeds and totals.open_tail is some(open) { @is_out_in_a_tail(book, open.position) }
+pub fn Survey.check_tail(self, book: Ledger, subtotal: Subtotal) {
+  claim if succeeds and subtotal.open_tail is some(open) { @is_out_in_a_tail(book, open.position) }
 
-  open = totals.open_tail else return
+  open = subtotal.open_tail else return
   if @is_in_tail(book, open.position) { return }
   fail @obstacle_at(book, open.position) else panic("a tail is only open at an obstacle")
 }
@@ -435,9 +436,9 @@ spec fn Survey.has_died_away(self, book: Ledger, end: Int) -> Bool {
 
 // A tail is reported as open if any sample from one end to the other has no term, unless that's the
 // hidden end of a tail that has died away. It's only reported so if a sample has no term.
-pub spec fn Survey.has_right_tails(self, book: Ledger, totals: Totals) -> Bool {
-  (first, last) = totals.ends
-  if totals.evidence.has_open_tail {
+pub spec fn Survey.has_right_tails(self, book: Ledger, subtotal: Subtotal) -> Bool {
+  (first, last) = subtotal.ends
+  if subtotal.evidence.has_open_tail {
     return any index in first..=last { book.term_at(index * @spacing()) is none }
   }
 
@@ -449,26 +450,27 @@ pub spec fn Survey.has_right_tails(self, book: Ledger, totals: Totals) -> Bool {
 
 // The noise covers all the rounding in the estimate and its terms, and each tail's last term too.
 // A level's estimate is its sum over 2^level, so the other side is multiplied by that.
-pub spec fn Survey.has_right_estimate(self, book: Ledger, totals: Totals) -> Bool {
-  (first, last) = totals.ends
-  evidence = totals.evidence
+pub spec fn Survey.has_right_estimate(self, book: Ledger, subtotal: Subtotal) -> Bool {
+  (first, last) = subtotal.ends
+  evidence = subtotal.evidence
   all = @sum(book, first, last + 1, 1, 0)
   rounding =
     evidence.noise.amount() - @size_of_last_term(book, first) - @size_of_last_term(book, last)
-  (totals.estimate.middle.amount() - rounding) * pow2(@level) <= all.low
-    and (totals.estimate.middle.amount() + rounding) * pow2(@level) >= all.high
-    and totals.estimate.low() * pow2(@level) <= all.low
-    and totals.estimate.high() * pow2(@level) >= all.high
+  (subtotal.estimate.middle.amount() - rounding) * pow2(@level) <= all.low
+    and (subtotal.estimate.middle.amount() + rounding) * pow2(@level) >= all.high
+    and subtotal.estimate.low() * pow2(@level) <= all.low
+    and subtotal.estimate.high() * pow2(@level) >= all.high
     and evidence.least.amount() * pow2(@level) <= all.least_size()
     and evidence.greatest.amount() * pow2(@level) >= all.greatest_size()
 }
 
 // The level before has the even samples, at twice the spacing, so the last change is the odd terms
 // less the even ones. The change before it is the same, among the even ones.
-pub spec fn Survey.has_right_changes(self, book: Ledger, totals: Totals) -> Bool {
-  (first, last) = totals.ends
+pub spec fn Survey.has_right_changes(self, book: Ledger, subtotal: Subtotal) -> Bool {
+  (first, last) = subtotal.ends
   last_change = @sum(book, first, last + 1, 2, 1).minus(@sum(book, first, last + 1, 2, 0))
   earlier_change = @sum(book, first, last + 1, 4, 2).minus(@sum(book, first, last + 1, 4, 0))
-  totals.evidence.last_change.amount() * pow2(@level) >= last_change.greatest_size()
-    and totals.evidence.earlier_change.amount() * pow2(@level - 1) >= earlier_change.greatest_size()
+  subtotal.evidence.last_change.amount() * pow2(@level) >= last_change.greatest_size()
+    and subtotal.evidence.earlier_change.amount() * pow2(@level - 1)
+      >= earlier_change.greatest_size()
 }

@@ -53,7 +53,7 @@ test "a wide or unclear sample is wanted again, until it has the most precision"
   take_sample(edit book, -eighth, wide)
   take_sample(edit book, 8 * eighth, :failed(:unclear))
   expect wanted_at(3, book) == []
-  expect plan_at(3).totals(book).open_tail == Obstacle { position: 8 * eighth, trouble: :unclear }
+  expect plan_at(3).subtotal(book).open_tail == Obstacle { position: 8 * eighth, trouble: :unclear }
 }
 
 test "no sample is skipped among the terms that matter" {
@@ -76,10 +76,10 @@ test "no sample is skipped among the terms that matter" {
 test "three levels are added up from the same terms" {
   // The levels' sums are 16/2 = 8, (16 + 16)/4 = 8 and (16 + 16 + 8)/8 = 5.
   book = book_of(terms([0, 1, 8, 3, 16, 4, 8, 0, 0]))
-  totals = plan_at(3).totals(book)
-  expect totals.estimate == ball.from_int(5)
-  expect totals.evidence.last_change == ball.from_int(3).middle.size_rounded_up()
-  expect totals.evidence.earlier_change.is_zero() and totals.open_tail is none
+  subtotal = plan_at(3).subtotal(book)
+  expect subtotal.estimate == ball.from_int(5)
+  expect subtotal.evidence.last_change == ball.from_int(3).middle.size_rounded_up()
+  expect subtotal.evidence.earlier_change.is_zero() and subtotal.open_tail is none
 }
 
 // Whether a bound is this many eighths, but for its own rounding.
@@ -90,7 +90,7 @@ fn is_about(size: Bound, eighths: Int) -> Bool {
 }
 
 test "the mass is the sum of the terms' sizes, whatever their signs" {
-  evidence = plan_at(3).totals(book_of(terms([0, -5, 2, 4, 0]))).evidence
+  evidence = plan_at(3).subtotal(book_of(terms([0, -5, 2, 4, 0]))).evidence
   expect is_about(evidence.mass, 11)
     and is_about(evidence.least, 1)
     and is_about(evidence.greatest, 1)
@@ -98,7 +98,7 @@ test "the mass is the sum of the terms' sizes, whatever their signs" {
 
 test "the rim is the part of the mass from t = 1 outward" {
   sizes = [0, 3, 5][..] + List.filled(15, 100) + [-7, 2, 0]
-  expect is_about(plan_at(3).totals(book_of(terms(sizes))).evidence.rim, 17)
+  expect is_about(plan_at(3).subtotal(book_of(terms(sizes))).evidence.rim, 17)
 }
 
 type Height = Int where 50 <= it <= 1000
@@ -112,7 +112,7 @@ test "the odd changes show the terms' odd part, whatever their even part is" (
   // At t = 1/8, 2/8 and 3/8 the odd part is 40, 4 and 8. So the integral of t times it is
   // 2 * (40 + 8 + 24)/64 at this level and 2 * 8/32 at the last. The grids' sums are 16 and -16.
   book = book_of(terms([0, c - 8, b - 4, a - 40, middle, a + 40, b + 4, c + 8, 0]))
-  evidence = plan_at(3).totals(book).evidence
+  evidence = plan_at(3).subtotal(book).evidence
   expect is_about(evidence.last_odd_change, 14) and is_about(evidence.earlier_odd_change, 128)
 }
 
@@ -120,14 +120,14 @@ test "the noise is the terms' errors, and the last term of each tail" {
   // The last terms are 1 and 2, which count whole and not as eighths, and the error is 3.
   plan = Survey { ..plan_at(3), tolerance: bound.at_most(4, 0) }
   wide = ledger.Outcome.known(ball.from_int(50).widened(bound.at_most(3, 0)))
-  evidence = plan.totals(book_of([term(-1), term(9), wide, term(9), term(2)])).evidence
+  evidence = plan.subtotal(book_of([term(-1), term(9), wide, term(9), term(2)])).evidence
   expect is_about(evidence.noise, 8 + 16 + 3) and not evidence.has_open_tail
 }
 
 test "an obstacle at either end leaves a tail open" {
   outcomes = [ledger.Outcome.failed(:too_large)][..] + run(8, 1) + run(8, 0)
-  expect plan_at(3).totals(book_of(outcomes)).evidence.has_open_tail
-  expect plan_at(3).totals(book_of(outcomes.reversed())).evidence.has_open_tail
+  expect plan_at(3).subtotal(book_of(outcomes)).evidence.has_open_tail
+  expect plan_at(3).subtotal(book_of(outcomes.reversed())).evidence.has_open_tail
 }
 
 const hidden = ledger.Outcome.failed(:hidden)
@@ -136,9 +136,9 @@ const hidden = ledger.Outcome.failed(:hidden)
 fn trouble_of_tail(tail: [ledger.Outcome]) -> Trouble? {
   outcomes = List.filled(tail.size, term(0)) + [term(1)] + tail
   book = book_of(if each(false, true) { outcomes.reversed() } else { outcomes })
-  totals = Survey { ..plan_at(3), least_reach: tail.size * eighth }.totals(book)
-  expect totals.evidence.has_open_tail == (totals.open_tail is not none)
-  totals.open_tail?.trouble
+  subtotal = Survey { ..plan_at(3), least_reach: tail.size * eighth }.subtotal(book)
+  expect subtotal.evidence.has_open_tail == (subtotal.open_tail is not none)
+  subtotal.open_tail?.trouble
 }
 
 test "a hidden sample ends a tail whose terms are falling and too small to matter" {
@@ -171,7 +171,7 @@ fn is_refused(eighths: Size, beyond: [ledger.Outcome]) -> Bool {
   outcomes = run(tail.size, 0) + [term(1)] + tail
   book = book_of(if each(false, true) { outcomes.reversed() } else { outcomes })
   plan = Survey { ..plan_at(3), max_precision: 2 }
-  plan.check_tail(book, plan.totals(book)) catch obstacle {
+  plan.check_tail(book, plan.subtotal(book)) catch obstacle {
     expect obstacle.position.abs() == eighths * eighth and obstacle.trouble == trouble
     return true
   }

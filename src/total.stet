@@ -8,7 +8,7 @@ import ./amount
 import ./ball
 import ./bound { Bound }
 import ./float { Float, Precision }
-import ./survey { Totals }
+import ./survey { Subtotal }
 import ./tens
 import ./verdict { Digits, Evidence, Verdict }
 
@@ -22,7 +22,7 @@ pub data Judgment {
   is_sum_zero: Bool,  // It's zero, unless a piece's odd part says otherwise.
 }
 
-pub fn add_up(parts: [Totals], precision: Precision) -> Total {
+pub fn add_up(parts: [Subtotal], precision: Precision) -> Total {
   require not parts.is_empty()
   claim result.shares.size == parts.size
   claim every i in 0..parts.size { result.is_right_share(parts, i) }
@@ -106,7 +106,7 @@ fn Total.agreed_digits(self, most: Digits) -> Int {
 
 // The harm: the pieces' errors cancel, or are each too small to notice, and so earn the total a
 // digit or a zero. If every share vouches for these digits, then so do all the errors put together.
-pub proof fn errors_never_cancel(parts: [Totals], whole: Total, size: Bound, digits: Int) {
+pub proof fn errors_never_cancel(parts: [Subtotal], whole: Total, size: Bound, digits: Int) {
   require not parts.is_empty(),
     every i in 0..parts.size {
       whole.is_right_share(parts, i) and whole.shares[i].vouches_for(size, digits)
@@ -136,12 +136,12 @@ pub proof fn errors_never_cancel(parts: [Totals], whole: Total, size: Bound, dig
 
 // The rest of this file is what the claims above mean.
 
-spec fn middles(parts: [Totals]) -> Int { parts.sum(part => part.estimate.middle.amount()) }
-spec fn radii(parts: [Totals]) -> Int { parts.sum(part => part.estimate.radius.amount()) }
+spec fn middles(parts: [Subtotal]) -> Int { parts.sum(part => part.estimate.middle.amount()) }
+spec fn radii(parts: [Subtotal]) -> Int { parts.sum(part => part.estimate.radius.amount()) }
 
 // A share's sizes are true of the sum of the pieces. Its errors are its own piece's, once for each
 // piece that there is, and its noise covers the rounding in the sum too.
-pub spec fn Total.is_right_share(self, parts: [Totals], i: Int) -> Bool {
+pub spec fn Total.is_right_share(self, parts: [Subtotal], i: Int) -> Bool {
   share = @shares.get(i) else return false
   part = parts.get(i) else return false
   own = part.evidence

@@ -3,7 +3,7 @@ import ./ball { Ball }
 fn two_to(exponent: Int) -> Ball { ball.from_int(1).shifted(exponent) }
 
 // A piece whose changes are 2^-n each, and whose formula keeps one sign.
-fn piece(estimate: Ball, change: Int) -> Totals {
+fn piece(estimate: Ball, change: Int) -> Subtotal {
   size = estimate.greatest_size()
   evidence = Evidence {
     least: estimate.least_size(),
@@ -18,7 +18,7 @@ fn piece(estimate: Ball, change: Int) -> Totals {
     has_open_tail: false,
   }
 
-  Totals {
+  Subtotal {
     level: 5,
     least_reach: 0,
     sample_count: 0,
@@ -31,7 +31,7 @@ fn piece(estimate: Ball, change: Int) -> Totals {
 }
 
 // Twenty digits take 70 bits, and zero's sixty take 203.
-fn judged(parts: [Totals], is_last_level: Bool = false) -> Judgment {
+fn judged(parts: [Subtotal], is_last_level: Bool = false) -> Judgment {
   add_up(parts, 64).judge(20, was_zero: false, is_last_level: parts.map(_ => is_last_level))
 }
 
@@ -57,7 +57,7 @@ test "the errors of many pieces add up" {
 
 test "a piece's probes count once for each piece, and hold only that piece back" {
   idle = piece(ball.from_int(0), 900)
-  wavy = Totals {
+  wavy = Subtotal {
     ..idle,
     evidence: Evidence { ..idle.evidence, probe_gap: bound.power_of_two(-71) },
   }
@@ -84,18 +84,18 @@ test cancelled {
 
 test "an open tail in any piece leaves the total unsettled" {
   faint = piece(two_to(-500), 900)
-  open = Totals { ..faint, evidence: Evidence { ..faint.evidence, has_open_tail: true } }
+  open = Subtotal { ..faint, evidence: Evidence { ..faint.evidence, has_open_tail: true } }
   expect judged([piece(two_to(0), 200), open]).verdict == :unsettled(20)
 }
 
-fn Totals.with_odd_changes(self, last: Int, earlier: Int) -> Totals {
+fn Subtotal.with_odd_changes(self, last: Int, earlier: Int) -> Subtotal {
   evidence = Evidence {
     ..@evidence,
     last_odd_change: bound.power_of_two(-last),
     earlier_odd_change: bound.power_of_two(-earlier),
   }
 
-  Totals { ..self, evidence }
+  Subtotal { ..self, evidence }
 }
 
 test "one piece's smooth odd part doesn't excuse another's poles" {
