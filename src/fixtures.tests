@@ -2,23 +2,19 @@
 import ./ball
 import ./bound
 import ./float { Precision }
-import ./interval { Interval, Span }
+import ./interval { Budget, Interval, Span }
 import ./ledger { Ledger, Outcome, Position }
 import ./parser { parse_limit }
 import ./survey { Level, Survey }
 
-pub fn span(from: Str, to: Str, max_precision: Precision = 16, max_length: Precision = 64) -> Span {
-  interval.between(parse_limit(from), parse_limit(to), max_precision, max_length)
+pub const small_budget = Budget { max_precision: 16, max_length: 64 }
+
+pub fn span(from: Str, to: Str, budget: Budget = small_budget) -> Span {
+  interval.between(parse_limit(from), parse_limit(to), budget)
 }
 
-pub fn range_of(
-  from: Str,
-  to: Str,
-  max_precision: Precision = 16,
-  max_length: Precision = 64,
-) -> Interval {
-  :forward(range) =
-    span(from, to, max_precision, max_length) else panic("the test's limits are in order")
+pub fn range_of(from: Str, to: Str, budget: Budget = small_budget) -> Interval {
+  :forward(range) = span(from, to, budget) else panic("the test's limits are in order")
   range
 }
 

@@ -22,6 +22,12 @@ pub fn BadPlace.precedes(self, other: BadPlace) -> Bool {
   (Int(@trouble), @is_point) < (Int(other.trouble), other.is_point)
 }
 
+// How many words may be spent on an interval's ends.
+pub data Budget {
+  max_precision: Precision,  // Two places are compared at up to this many.
+  max_length: Precision,     // A sample may lie this many below the top of the end that it's near.
+}
+
 pub type Interval { lower: End, upper: End, max_length: Precision }
   // Its ends are worked out again, but they're always the same two limits.
   claim every method { @limits() == (old self).limits() }
@@ -55,21 +61,17 @@ pub spec fn is_strictly_between(x: Ball, ends: (Ball?, Ball?)) -> Bool {
     and (if ends.1 is some(upper) { x.high() < upper.low() } else { true })
 }
 
-// Limits are compared at up to `max_precision` words. A sample may lie up to `max_length` words
-// below the top of the end that it's near.
-pub fn between(from: Place, to: Place, max_precision: Precision, max_length: Precision) -> Span {
-  order(from, to, 2, max_precision, max_length)
-}
+pub fn between(from: Place, to: Place, budget: Budget) -> Span { order(from, to, 2, budget) }
 
 // Tries a precision, and then twice that if it's too little.
-fn order(from: Place, to: Place, precision: Precision, most: Precision, length: Precision) -> Span {
+fn order(from: Place, to: Place, precision: Precision, budget: Budget) -> Span {
   claim if succeeds and result is :forward(range) { range.limits() == (from, to) }
   claim if succeeds and result is :backward(range) { range.limits() == (to, from) }
 
-  (start, stop) = both_ends(from, to, precision, most)
-  span = compare(start, stop, length)
-  if span is not :indistinct or precision >= most { return span }
-  order(from, to, 2 * precision, most, length)
+  (start, stop) = both_ends(from, to, precision, budget.max_precision)
+  span = compare(start, stop, budget.max_length)
+  if span is not :indistinct or precision >= budget.max_precision { return span }
+  order(from, to, 2 * precision, budget)
 }
 
 // Each test here treats the two ends alike, so rounding can't favor either order.
@@ -121,7 +123,7 @@ fn both_ends(from: Place, to: Place, least: Precision, most: Precision) -> (End,
   (start, End.new(to, least, most))
 }
 
-// Evaluates a limit at this precision, or at more if that's too little to give it a value.
+// Evaluates a place at the least precision, or at up to the most if that gives it no value.
 fn End.new(place: Place, least: Precision, most: Precision) -> End {
   claim if succeeds { result.place == place }
 
@@ -166,10 +168,10 @@ fn Interval.origin_value(self, side: Side) -> read Ball {
 
 // Works a side's origin out until it's good to within `error`, or as long as it may get.
 pub fn Interval.sharpen(edit self, side: Side, error: Bound) {
-  (most, origin) = (@max_length, @origin(side))
+  (length, origin) = (@max_length, @origin(side))
   edit end = if origin is :lower { @lower } else { @upper }
-  while end.value is some(value) and error.is_below(value.radius) and end.precision < most {
-    end = End.new(end.place, min(2 * end.precision, most), most)
+  while end.value is some(value) and error.is_below(value.radius) and end.precision < length {
+    end = End.new(end.place, min(2 * end.precision, length), length)
   }
 }
 
@@ -214,17 +216,15 @@ pub spec fn Span.reversed(self) -> Span {
 }
 
 // Swapping the limits gives the same Interval the other way, or the same failure.
-pub proof fn between_reverses(from: Place, to: Place, most: Precision, length: Precision) {
-  claim if between(from, to, most, length) returns there
-      and between(to, from, most, length) returns back {
+pub proof fn between_reverses(from: Place, to: Place, budget: Budget) {
+  claim if between(from, to, budget) returns there and between(to, from, budget) returns back {
     back == there.reversed()
   }
 
-  claim if between(from, to, most, length) fails { not between(to, from, most, length) returns _ }
-  claim if between(from, to, most, length) fails there
-      and between(to, from, most, length) fails back {
+  claim if between(from, to, budget) fails { not between(to, from, budget) returns _ }
+  claim if between(from, to, budget) fails there and between(to, from, budget) fails back {
     back == there
   }
 
-  order_reverses(from, to, 2, most, length)
+  order_reverses(from, to, 2, budget)
 }

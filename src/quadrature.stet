@@ -4,7 +4,7 @@ import ./ball { Ball, Trouble }
 import ./bound
 import ./float { Float, Precision }
 import ./formula { Formula }
-import ./interval { Interval, Place, Side }
+import ./interval { Budget, Interval, Place, Side }
 import ./ledger { Ledger, Outcome, Position, Request }
 import ./probe
 import ./sampler { Sampler }
@@ -64,8 +64,8 @@ pub fn integrate(
   claim integrate_upward.calls.size <= 1
   claim never uses Ledger.new except [integrate_upward]
 
-  span = interval.between(from, to, goal.max_precision(), goal.max_length())
-  inner = split.inside(points, from, to, goal.max_precision(), goal.max_length())
+  span = interval.between(from, to, goal.budget())
+  inner = split.inside(points, from, to, goal.budget())
     else return without_samples(0, :unresolved(:indistinct_points))
   match span {
     :forward(range) => integrate_in_pieces(formula, range, inner, goal)
@@ -97,8 +97,8 @@ pub proof fn reversing_changes_only_the_sign(
     back == there
   }
 
-  interval.between_reverses(a, b, goal.max_precision(), goal.max_length())
-  interval.between_reverses(b, a, goal.max_precision(), goal.max_length())
+  interval.between_reverses(a, b, goal.budget())
+  interval.between_reverses(b, a, goal.budget())
 }
 
 spec fn is_opposite(a: Integral, b: Integral) -> Bool {
@@ -112,7 +112,7 @@ fn without_samples(digits: Int, status: Status) -> Integral {
 fn Integral.negated(self) -> Integral { Integral { ..self, estimate: @estimate.negated() } }
 
 fn integrate_in_pieces(formula: Formula, range: Interval, points: [Place], goal: Goal) -> Integral {
-  ranges = split.pieces(range, points, goal.max_precision(), goal.max_length())
+  ranges = split.pieces(range, points, goal.budget())
     else return without_samples(0, :unresolved(:indistinct_points))
   integrate_upward(formula, ranges, goal)
 }
@@ -480,8 +480,10 @@ fn Goal.first_precision(self) -> Precision { (verdict.working_bits(@digits) + 32
 // A sample that's still unclear at this precision never will be, for all we can afford to know.
 fn Goal.max_precision(self) -> Precision { max(16 * @first_precision(), 64) }
 
-// (1 - x)^-0.99 needs samples that are 100 times as many digits from 1 as the answer has.
-fn Goal.max_length(self) -> Precision { max(128 * @first_precision(), 1024) }
+fn Goal.budget(self) -> Budget {
+  // (1 - x)^-0.99 needs samples that are 100 times as many digits from 1 as the answer has.
+  Budget { max_precision: @max_precision(), max_length: max(128 * @first_precision(), 1024) }
+}
 
 // The t at which the distance from an end, e^(-pi sinh t), stops mattering to a bounded formula.
 // With `more_bits`, the distance is that much smaller still.

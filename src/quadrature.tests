@@ -119,8 +119,8 @@ test "reversing the limits changes only the sign" (
 }
 
 // Returns the pieces between each limit and the next.
-fn ranges_between(limits: [Str]) -> List<Interval> {
-  List.filled_by(limits.size - 1, i => range_of(limits[i], limits[i + 1], 64, 1024))
+fn ranges_between(limits: [Str], goal: Goal) -> List<Interval> {
+  List.filled_by(limits.size - 1, i => range_of(limits[i], limits[i + 1], goal.budget()))
 }
 
 // Returns the piece, position and precision of every request that an integral makes.
@@ -129,7 +129,7 @@ fn requests_for(
   limits: [Str] = ["-1", "1"],
   goal: Goal = Goal { digits: 20, max_level: 6 },
 ) -> (List<((Text, Position), Precision)>, Integral) {
-  var pieces = ranges_between(limits).map(range => Piece(parse_formula(text), range, goal))
+  var pieces = ranges_between(limits, goal).map(range => Piece(parse_formula(text), range, goal))
   var made = List<((Text, Position), Precision)>()
   found = refine(edit pieces, goal, (edit source, requests) => {
     middle = decimal.text(source.locate(0).middle, 5)

@@ -1,12 +1,13 @@
 import ./decimal
-import ./fixtures { range_of }
+import ./fixtures { range_of, small_budget }
+import ./interval { Budget }
 import ./ledger { Ledger }
 import ./parser { parse_formula }
 import ./reference { is_tight, overlap }
 
 // Returns the terms at some whole values of t, each to 30 digits, from two words of precision.
 fn terms(text: Str, from: Str, to: Str, ts: [Int]) -> List<Text> {
-  range = range_of(from, to, max_length: 128)
+  range = range_of(from, to, Budget { ..small_budget, max_length: 128 })
   var sampler = Sampler(parse_formula(text), range), book = Ledger(2)
   sampler.measure(ts.map(t => book.request(t * ledger.spacing(0)))).map(outcome => match outcome {
     :known(term) => decimal.text(term.middle, 30)
@@ -57,7 +58,7 @@ table Case    | formula: Str                 | from: Str | to: Str {
 }
 
 fn term_at(case: Case, position: Position, precision: Precision) -> Ball {
-  range = range_of(case.from, case.to, max_length: 256)
+  range = range_of(case.from, case.to, Budget { ..small_budget, max_length: 256 })
   var sampler = Sampler(parse_formula(case.formula), range), book = Ledger(precision)
   [:known(term)] = sampler.measure([book.request(position)]) else panic("the sample has a term")
   term

@@ -1,7 +1,7 @@
 // Splits the range of integration into pieces, at the points that were given.
-import ./float { Precision }
+import ./float
 import ./formula { Formula }
-import ./interval { BadPlace, Interval, Place }
+import ./interval { BadPlace, Budget, Interval, Place }
 
 // The point at this index is below both limits, or above both.
 pub data Outside { index: Size }
@@ -11,14 +11,8 @@ type Standing = inside | at_limit | indistinct | outside | no_value(BadPlace)
 
 // Returns the points that are strictly between the limits, which may be in either order. Returns
 // none if one can't be told from a limit, so long as no point is a mistake.
-pub fn inside(
-  points: [Place],
-  from: Place,
-  to: Place,
-  most: Precision,
-  length: Precision,
-) -> List<Place>? {
-  keep_inside(points, points.map(point => standing(point, from, to, most, length)))
+pub fn inside(points: [Place], from: Place, to: Place, budget: Budget) -> List<Place>? {
+  keep_inside(points, points.map(point => standing(point, from, to, budget)))
 }
 
 fn keep_inside(points: [Place], standings: [Standing]) -> List<Place>? {
@@ -35,16 +29,16 @@ fn keep_inside(points: [Place], standings: [Standing]) -> List<Place>? {
   if standings.has(:indistinct) { none } else { kept }
 }
 
-fn standing(point: Place, from: Place, to: Place, most: Precision, length: Precision) -> Standing {
-  to_start = interval.between(point, from, most, length) catch first {
-    _ = interval.between(point, to, most, length) catch second {
+fn standing(point: Place, from: Place, to: Place, budget: Budget) -> Standing {
+  to_start = interval.between(point, from, budget) catch first {
+    _ = interval.between(point, to, budget) catch second {
       if second.precedes(first) { return :no_value(second) }
     }
 
     return :no_value(first)
   }
 
-  to_stop = interval.between(point, to, most, length) catch error { return :no_value(error) }
+  to_stop = interval.between(point, to, budget) catch error { return :no_value(error) }
   match (to_start, to_stop) {
     (:empty, _) | (_, :empty) => :at_limit
     (:indistinct, _) | (_, :indistinct) => :indistinct
@@ -56,12 +50,7 @@ fn standing(point: Place, from: Place, to: Place, most: Precision, length: Preci
 // Cuts a range at points that are inside it, and returns the pieces from the lowest up. Returns
 // none if two points can't be told apart. The whole line is cut at 0 too, unless one of the points
 // can't be told from 0 and so takes its place.
-pub fn pieces(
-  range: Interval,
-  take points: List<Place>,
-  most: Precision,
-  length: Precision,
-) -> List<Interval>? {
+pub fn pieces(range: Interval, take points: List<Place>, budget: Budget) -> List<Interval>? {
   // The harm: a stretch between two pieces is left out, or is in both.
   claim if succeeds and result is some(found) {
     every i, piece in found {
@@ -73,13 +62,13 @@ pub fn pieces(
   zero = Place.finite(Formula { steps: [:number(float.zero(), 0)] }, is_point: true)
   if lower is :infinite(_)
       and upper is :infinite(_)
-      and not points.any(point => interval.between(point, zero, most, length) is :indistinct) {
+      and not points.any(point => interval.between(point, zero, budget) is :indistinct) {
     // Of equal points the first is kept, so any that equals this one changes nothing.
     points.insert(0, zero)
   }
 
   // Points that can't be told apart may be left in any order, but then some piece isn't forward.
-  points.sort_with((a, b) => interval.between(a, b, most, length) is :forward(_))
+  points.sort_with((a, b) => interval.between(a, b, budget) is :forward(_))
 
   spec lowest = lower
   var found = List<Interval>(), start = lower
@@ -89,7 +78,7 @@ pub fn pieces(
       piece.limits().0 == if i == 0 { lowest } else { found[i - 1].limits().1 }
     }
 
-    match interval.between(start, stop, most, length) {
+    match interval.between(start, stop, budget) {
       :forward(piece) => {
         found.push(piece)
         start = stop

@@ -1,11 +1,11 @@
 import ./ball { Trouble }
-import ./fixtures { range_of }
+import ./fixtures { range_of, small_budget }
 import ./parser { parse_limit, parse_point }
 
 // Returns how many of the points are inside, whichever way round the limits are.
 fn count_inside(points: [Str], a: Str, b: Str) -> Int? {
   (from, to) = each((a, b), (b, a))
-  inside(points.map(parse_point), parse_limit(from), parse_limit(to), 16, 64)?.size
+  inside(points.map(parse_point), parse_limit(from), parse_limit(to), small_budget)?.size
 }
 
 test "a point that equals a limit is left out" {
@@ -38,7 +38,7 @@ test "a value that's missing is blamed on the point or the limit that lacks it" 
 }
 
 fn pieces_of(points: [Text]) -> List<Interval>? {
-  pieces(range_of("-9", "9"), points.map(text => parse_point(text)), 16, 64)
+  pieces(range_of("-9", "9"), points.map(text => parse_point(text)), small_budget)
 }
 
 type Seventh = Int where -20 <= it <= 20
@@ -53,7 +53,7 @@ test "the pieces run from each distinct point to the next" (sevenths: List<Seven
 // Returns the points that the whole line is cut at.
 fn cuts_of_line(points: [Str]) -> List<Place>? {
   line = range_of("-inf", "inf")
-  (try pieces(line, points.map(parse_point), 16, 64))[1..].map(piece => piece.limits().0)
+  (try pieces(line, points.map(parse_point), small_budget))[1..].map(piece => piece.limits().0)
 }
 
 test "the whole line is cut at 0, or at a point that can't be told from it" {
