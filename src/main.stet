@@ -3,9 +3,10 @@ import cli
 import io
 import system
 import ./formula
+import ./goal { Goal, MaxLevel, default_max_level }
 import ./interval { BadPlace }
 import ./parser
-import ./quadrature { Goal, Integral, MaxLevel, NoValue }
+import ./quadrature { Integral, NoValue }
 import ./report
 import ./sampler
 import ./split { Outside }
@@ -64,7 +65,7 @@ fn solve(options: Options) -> Integral {
     fail bad_input(report.bad_syntax("--split {text}", e))
   })
 
-  max_level = options.max_level else quadrature.default_max_level(options.digits)
+  max_level = options.max_level else default_max_level(options.digits)
   goal = Goal { digits: options.digits, max_level }
   quadrature.integrate(formula, from, to, goal, points) catch e {
     fail match e {

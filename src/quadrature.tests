@@ -1,5 +1,6 @@
 import ./decimal
 import ./fixtures { range_of }
+import ./float { Precision }
 import ./parser { parse_formula }
 import ./topics/helpers { FewDigits, integral, resolved, status }
 
@@ -33,14 +34,6 @@ test status {
   "1", "0.1", "1/10"              => :unresolved(:indistinct_limits)
 }
 
-test default_max_level {
-  1         => 12
-  255       => 12
-  256       => 13
-  512       => 14
-  1_000_000 => 24
-}
-
 test "it stops at level 5 if more levels can't help" {
   expect integral(each("1/x", "1e9999 + x - 1e9999"), "0", "1", 15).level == 5
 }
@@ -65,12 +58,6 @@ test "the digits that an unresolved integral agrees on are right" {
   kinked = integral("abs(x - 0.3)", "0", "1", max_level: 7)
   expect kinked.digits >= 2
   expect decimal.text(kinked.estimate, kinked.digits) == "0.29" + "0".repeat(kinked.digits - 2)
-}
-
-test "a tail reaches to within 10^-(N + 10) of the width, and not much further" (digits: Digits) {
-  t = F64(Goal { digits, max_level: 7 }.least_reach()).ldexp(-ledger.position_bits)
-  depth_in_digits = math.pi * t.sinh() / F64(10).ln()
-  expect F64(digits + 10) <= depth_in_digits <= F64(digits + 15) * 1.001
 }
 
 test "a sample with no value is an error that says where" {

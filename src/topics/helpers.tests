@@ -2,8 +2,9 @@
 import ../ball
 import ../decimal
 import ../formula { Precisions }
+import ../goal { Goal, MaxLevel }
 import ../parser { parse_formula, parse_limit, parse_point }
-import ../quadrature { Goal, Integral, MaxLevel, Status }
+import ../quadrature { Integral, Status }
 import ../trig
 import ../verdict { Digits }
 
