@@ -2,11 +2,12 @@
 import cli
 import io
 import system
+import ./answer { Integral }
 import ./formula
 import ./goal { Goal, MaxLevel, default_max_level }
 import ./interval { BadPlace }
 import ./parser
-import ./quadrature { Integral, NoValue }
+import ./quadrature { NoValue }
 import ./report
 import ./sampler
 import ./split { Outside }

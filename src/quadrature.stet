@@ -1,30 +1,18 @@
 // Integrates a formula, halving the spacing at each level until the levels agree.
+import ./answer { Integral, Reason, is_opposite, without_samples }
 import ./ball { Ball, Trouble }
 import ./bound
-import ./float { Float }
+import ./float
 import ./formula { Formula }
 import ./goal { Goal, least_level }
-import ./interval { Interval, Place, Side }
+import ./interval { Interval, Place }
 import ./ledger { Ledger, Outcome, Position, Request }
 import ./probe
 import ./sampler { Sampler }
 import ./split
 import ./survey { Obstacle, Subtotal, Survey }
-import ./tens
 import ./total { Total }
-import ./verdict { Digits, Evidence, Verdict }
-
-pub data Integral { estimate: Float, digits: Int, status: Status, level: Int, sample_count: Size }
-
-pub type Status = resolved | zero(power_of_ten: Int) | unresolved(Reason)
-
-pub type Reason =
-  | still_changing
-  | rounding
-  | open_tail_at_limit(Side, Trouble)
-  | open_tail_at_point(point: Ball, Trouble)
-  | indistinct_limits
-  | indistinct_points
+import ./verdict { Digits, Verdict }
 
 // A part of the range, with samples and levels of its own.
 unique type Piece { source: Sampler, book: Ledger, plan: Survey }
@@ -91,16 +79,6 @@ pub proof fn reversing_changes_only_the_sign(
   interval.between_reverses(b, a, goal.budget())
 }
 
-spec fn is_opposite(a: Integral, b: Integral) -> Bool {
-  a.estimate.amount() == -b.estimate.amount() and Integral { ..a, estimate: b.estimate } == b
-}
-
-fn without_samples(digits: Int, status: Status) -> Integral {
-  Integral { estimate: float.zero(), digits, status, level: 0, sample_count: 0 }
-}
-
-fn Integral.negated(self) -> Integral { Integral { ..self, estimate: @estimate.negated() } }
-
 fn integrate_in_pieces(formula: Formula, range: Interval, points: [Place], goal: Goal) -> Integral {
   ranges = split.pieces(range, points, goal.budget())
     else return without_samples(0, :unresolved(:indistinct_points))
@@ -130,36 +108,6 @@ fn integrate_upward(formula: Formula, ranges: [Interval], goal: Goal) -> Integra
   is_whole_line = ranges[0].is_infinite(:lower) and ranges[ranges.size - 1].is_infinite(:upper)
   var pieces = ranges.map(range => Piece(formula, range, goal, is_whole_line))
   refine(edit pieces, goal, (edit source, requests) => source.measure(requests))
-}
-
-spec fn Integral.rests_on(self, parts: [Subtotal], whole: Total, goal: Goal) -> Bool {
-  (every part in parts {
-    5 <= part.level <= @level and part.least_reach >= goal.least_reach()
-  })
-    and (any part in parts { part.level == @level })
-    and every share in whole.shares { @is_borne_out_by(whole.estimate, share, goal.digits) }
-    and (@is_no_answer() or every share in whole.shares { share.probe_gap is not none })
-}
-
-spec fn Integral.is_no_answer(self) -> Bool { @status is :unresolved(_) and @digits == 0 }
-
-spec fn Integral.is_borne_out_by(self, estimate: Float, evidence: Evidence, asked: Int) -> Bool {
-  has_true_digits =
-    @estimate == estimate and (@digits == 0 or evidence.vouches_for(evidence.least, @digits))
-  match @status {
-    :resolved => has_true_digits
-      and @digits == asked
-      and not evidence.has_open_tail
-      and evidence.has_settled_odd_part(asked)
-    :unresolved(_) =>
-      has_true_digits and (@digits == 0 or evidence.vouches_for_odd_part(evidence.least, @digits))
-    :zero(power) => @estimate.amount() == 0
-      and @digits == 0
-      and not evidence.has_open_tail
-      and evidence.shows_zero(asked)
-      and evidence.has_settled_odd_part(asked)
-      and tens.is_below_ten_to(evidence.greatest_with_doubt(), power)
-  }
 }
 
 spec fn reach_far_enough(pieces: [Piece], goal: Goal) -> Bool {

@@ -1,9 +1,10 @@
 // Words the results and the errors.
 import scan { ParseError }
+import ./answer { Integral, Reason, Status }
 import ./ball { Ball, Trouble }
 import ./decimal
 import ./interval { BadPlace }
-import ./quadrature { Integral, NoValue, Reason, Status }
+import ./quadrature { NoValue }
 
 pub fn text(integral: Integral) -> Text {
   """

@@ -1,10 +1,11 @@
 // Runs whole integrals from their texts, for the tests of each topic.
+import ../answer { Integral, Status }
 import ../ball
 import ../decimal
 import ../formula { Precisions }
 import ../goal { Goal, MaxLevel }
 import ../parser { parse_formula, parse_limit, parse_point }
-import ../quadrature { Integral, Status }
+import ../quadrature
 import ../trig
 import ../verdict { Digits }
 

@@ -1,6 +1,6 @@
 // Symmetry earns no digits, and costs a smooth formula none.
+import ../answer { Integral }
 import ../decimal
-import ../quadrature { Integral }
 import ../verdict { Digits }
 import ./helpers { Faintness, FewDigits, integral, status }
 
