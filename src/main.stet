@@ -7,7 +7,8 @@ import ./formula
 import ./goal { Goal, MaxLevel, default_max_level }
 import ./interval { BadPlace }
 import ./parser
-import ./quadrature { NoValue }
+import ./piece { NoValue }
+import ./quadrature
 import ./report
 import ./sampler
 import ./split { Outside }

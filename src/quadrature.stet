@@ -1,21 +1,17 @@
 // Integrates a formula, halving the spacing at each level until the levels agree.
 import ./answer { Integral, Reason, is_opposite, without_samples }
-import ./ball { Ball, Trouble }
-import ./bound
 import ./float
 import ./formula { Formula }
 import ./goal { Goal, least_level }
 import ./interval { Interval, Place }
-import ./ledger { Ledger, Outcome, Position, Request }
+import ./ledger { Ledger, Outcome, Request }
+import ./piece { Piece, follows, is_probed }
 import ./probe
 import ./sampler { Sampler }
 import ./split
-import ./survey { Obstacle, Subtotal, Survey }
+import ./survey { Subtotal, Survey }
 import ./total { Total }
 import ./verdict { Digits, Verdict }
-
-// A part of the range, with samples and levels of its own.
-unique type Piece { source: Sampler, book: Ledger, plan: Survey }
 
 // What the pieces' levels show, apart and together.
 data Reading { parts: List<Subtotal>, whole: Total }
@@ -27,9 +23,6 @@ data Decision {
   is_over: Bool,       // There are none, or more levels can't help them.
   is_zero: Bool,       // The sum is zero, whether or not its odd part has settled.
 }
-
-// The formula couldn't be evaluated at a sample that the integral needs.
-pub data NoValue { x: Ball, trouble: Trouble }
 
 pub fn integrate(
   formula: Formula,
@@ -119,42 +112,6 @@ spec fn have_same_plans(a: [Piece], b: [Piece]) -> Bool {
   a.size == b.size and every i in 0..a.size {
     a[i].plan.level == b[i].plan.level and a[i].plan.least_reach == b[i].plan.least_reach
   }
-}
-
-spec fn follows(subtotal: Subtotal, plan: Survey) -> Bool {
-  subtotal.level == plan.level and subtotal.least_reach == plan.least_reach
-}
-
-spec fn is_probed(after: Subtotal, before: Subtotal) -> Bool {
-  after.level == before.level
-    and after.least_reach == before.least_reach
-    and after.evidence.probe_gap is not none
-}
-
-fn Piece.new(
-  formula: Formula,
-  range: Interval,
-  goal: Goal,
-  is_on_whole_line: Bool = false,
-) -> Piece {
-  // However far apart the whole line's points are, samples come as near to each as they do in an
-  // infinite piece. Otherwise the cut at 0 could lose one side of a peak at a far point.
-  width_bits = if is_on_whole_line and range.width() is some(width) {
-    max(width.greatest_size().top_bit(), 0)
-  } else {
-    0
-  }
-
-  // Until there's an estimate to compare terms with, none of them matters for its size.
-  plan = Survey {
-    level: survey.first_level,
-    tolerance: bound.power_of_two(2 * ball.max_exponent),
-    // The second is never the less, but a proof can't see that through `asinh`.
-    least_reach: max(goal.least_reach(), goal.least_reach(width_bits)),
-    max_precision: goal.max_precision(),
-  }
-
-  Piece { source: Sampler(formula, range), book: Ledger(goal.first_precision()), plan }
 }
 
 // Goes from level to level, in the pieces that hold the total back. `measure` returns the outcome
@@ -264,24 +221,6 @@ fn complete_levels<E>(
   }
 }
 
-// Takes the samples that its level wants at the present tolerance, and adds them up.
-fn Piece.complete<E>(
-  edit self,
-  measure: fn(edit Sampler, take List<Request>) -> List<Outcome> fails E,
-) -> Subtotal {
-  claim @plan == old @plan
-  claim if succeeds { follows(result, @plan) }
-
-  var wanted = @wanted()
-  while not wanted.is_empty() {
-    requests = wanted.map(position => @book.request(position))
-    @take_samples(requests, measure)
-    wanted = @wanted()
-  }
-
-  @plan.subtotal(@book) catch obstacle { fail @no_value(obstacle) }
-}
-
 // Checks each piece's level against its probes, and adds the pieces up again.
 fn probe_levels<E>(
   edit pieces: List<Piece>,
@@ -316,50 +255,6 @@ fn probe_levels<E>(
 
   whole = total.add_up(probed, goal.max_precision())
   Reading { parts: probed, whole }
-}
-
-fn Piece.probe<E>(
-  edit self,
-  subtotal: Subtotal,
-  measure: fn(edit Sampler, take List<Request>) -> List<Outcome> fails E,
-) -> Subtotal {
-  claim @plan == old @plan
-  claim if succeeds { is_probed(result, subtotal) }
-
-  probes = probe.positions(@plan, @book, subtotal)
-  loop {
-    wanted = probes.filter(position => @plan.wants(@book, position))
-    if wanted.is_empty() { break }
-
-    requests = wanted.map(position => {
-      @book.request(position, probe.precision(@plan, @book, position))
-    })
-
-    @take_samples(requests, measure)
-  }
-
-  probe.compare(@plan, @book, subtotal, probes) catch obstacle { fail @no_value(obstacle) }
-}
-
-fn Piece.take_samples<E>(
-  edit self,
-  take requests: List<Request>,
-  measure: fn(edit Sampler, take List<Request>) -> List<Outcome> fails E,
-) {
-  positions = requests.map(request => request.position)
-  for i, outcome in take measure(edit @source, requests) { @book.record(positions[i], outcome) }
-}
-
-fn Piece.wanted(self) -> List<Position> {
-  @plan.wanted(@book) catch obstacle { fail @no_value(obstacle) }
-}
-
-fn Piece.check_tail(self, subtotal: Subtotal) {
-  @plan.check_tail(@book, subtotal) catch obstacle { fail @no_value(obstacle) }
-}
-
-fn Piece.no_value(self, obstacle: Obstacle) -> NoValue {
-  NoValue { x: @source.locate(obstacle.position), trouble: obstacle.trouble }
 }
 
 // Whether what's left is something that more levels can't mend.
@@ -401,12 +296,7 @@ fn conclude(reading: Reading, judged: Verdict, digits: Digits, why: Reason) -> I
 // Why the pieces that are lagging haven't settled. Of several open tails, it's the lowest.
 fn reason(pieces: [Piece], parts: [Subtotal], lagging: [Int]) -> Reason {
   for i in lagging {
-    obstacle = parts[i].open_tail else continue
-    if pieces[i].source.point_past(obstacle.position) is some(point) {
-      return :open_tail_at_point(point, obstacle.trouble)
-    }
-
-    return :open_tail_at_limit(sampler.side_of(obstacle.position), obstacle.trouble)
+    if parts[i].open_tail is some(obstacle) { return pieces[i].reason_for(obstacle) }
   }
 
   if lagging.any(i => parts[i].is_drowned) { :rounding } else { :still_changing }

@@ -1,7 +1,10 @@
+import ./bound
 import ./decimal
 import ./fixtures { range_of }
 import ./float { Precision }
+import ./ledger { Position }
 import ./parser { parse_formula }
+import ./piece { NoValue }
 import ./topics/helpers { FewDigits, integral, resolved, status }
 
 // The expected digits are from closed forms, worked in mpmath.

@@ -4,7 +4,7 @@ import ./answer { Integral, Reason, Status }
 import ./ball { Ball, Trouble }
 import ./decimal
 import ./interval { BadPlace }
-import ./quadrature { NoValue }
+import ./piece { NoValue }
 
 pub fn text(integral: Integral) -> Text {
   """

@@ -1,7 +1,7 @@
 // How far a tail is followed, and whether it's then closed, open or an error.
 import ../decimal
 import ../interval { Side }
-import ../quadrature { NoValue }
+import ../piece { NoValue }
 import ./helpers { FewDigits, integral, is_near, resolved, status }
 
 // The power has died away long before the step at 1e-22 from the end, which adds 1e-22 to 1/201.

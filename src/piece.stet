@@ -1,0 +1,125 @@
+// Takes the samples that one piece of the range needs, at the level that it has reached.
+import ./answer { Reason }
+import ./ball { Ball, Trouble }
+import ./bound
+import ./formula { Formula }
+import ./goal { Goal }
+import ./interval { Interval }
+import ./ledger { Ledger, Outcome, Position, Request }
+import ./probe
+import ./sampler { Sampler }
+import ./survey { Obstacle, Subtotal, Survey }
+
+// A part of the range, with samples and levels of its own.
+pub unique type Piece { source: Sampler, book: Ledger, pub plan: Survey }
+
+// The formula couldn't be evaluated at a sample that the integral needs.
+pub data NoValue { x: Ball, trouble: Trouble }
+
+pub fn Piece.new(
+  formula: Formula,
+  range: Interval,
+  goal: Goal,
+  is_on_whole_line: Bool = false,
+) -> Piece {
+  // However far apart the whole line's points are, samples come as near to each as they do in an
+  // infinite piece. Otherwise the cut at 0 could lose one side of a peak at a far point.
+  width_bits = if is_on_whole_line and range.width() is some(width) {
+    max(width.greatest_size().top_bit(), 0)
+  } else {
+    0
+  }
+
+  // Until there's an estimate to compare terms with, none of them matters for its size.
+  plan = Survey {
+    level: survey.first_level,
+    tolerance: bound.power_of_two(2 * ball.max_exponent),
+    // The second is never the less, but a proof can't see that through `asinh`.
+    least_reach: max(goal.least_reach(), goal.least_reach(width_bits)),
+    max_precision: goal.max_precision(),
+  }
+
+  Piece { source: Sampler(formula, range), book: Ledger(goal.first_precision()), plan }
+}
+
+// Takes the samples that its level wants at the present tolerance, and adds them up.
+pub fn Piece.complete<E>(
+  edit self,
+  measure: fn(edit Sampler, take List<Request>) -> List<Outcome> fails E,
+) -> Subtotal {
+  claim @plan == old @plan
+  claim if succeeds { follows(result, @plan) }
+
+  var wanted = @wanted()
+  while not wanted.is_empty() {
+    requests = wanted.map(position => @book.request(position))
+    @take_samples(requests, measure)
+    wanted = @wanted()
+  }
+
+  @plan.subtotal(@book) catch obstacle { fail @no_value(obstacle) }
+}
+
+pub fn Piece.probe<E>(
+  edit self,
+  subtotal: Subtotal,
+  measure: fn(edit Sampler, take List<Request>) -> List<Outcome> fails E,
+) -> Subtotal {
+  claim @plan == old @plan
+  claim if succeeds { is_probed(result, subtotal) }
+
+  probes = probe.positions(@plan, @book, subtotal)
+  loop {
+    wanted = probes.filter(position => @plan.wants(@book, position))
+    if wanted.is_empty() { break }
+
+    requests = wanted.map(position => {
+      @book.request(position, probe.precision(@plan, @book, position))
+    })
+
+    @take_samples(requests, measure)
+  }
+
+  probe.compare(@plan, @book, subtotal, probes) catch obstacle { fail @no_value(obstacle) }
+}
+
+fn Piece.take_samples<E>(
+  edit self,
+  take requests: List<Request>,
+  measure: fn(edit Sampler, take List<Request>) -> List<Outcome> fails E,
+) {
+  positions = requests.map(request => request.position)
+  for i, outcome in take measure(edit @source, requests) { @book.record(positions[i], outcome) }
+}
+
+pub fn Piece.wanted(self) -> List<Position> {
+  @plan.wanted(@book) catch obstacle { fail @no_value(obstacle) }
+}
+
+pub fn Piece.check_tail(self, subtotal: Subtotal) {
+  @plan.check_tail(@book, subtotal) catch obstacle { fail @no_value(obstacle) }
+}
+
+// Names the end that an open tail runs toward.
+pub fn Piece.reason_for(self, obstacle: Obstacle) -> Reason {
+  match @source.point_past(obstacle.position) {
+    some(point) => :open_tail_at_point(point, obstacle.trouble)
+    none => :open_tail_at_limit(sampler.side_of(obstacle.position), obstacle.trouble)
+  }
+}
+
+fn Piece.no_value(self, obstacle: Obstacle) -> NoValue {
+  NoValue { x: @source.locate(obstacle.position), trouble: obstacle.trouble }
+}
+
+// The rest of this file is what the claims above mean.
+
+pub spec fn follows(subtotal: Subtotal, plan: Survey) -> Bool {
+  subtotal.level == plan.level and subtotal.least_reach == plan.least_reach
+}
+
+pub spec fn is_probed(after: Subtotal, before: Subtotal) -> Bool {
+  after.level == before.level
+    and after.least_reach == before.least_reach
+    and after.evidence.probe_gap is not none
+}
