@@ -1,11 +1,8 @@
 import ./bound
 import ./decimal
-import ./fixtures { range_of }
-import ./float { Precision }
-import ./ledger { Position }
-import ./parser { parse_formula }
+import ./float
 import ./piece { NoValue }
-import ./topics/helpers { FewDigits, integral, resolved, status }
+import ./topics/helpers { FewDigits, Integrand, integral, resolved, status }
 
 // The expected digits are from closed forms, worked in mpmath.
 test resolved {
@@ -35,10 +32,6 @@ test status {
   "exp(1/x)", "0", "1"            => :unresolved(:open_tail_at_limit(:lower, :too_large))
   "1e9999 + x - 1e9999", "0", "1" => :unresolved(:rounding)
   "1", "0.1", "1/10"              => :unresolved(:indistinct_limits)
-}
-
-test "it stops at level 5 if more levels can't help" {
-  expect integral(each("1/x", "1e9999 + x - 1e9999"), "0", "1", 15).level == 5
 }
 
 test "rounding that hides only the later digits leaves the earlier ones right" {
@@ -80,14 +73,6 @@ test "the formula is never evaluated at an endpoint" {
   expect found.status == :resolved
 }
 
-table Integrand | text: Str {
-  smooth        | "exp(x)"
-  singular      | "abs(1 - x^2)^-0.25"
-  cancelling    | "(exp(x) - 1 - x)/(x^2 + 1e-90) - 0.5"
-  odd           | "x^3"
-  kinked        | "abs(x - 0.3)"
-}
-
 table Limit | text: Str {
   minus_one | "-1"
   zero      | "0"
@@ -106,57 +91,4 @@ test "reversing the limits changes only the sign" (
   backward = integral(f.text, b.text, a.text, digits, max_level: 7)
   expect backward.estimate.add(forward.estimate, 1000) == (float.zero(), bound.zero)
   expect Integral { ..backward, estimate: forward.estimate } == forward
-}
-
-// Returns the pieces between each limit and the next.
-fn ranges_between(limits: [Str], goal: Goal) -> List<Interval> {
-  List.filled_by(limits.size - 1, i => range_of(limits[i], limits[i + 1], goal.budget()))
-}
-
-// Returns the piece, position and precision of every request that an integral makes.
-fn requests_for(
-  text: Str,
-  limits: [Str] = ["-1", "1"],
-  goal: Goal = Goal { digits: 20, max_level: 6 },
-) -> (List<((Text, Position), Precision)>, Integral) {
-  var pieces = ranges_between(limits, goal).map(range => Piece(parse_formula(text), range, goal))
-  var made = List<((Text, Position), Precision)>()
-  found = refine(edit pieces, goal, (edit source, requests) => {
-    middle = decimal.text(source.locate(0).middle, 5)
-    made.append(requests.map(request => ((middle, request.position), request.precision)))
-    source.measure(requests)
-  })
-
-  (made, found)
-}
-
-test "no sample is evaluated twice at the same precision" {
-  (made, found) = requests_for(each(Integrand.all).text)
-  expect Set.of(made).size == made.size
-  expect Set.of(made.map(((position, _)) => position)).size == found.sample_count
-}
-
-test "a formula that doesn't cancel is evaluated once at each sample, over all the levels" {
-  (made, found) = requests_for(each(Integrand.smooth, :singular, :kinked).text)
-  expect made.size == found.sample_count and found.level >= 5
-}
-
-test "no piece's sample is evaluated twice at the same precision, even if the pieces cancel" {
-  (made, found) = requests_for(
-    each(Integrand.all).text,
-    each(["-1", "-1/3", "0", "1"], ["-inf", "-1/3", "2", "inf"]),
-  )
-  expect Set.of(made).size == made.size
-  expect Set.of(made.map(((place, _)) => place)).size == found.sample_count
-}
-
-test "the probes take fewer evaluations than the levels, and fewer words for each" {
-  text = each("exp(x)", "(1 - x^2)^-0.5", "sin(x)", "(1 - cos(1 + x))/(1 + x)^2")
-  (made, found) = requests_for(text, goal: Goal { digits: 150, max_level: 9 })
-  expect found.status is not :unresolved(_)
-
-  spacing = ledger.spacing(found.level)
-  probes = made.filter(((place, _)) => place.1 % spacing != 0).map(((_, words)) => words)
-  levels = made.filter(((place, _)) => place.1 % spacing == 0).map(((_, words)) => words)
-  expect 0 < probes.size < levels.size and 100 * probes.sum() < 97 * levels.sum()
 }

@@ -13,6 +13,14 @@ pub type FewDigits = Int where 1 <= it <= 20
 pub type Faintness = Int where 0 <= it <= 20
 pub type Seventh = Int where -13 <= it <= 13
 
+pub table Integrand | text: Str {
+  smooth            | "exp(x)"
+  singular          | "abs(1 - x^2)^-0.25"
+  cancelling        | "(exp(x) - 1 - x)/(x^2 + 1e-90) - 0.5"
+  odd               | "x^3"
+  kinked            | "abs(x - 0.3)"
+}
+
 pub fn integral(
   text: Str,
   from: Str,

@@ -1,0 +1,223 @@
+// Halves the pieces' spacing, a level at a time, until the levels agree or more of them can't help.
+import ./answer { Integral, Reason }
+import ./float
+import ./goal { Goal, least_level }
+import ./ledger { Outcome, Request }
+import ./piece { Piece, follows, is_probed }
+import ./probe
+import ./sampler { Sampler }
+import ./survey { Subtotal, Survey }
+import ./total { Total }
+import ./verdict { Digits, Verdict }
+
+// What the pieces' levels show, apart and together.
+data Reading { parts: List<Subtotal>, whole: Total }
+
+// What to make of a Reading.
+data Decision {
+  verdict: Verdict,
+  lagging: List<Int>,  // The pieces that hold the total back.
+  is_over: Bool,       // There are none, or more levels can't help them.
+  is_zero: Bool,       // The sum is zero, whether or not its odd part has settled.
+}
+
+// Goes from level to level, in the pieces that hold the total back. `measure` returns the outcome
+// of each request.
+pub fn refine<E>(
+  edit pieces: List<Piece>,
+  goal: Goal,
+  measure: fn(edit Sampler, take List<Request>) -> List<Outcome> fails E,
+) -> Integral {
+  claim if succeeds and reach_far_enough(old pieces, goal) {
+    any total.add_up(parts, _) returned whole {
+      parts.size == (old pieces).size and result.rests_on(parts, whole, goal)
+    }
+  }
+
+  var was_zero = false
+  loop {
+    invariant pieces.size == (old pieces).size
+    invariant if reach_far_enough(old pieces, goal) { reach_far_enough(pieces, goal) }
+
+    var reading = complete_levels(edit pieces, goal, measure)
+    var next = decide(reading, goal, was_zero)
+
+    // Probes cost as much as all the levels, so they wait until there's an answer to check.
+    if next.is_over and next.verdict != :unsettled(0) {
+      reading = probe_levels(edit pieces, reading.parts, goal, measure)
+      next = decide(reading, goal, was_zero)
+    }
+
+    if next.is_over {
+      for i, piece in pieces { piece.check_tail(reading.parts[i]) }
+      why = reason(pieces, reading.parts, next.lagging)
+      return conclude(reading, next.verdict, goal.digits, why)
+    }
+
+    was_zero = next.is_zero
+    for i in next.lagging {
+      invariant pieces.size == (old pieces).size
+      invariant if reach_far_enough(old pieces, goal) { reach_far_enough(pieces, goal) }
+
+      if pieces[i].plan.level < goal.max_level { pieces[i].plan.level += 1 }
+    }
+  }
+}
+
+fn decide(reading: Reading, goal: Goal, was_zero: Bool) -> Decision {
+  claim every share in reading.whole.shares { total.bears_out(share, result.verdict, goal.digits) }
+  claim if result.is_over {
+    every part in reading.parts { part.level >= 5 }
+  }
+
+  parts = reading.parts
+  is_last_level = parts.map(part => part.level >= goal.max_level)
+  judged = reading.whole.judge(goal.digits, was_zero, is_last_level)
+  is_early = parts.any(part => part.level < least_level)
+  lagging =
+    List.filled_by(parts.size, i => i).filter(i => is_early or judged.of_pieces[i] is :unsettled(_))
+  is_hopeless = not is_early and lagging.any(i => is_stuck(parts[i]))
+  Decision {
+    verdict: judged.verdict,
+    is_over: is_hopeless or lagging.all(i => is_last_level[i]),
+    is_zero: not is_early and judged.is_sum_zero,
+    lagging,
+  }
+}
+
+// Whether what's left is something that more levels can't mend.
+fn is_stuck(subtotal: Subtotal) -> Bool {
+  obstacle = subtotal.open_tail else return subtotal.is_drowned
+
+  // A falling tail that's hidden may yet stop mattering, once there's an estimate to go by.
+  obstacle.trouble is not :hidden or subtotal.evidence.last_change.is_below(subtotal.evidence.noise)
+}
+
+// Takes samples until no piece's level wants more. The tolerances follow the total, so if the terms
+// or the pieces turn out to cancel, earlier samples are taken again at more precision.
+fn complete_levels<E>(
+  edit pieces: List<Piece>,
+  goal: Goal,
+  measure: fn(edit Sampler, take List<Request>) -> List<Outcome> fails E,
+) -> Reading {
+  claim pieces.size == (old pieces).size
+  claim if succeeds { have_same_plans(pieces, old pieces) }
+  claim if succeeds { result.parts.size == pieces.size }
+  claim if succeeds {
+    every i in 0..pieces.size { follows(result.parts[i], pieces[i].plan) }
+  }
+
+  claim if succeeds { total.add_up(result.parts, _) returned result.whole }
+  claim before total.add_up(parts, _) {
+    every part in parts { Survey.subtotal(_, _) returned part }
+  }
+
+  loop {
+    invariant have_same_plans(pieces, old pieces)
+
+    var parts = List<Subtotal>()
+    for i, edit piece in pieces {
+      invariant have_same_plans(pieces, old pieces)
+      invariant every part in parts { Survey.subtotal(_, _) returned part }
+      invariant parts.size == i
+        and every done in 0..i { follows(parts[done], (old pieces)[done].plan) }
+
+      parts.push(piece.complete(measure))
+    }
+
+    whole = total.add_up(parts, goal.max_precision())
+    for i, edit piece in pieces {
+      invariant have_same_plans(pieces, old pieces)
+
+      piece.plan.tolerance = whole.tolerance(i, goal.digits)
+    }
+
+    if pieces.all(piece => piece.wanted().is_empty()) { return Reading { parts, whole } }
+  }
+}
+
+// Checks each piece's level against its probes, and adds the pieces up again.
+fn probe_levels<E>(
+  edit pieces: List<Piece>,
+  parts: [Subtotal],
+  goal: Goal,
+  measure: fn(edit Sampler, take List<Request>) -> List<Outcome> fails E,
+) -> Reading {
+  claim pieces.size == (old pieces).size
+  claim if succeeds { have_same_plans(pieces, old pieces) }
+  claim if succeeds { result.parts.size == pieces.size }
+  claim if succeeds {
+    every i in 0..pieces.size { is_probed(result.parts[i], parts[i]) }
+  }
+
+  claim if succeeds { total.add_up(result.parts, _) returned result.whole }
+  claim if succeeds {
+    every share in result.whole.shares { share.probe_gap is not none }
+  }
+
+  claim before total.add_up(probed, _) {
+    every part in probed { probe.compare returned part }
+  }
+
+  claim before probe.compare(_, _, part, _) { parts.has(part) }
+
+  var probed = List<Subtotal>()
+  for i, edit piece in pieces {
+    invariant probed.size == i and every done in 0..i { is_probed(probed[done], parts[done]) }
+
+    probed.push(piece.probe(parts[i], measure))
+  }
+
+  whole = total.add_up(probed, goal.max_precision())
+  Reading { parts: probed, whole }
+}
+
+fn conclude(reading: Reading, judged: Verdict, digits: Digits, why: Reason) -> Integral {
+  claim (result.status is :resolved) == (judged is :settled)
+  claim (result.status is :unresolved(_)) == (judged is :unsettled(_))
+  claim if judged is :settled { result.digits == digits }
+  claim if judged is :unsettled(agreed) { result.digits == agreed }
+  claim every part in reading.parts { part.level <= result.level }
+  claim any part in reading.parts { part.level == result.level }
+  claim every share in reading.whole.shares {
+    if total.bears_out(share, judged, digits) {
+      result.is_borne_out_by(reading.whole.estimate, share, digits)
+    }
+  }
+
+  settled = Integral {
+    estimate: reading.whole.estimate,
+    digits,
+    status: :resolved,
+    level: reading.parts.map(part => Int(part.level)).max() else panic("there's a piece"),
+    sample_count: reading.parts.sum(part => part.sample_count),
+  }
+
+  match judged {
+    :settled => settled
+    :zero(power) => Integral { ..settled, estimate: float.zero(), digits: 0, status: :zero(power) }
+    :unsettled(agreed) => Integral { ..settled, digits: agreed, status: :unresolved(why) }
+  }
+}
+
+// Why the pieces that are lagging haven't settled. Of several open tails, it's the lowest.
+fn reason(pieces: [Piece], parts: [Subtotal], lagging: [Int]) -> Reason {
+  for i in lagging {
+    if parts[i].open_tail is some(obstacle) { return pieces[i].reason_for(obstacle) }
+  }
+
+  if lagging.any(i => parts[i].is_drowned) { :rounding } else { :still_changing }
+}
+
+// The rest of this file is what the claims above mean.
+
+pub spec fn reach_far_enough(pieces: [Piece], goal: Goal) -> Bool {
+  every i in 0..pieces.size { pieces[i].plan.least_reach >= goal.least_reach() }
+}
+
+// Whether the pieces' levels and reaches are the same. Their tolerances may differ.
+spec fn have_same_plans(a: [Piece], b: [Piece]) -> Bool {
+  a.size == b.size and every i in 0..a.size {
+    a[i].plan.level == b[i].plan.level and a[i].plan.least_reach == b[i].plan.least_reach
+  }
+}
