@@ -13,6 +13,9 @@ import ./verdict { Digits, Verdict }
 // What the pieces' levels show, apart and together.
 data Reading { parts: List<Subtotal>, whole: Total }
 
+// What a pass over the pieces samples: their levels, or the probes that check these subtotals.
+type Pass = levels | probes(List<Subtotal>)
+
 // What to make of a Reading.
 data Decision {
   verdict: Verdict,
@@ -44,7 +47,7 @@ pub fn refine<E>(
 
     // Probes cost as much as all the levels, so they wait until there's an answer to check.
     if next.is_over and next.verdict != :unsettled(0) {
-      reading = probe_levels(edit pieces, reading.parts, goal, measure)
+      reading = read_pieces(edit pieces, :probes(reading.parts), goal, measure)
       next = decide(reading, goal, was_zero)
     }
 
@@ -115,31 +118,21 @@ fn complete_levels<E>(
   loop {
     invariant have_same_plans(pieces, old pieces)
 
-    var parts = List<Subtotal>()
-    for i, edit piece in pieces {
-      invariant have_same_plans(pieces, old pieces)
-      invariant every part in parts { Survey.subtotal(_, _) returned part }
-      invariant parts.size == i
-        and every done in 0..i { follows(parts[done], (old pieces)[done].plan) }
-
-      parts.push(piece.complete(measure))
-    }
-
-    whole = total.add_up(parts, goal.max_precision())
+    reading = read_pieces(edit pieces, :levels, goal, measure)
     for i, edit piece in pieces {
       invariant have_same_plans(pieces, old pieces)
 
-      piece.plan.tolerance = whole.tolerance(i, goal.digits)
+      piece.plan.tolerance = reading.whole.tolerance(i, goal.digits)
     }
 
-    if pieces.all(piece => piece.wanted().is_empty()) { return Reading { parts, whole } }
+    if pieces.all(piece => piece.wanted().is_empty()) { return reading }
   }
 }
 
-// Checks each piece's level against its probes, and adds the pieces up again.
-fn probe_levels<E>(
+// Has each piece take one pass's samples, and adds the pieces up.
+fn read_pieces<E>(
   edit pieces: List<Piece>,
-  parts: [Subtotal],
+  pass: Pass,
   goal: Goal,
   measure: fn(edit Sampler, take List<Request>) -> List<Outcome> fails E,
 ) -> Reading {
@@ -147,29 +140,35 @@ fn probe_levels<E>(
   claim if succeeds { have_same_plans(pieces, old pieces) }
   claim if succeeds { result.parts.size == pieces.size }
   claim if succeeds {
-    every i in 0..pieces.size { is_probed(result.parts[i], parts[i]) }
+    every i in 0..pieces.size { pass.gives(result.parts[i], i, pieces[i].plan) }
   }
 
   claim if succeeds { total.add_up(result.parts, _) returned result.whole }
-  claim if succeeds {
+  claim if succeeds and pass is :probes(_) {
     every share in result.whole.shares { share.probe_gap is not none }
   }
 
-  claim before total.add_up(probed, _) {
-    every part in probed { probe.compare returned part }
+  claim before total.add_up(parts, _) {
+    every part in parts { pass.has_returned(part) }
   }
 
-  claim before probe.compare(_, _, part, _) { parts.has(part) }
+  claim before probe.compare(_, _, part, _) { pass is :probes(checked) and checked.has(part) }
 
-  var probed = List<Subtotal>()
+  var parts = List<Subtotal>()
   for i, edit piece in pieces {
-    invariant probed.size == i and every done in 0..i { is_probed(probed[done], parts[done]) }
+    invariant have_same_plans(pieces, old pieces)
+    invariant every part in parts { pass.has_returned(part) }
+    invariant parts.size == i
+      and every done in 0..i { pass.gives(parts[done], done, (old pieces)[done].plan) }
 
-    probed.push(piece.probe(parts[i], measure))
+    parts.push(match pass {
+      :levels => piece.complete(measure)
+      :probes(checked) => piece.probe(checked[i], measure)
+    })
   }
 
-  whole = total.add_up(probed, goal.max_precision())
-  Reading { parts: probed, whole }
+  whole = total.add_up(parts, goal.max_precision())
+  Reading { parts, whole }
 }
 
 fn conclude(reading: Reading, judged: Verdict, digits: Digits, why: Reason) -> Integral {
@@ -220,4 +219,17 @@ spec fn have_same_plans(a: [Piece], b: [Piece]) -> Bool {
   a.size == b.size and every i in 0..a.size {
     a[i].plan.level == b[i].plan.level and a[i].plan.least_reach == b[i].plan.least_reach
   }
+}
+
+// Whether a part is at the level and reach that a pass should give the piece at this index.
+spec fn Pass.gives(self, part: Subtotal, index: Int, plan: Survey) -> Bool {
+  match self {
+    :levels => follows(part, plan)
+    :probes(checked) => checked.get(index) is some(before) and is_probed(part, before)
+  }
+}
+
+// Whether a part came from the function that adds up this pass's samples.
+spec fn Pass.has_returned(self, part: Subtotal) -> Bool {
+  if self is :levels { Survey.subtotal(_, _) returned part } else { probe.compare returned part }
 }

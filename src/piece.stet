@@ -13,6 +13,9 @@ import ./survey { Obstacle, Subtotal, Survey }
 // A part of the range, with samples and levels of its own.
 pub unique type Piece { source: Sampler, book: Ledger, pub plan: Survey }
 
+// Which of a level's samples to take: those on its grid, or these probes between them.
+type Batch = grid | probes(List<Position>)
+
 // The formula couldn't be evaluated at a sample that the integral needs.
 pub data NoValue { x: Ball, trouble: Trouble }
 
@@ -48,48 +51,53 @@ pub fn Piece.complete<E>(
   measure: fn(edit Sampler, take List<Request>) -> List<Outcome> fails E,
 ) -> Subtotal {
   claim @plan == old @plan
-  claim if succeeds { follows(result, @plan) }
-
-  var wanted = @wanted()
-  while not wanted.is_empty() {
-    requests = wanted.map(position => @book.request(position))
-    @take_samples(requests, measure)
-    wanted = @wanted()
+  claim if succeeds {
+    follows(result, @plan) and Survey.subtotal(_, _) returned result
   }
 
+  @take_samples(:grid, measure)
   @plan.subtotal(@book) catch obstacle { fail @no_value(obstacle) }
 }
 
+// Takes the probes of a level that's complete, and compares its subtotal with them.
 pub fn Piece.probe<E>(
   edit self,
   subtotal: Subtotal,
   measure: fn(edit Sampler, take List<Request>) -> List<Outcome> fails E,
 ) -> Subtotal {
   claim @plan == old @plan
-  claim if succeeds { is_probed(result, subtotal) }
-
-  probes = probe.positions(@plan, @book, subtotal)
-  loop {
-    wanted = probes.filter(position => @plan.wants(@book, position))
-    if wanted.is_empty() { break }
-
-    requests = wanted.map(position => {
-      @book.request(position, probe.precision(@plan, @book, position))
-    })
-
-    @take_samples(requests, measure)
+  claim if succeeds {
+    is_probed(result, subtotal) and probe.compare returned result
   }
 
+  probes = probe.positions(@plan, @book, subtotal)
+  @take_samples(:probes(probes), measure)
   probe.compare(@plan, @book, subtotal, probes) catch obstacle { fail @no_value(obstacle) }
 }
 
+// Takes a batch's samples, and takes them again at more precision, until none is wanted.
 fn Piece.take_samples<E>(
   edit self,
-  take requests: List<Request>,
+  batch: Batch,
   measure: fn(edit Sampler, take List<Request>) -> List<Outcome> fails E,
 ) {
-  positions = requests.map(request => request.position)
-  for i, outcome in take measure(edit @source, requests) { @book.record(positions[i], outcome) }
+  claim @plan == old @plan
+
+  loop {
+    wanted = match batch {
+      :grid => @wanted()
+      :probes(probes) => probes.filter(position => @plan.wants(@book, position))
+    }
+
+    if wanted.is_empty() { return }
+
+    requests = wanted.map(position => match batch {
+      :grid => @book.request(position)
+      :probes(_) => @book.request(position, probe.precision(@plan, @book, position))
+    })
+
+    for i, outcome in take measure(edit @source, requests) { @book.record(wanted[i], outcome) }
+  }
 }
 
 pub fn Piece.wanted(self) -> List<Position> {
