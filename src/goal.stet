@@ -27,8 +27,8 @@ pub fn Goal.budget(self) -> Budget {
 }
 
 // The t at which the distance from an end, e^(-pi sinh t), stops mattering to a bounded formula.
-// With `more_bits`, the distance is that much smaller still.
-pub fn Goal.least_reach(self, more_bits: Size = 0) -> Position {
-  t = (F64(verdict.working_bits(@digits) + more_bits) * F64(2).ln() / math.pi).asinh()
+// With `extra_bits`, the distance is that much smaller still.
+pub fn Goal.least_reach(self, extra_bits: Size = 0) -> Position {
+  t = (F64(verdict.working_bits(@digits) + extra_bits) * F64(2).ln() / math.pi).asinh()
   t.ldexp(ledger.position_bits).to_int() else panic("t is below 30")
 }

@@ -1,9 +1,9 @@
 import ./decimal
 import ./fixtures { range_of }
 import ./float { Precision }
-import ./interval { Interval }
 import ./ledger { Position }
 import ./parser { parse_formula }
+import ./split { Segment }
 import ./topics/helpers { Integrand, integral }
 
 test "it stops at level 5 if more levels can't help" {
@@ -11,8 +11,11 @@ test "it stops at level 5 if more levels can't help" {
 }
 
 // Returns the pieces between each limit and the next.
-fn ranges_between(limits: [Str], goal: Goal) -> List<Interval> {
-  List.filled_by(limits.size - 1, i => range_of(limits[i], limits[i + 1], goal.budget()))
+fn pieces_between(text: Str, limits: [Str], goal: Goal) -> List<Piece> {
+  List.filled_by(limits.size - 1, i => {
+    range = range_of(limits[i], limits[i + 1], goal.budget())
+    Piece(parse_formula(text), Segment { range, extra_bits: 0 }, goal)
+  })
 }
 
 // Returns the piece, position and precision of every request that an integral makes.
@@ -21,7 +24,7 @@ fn requests_for(
   limits: [Str] = ["-1", "1"],
   goal: Goal = Goal { digits: 20, max_level: 6 },
 ) -> (List<((Text, Position), Precision)>, Integral) {
-  var pieces = ranges_between(limits, goal).map(range => Piece(parse_formula(text), range, goal))
+  var pieces = pieces_between(text, limits, goal)
   var made = List<((Text, Position), Precision)>()
   found = refine(edit pieces, goal, (edit source, requests) => {
     middle = decimal.text(source.locate(0).middle, 5)

@@ -4,10 +4,10 @@ import ./ball { Ball, Trouble }
 import ./bound
 import ./formula { Formula }
 import ./goal { Goal }
-import ./interval { Interval }
 import ./ledger { Ledger, Outcome, Position, Request }
 import ./probe
 import ./sampler { Sampler }
+import ./split { Segment }
 import ./survey { Obstacle, Subtotal, Survey }
 
 // A part of the range, with samples and levels of its own.
@@ -19,30 +19,17 @@ type Batch = grid | probes(List<Position>)
 // The formula couldn't be evaluated at a sample that the integral needs.
 pub data NoValue { x: Ball, trouble: Trouble }
 
-pub fn Piece.new(
-  formula: Formula,
-  range: Interval,
-  goal: Goal,
-  is_on_whole_line: Bool = false,
-) -> Piece {
-  // However far apart the whole line's points are, samples come as near to each as they do in an
-  // infinite piece. Otherwise the cut at 0 could lose one side of a peak at a far point.
-  width_bits = if is_on_whole_line and range.width() is some(width) {
-    max(width.greatest_size().top_bit(), 0)
-  } else {
-    0
-  }
-
+pub fn Piece.new(formula: Formula, segment: Segment, goal: Goal) -> Piece {
   // Until there's an estimate to compare terms with, none of them matters for its size.
   plan = Survey {
     level: survey.first_level,
     tolerance: bound.power_of_two(2 * ball.max_exponent),
     // The second is never the less, but a proof can't see that through `asinh`.
-    least_reach: max(goal.least_reach(), goal.least_reach(width_bits)),
+    least_reach: max(goal.least_reach(), goal.least_reach(segment.extra_bits)),
     max_precision: goal.max_precision(),
   }
 
-  Piece { source: Sampler(formula, range), book: Ledger(goal.first_precision()), plan }
+  Piece { source: Sampler(formula, segment.range), book: Ledger(goal.first_precision()), plan }
 }
 
 // Takes the samples that its level wants at the present tolerance, and adds them up.

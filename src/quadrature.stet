@@ -7,7 +7,7 @@ import ./ledger { Ledger }
 import ./levels
 import ./piece { Piece }
 import ./probe
-import ./split
+import ./split { Segment }
 import ./survey { Survey }
 import ./total
 
@@ -60,19 +60,19 @@ pub proof fn reversing_changes_only_the_sign(
 }
 
 fn integrate_in_pieces(formula: Formula, range: Interval, points: [Place], goal: Goal) -> Integral {
-  ranges = split.pieces(range, points, goal.budget())
+  segments = split.pieces(range, points, goal.budget())
     else return without_samples(0, :unresolved(:indistinct_points))
-  integrate_upward(formula, ranges, goal)
+  integrate_upward(formula, segments, goal)
 }
 
-// The ranges are in order, and each starts where the one before it stops.
-fn integrate_upward(formula: Formula, ranges: [Interval], goal: Goal) -> Integral {
-  claim Ledger.new.calls.size <= ranges.size
+// The segments are in order, and each starts where the one before it stops.
+fn integrate_upward(formula: Formula, segments: [Segment], goal: Goal) -> Integral {
+  claim Ledger.new.calls.size <= segments.size
 
   // The harm: the result says more than the samples of some piece's level show.
   claim if succeeds {
     any total.add_up(parts, _) returned whole {
-      parts.size == ranges.size and result.rests_on(parts, whole, goal)
+      parts.size == segments.size and result.rests_on(parts, whole, goal)
     }
   }
 
@@ -85,7 +85,6 @@ fn integrate_upward(formula: Formula, ranges: [Interval], goal: Goal) -> Integra
 
   claim before probe.compare(_, _, part, _) { Survey.subtotal(_, _) returned part }
 
-  is_whole_line = ranges[0].is_infinite(:lower) and ranges[ranges.size - 1].is_infinite(:upper)
-  var pieces = ranges.map(range => Piece(formula, range, goal, is_whole_line))
+  var pieces = segments.map(segment => Piece(formula, segment, goal))
   levels.refine(edit pieces, goal, (edit source, requests) => source.measure(requests))
 }

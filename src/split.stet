@@ -6,6 +6,12 @@ import ./interval { BadPlace, Budget, Interval, Place }
 // The point at this index is below both limits, or above both.
 pub data Outside { index: Size }
 
+// A piece of the range, before it has any samples.
+pub data Segment {
+  range: Interval,
+  extra_bits: Size,  // Its samples come this much nearer to its ends than its width calls for.
+}
+
 // Where a point stands, as to the two limits.
 type Standing = inside | at_limit | indistinct | outside | no_value(BadPlace)
 
@@ -48,28 +54,60 @@ fn standing(point: Place, from: Place, to: Place, budget: Budget) -> Standing {
 }
 
 // Cuts a range at points that are inside it, and returns the pieces from the lowest up. Returns
-// none if two points can't be told apart. The whole line is cut at 0 too, unless one of the points
-// can't be told from 0 and so takes its place.
-pub fn pieces(range: Interval, take points: List<Place>, budget: Budget) -> List<Interval>? {
+// none if two points can't be told apart.
+pub fn pieces(range: Interval, take points: List<Place>, budget: Budget) -> List<Segment>? {
   // The harm: a stretch between two pieces is left out, or is in both.
+  claim if succeeds and result is some(found) {
+    every i, piece in found {
+      piece.range.limits().0
+        == if i == 0 { range.limits().0 } else { found[i - 1].range.limits().1 }
+    }
+  }
+
+  if range.is_infinite(:lower) and range.is_infinite(:upper) {
+    return pieces_of_whole_line(range, points, budget)
+  }
+
+  (try cut(range, points, budget)).map(piece => Segment { range: piece, extra_bits: 0 })
+}
+
+// The whole line is cut at 0 too, unless a point can't be told from 0 and so takes its place.
+fn pieces_of_whole_line(
+  line: Interval,
+  take points: List<Place>,
+  budget: Budget,
+) -> List<Segment>? {
+  zero = Place.finite(Formula { steps: [:number(float.zero(), 0)] }, is_point: true)
+  if not points.any(point => interval.between(point, zero, budget) is :indistinct) {
+    // Of equal points the first is kept, so any that equals this one changes nothing.
+    points.insert(0, zero)
+  }
+
+  // However far apart the points are, samples come as near to each as they do in an infinite piece.
+  // Otherwise the cut at 0 could lose one side of a peak at a far point.
+  (try cut(line, points, budget)).map(piece => Segment {
+    range: piece,
+    extra_bits: width_bits(piece),
+  })
+}
+
+// How many bits wider than 1 a piece is. An infinite one is sampled as if its width were 1.
+fn width_bits(piece: Interval) -> Size {
+  width = piece.width() else return 0
+  max(width.greatest_size().top_bit(), 0)
+}
+
+fn cut(range: Interval, take points: List<Place>, budget: Budget) -> List<Interval>? {
   claim if succeeds and result is some(found) {
     every i, piece in found {
       piece.limits().0 == if i == 0 { range.limits().0 } else { found[i - 1].limits().1 }
     }
   }
 
-  (lower, upper) = range.limits()
-  zero = Place.finite(Formula { steps: [:number(float.zero(), 0)] }, is_point: true)
-  if lower is :infinite(_)
-      and upper is :infinite(_)
-      and not points.any(point => interval.between(point, zero, budget) is :indistinct) {
-    // Of equal points the first is kept, so any that equals this one changes nothing.
-    points.insert(0, zero)
-  }
-
   // Points that can't be told apart may be left in any order, but then some piece isn't forward.
   points.sort_with((a, b) => interval.between(a, b, budget) is :forward(_))
 
+  (lower, upper) = range.limits()
   spec lowest = lower
   var found = List<Interval>(), start = lower
   for stop in points + [upper] {

@@ -37,7 +37,7 @@ test "a value that's missing is blamed on the point or the limit that lacks it" 
   }
 }
 
-fn pieces_of(points: [Text]) -> List<Interval>? {
+fn pieces_of(points: [Text]) -> List<Segment>? {
   pieces(range_of("-9", "9"), points.map(text => parse_point(text)), small_budget)
 }
 
@@ -46,14 +46,16 @@ type Seventh = Int where -20 <= it <= 20
 test "the pieces run from each distinct point to the next" (sevenths: List<Seventh>) {
   found = pieces_of(sevenths.map(n => "{n}/7")) else panic("the points are distinct or equal")
   cuts = Set.of(sevenths).keys().sorted().map(n => parse_point("{n}/7"))
-  expect found.map(piece => piece.limits().0) == [parse_limit("-9")] + cuts
-  expect found.map(piece => piece.limits().1) == cuts + [parse_limit("9")]
+  expect found.map(piece => piece.range.limits().0) == [parse_limit("-9")] + cuts
+  expect found.map(piece => piece.range.limits().1) == cuts + [parse_limit("9")]
 }
 
 // Returns the points that the whole line is cut at.
 fn cuts_of_line(points: [Str]) -> List<Place>? {
   line = range_of("-inf", "inf")
-  (try pieces(line, points.map(parse_point), small_budget))[1..].map(piece => piece.limits().0)
+  (try pieces(line, points.map(parse_point), small_budget))[1..].map(
+    piece => piece.range.limits().0
+  )
 }
 
 test "the whole line is cut at 0, or at a point that can't be told from it" {
@@ -62,6 +64,15 @@ test "the whole line is cut at 0, or at a point that can't be told from it" {
   expect cuts_of_line(["1e-9999"]) == ["0", "1e-9999"].map(parse_point)
   expect cuts_of_line(["2", "sin(pi)"]) == ["sin(pi)", "2"].map(parse_point)
   expect cuts_of_line(["0", "sin(pi)"]) is none
+}
+
+test "only the whole line's wide pieces are sampled nearer to their ends than usual" {
+  points = ["0.5", "1e6"].map(parse_point)
+  line = pieces(range_of("-inf", "inf"), points, small_budget) else panic("they're distinct")
+  expect line.map(piece => piece.extra_bits) == [0, 0, 20, 0]
+
+  half = pieces(range_of("0", "inf"), points, small_budget) else panic("they're distinct")
+  expect half.map(piece => piece.extra_bits) == [0, 0, 0]
 }
 
 test "points that are written differently are equal, or else can't be told apart" {
