@@ -5,7 +5,7 @@ import ./float { Precision }
 import ./interval { Budget, Interval, Span }
 import ./ledger { Ledger, Outcome, Position }
 import ./parser { parse_limit }
-import ./survey { Level, Survey }
+import ./plan { Level, Plan }
 
 pub const small_budget = Budget { max_precision: 16, max_length: 64 }
 
@@ -19,9 +19,9 @@ pub fn range_of(from: Str, to: Str, budget: Budget = small_budget) -> Interval {
 }
 
 // Its tails go at least two spacings, and a term of 1 is large.
-pub fn plan_at(level: Level) -> Survey {
+pub fn plan_at(level: Level) -> Plan {
   least_reach = 2 * ledger.spacing(level)
-  Survey { level, tolerance: bound.power_of_two(-10), least_reach, max_precision: 4 }
+  Plan { level, tolerance: bound.power_of_two(-10), least_reach, max_precision: 4 }
 }
 
 // Returns a ledger with these outcomes a spacing apart, the middle one at 0.

@@ -4,9 +4,10 @@ import ./float
 import ./goal { Goal, least_level }
 import ./ledger { Outcome, Request }
 import ./piece { Piece, follows, is_probed }
+import ./plan { Plan }
 import ./probe
 import ./sampler { Sampler }
-import ./survey { Subtotal, Survey }
+import ./survey { Subtotal }
 import ./total { Total }
 import ./verdict { Digits, Verdict }
 
@@ -112,7 +113,7 @@ fn complete_levels<E>(
 
   claim if succeeds { total.add_up(result.parts, _) returned result.whole }
   claim before total.add_up(parts, _) {
-    every part in parts { Survey.subtotal(_, _) returned part }
+    every part in parts { survey.add_up(_, _) returned part }
   }
 
   loop {
@@ -222,7 +223,7 @@ spec fn have_same_plans(a: [Piece], b: [Piece]) -> Bool {
 }
 
 // Whether a part is at the level and reach that a pass should give the piece at this index.
-spec fn Pass.gives(self, part: Subtotal, index: Int, plan: Survey) -> Bool {
+spec fn Pass.gives(self, part: Subtotal, index: Int, plan: Plan) -> Bool {
   match self {
     :levels => follows(part, plan)
     :probes(checked) => checked.get(index) is some(before) and is_probed(part, before)
@@ -231,5 +232,5 @@ spec fn Pass.gives(self, part: Subtotal, index: Int, plan: Survey) -> Bool {
 
 // Whether a part came from the function that adds up this pass's samples.
 spec fn Pass.has_returned(self, part: Subtotal) -> Bool {
-  if self is :levels { Survey.subtotal(_, _) returned part } else { probe.compare returned part }
+  if self is :levels { survey.add_up(_, _) returned part } else { probe.compare returned part }
 }

@@ -5,13 +5,14 @@ import ./bound
 import ./formula { Formula }
 import ./goal { Goal }
 import ./ledger { Ledger, Outcome, Position, Request }
+import ./plan { Obstacle, Plan, first_level }
 import ./probe
 import ./sampler { Sampler }
 import ./split { Segment }
-import ./survey { Obstacle, Subtotal, Survey }
+import ./survey { Subtotal }
 
 // A part of the range, with samples and levels of its own.
-pub unique type Piece { source: Sampler, book: Ledger, pub plan: Survey }
+pub unique type Piece { source: Sampler, book: Ledger, pub plan: Plan }
 
 // Which of a level's samples to take: those on its grid, or these probes between them.
 type Batch = grid | probes(List<Position>)
@@ -21,8 +22,8 @@ pub data NoValue { x: Ball, trouble: Trouble }
 
 pub fn Piece.new(formula: Formula, segment: Segment, goal: Goal) -> Piece {
   // Until there's an estimate to compare terms with, none of them matters for its size.
-  plan = Survey {
-    level: survey.first_level,
+  plan = Plan {
+    level: first_level,
     tolerance: bound.power_of_two(2 * ball.max_exponent),
     // The second is never the less, but a proof can't see that through `asinh`.
     least_reach: max(goal.least_reach(), goal.least_reach(segment.extra_bits)),
@@ -39,11 +40,11 @@ pub fn Piece.complete<E>(
 ) -> Subtotal {
   claim @plan == old @plan
   claim if succeeds {
-    follows(result, @plan) and Survey.subtotal(_, _) returned result
+    follows(result, @plan) and survey.add_up(_, _) returned result
   }
 
   @take_samples(:grid, measure)
-  @plan.subtotal(@book) catch obstacle { fail @no_value(obstacle) }
+  survey.add_up(@plan, @book) catch obstacle { fail @no_value(obstacle) }
 }
 
 // Takes the probes of a level that's complete, and compares its subtotal with them.
@@ -88,11 +89,11 @@ fn Piece.take_samples<E>(
 }
 
 pub fn Piece.wanted(self) -> List<Position> {
-  @plan.wanted(@book) catch obstacle { fail @no_value(obstacle) }
+  survey.wanted(@plan, @book) catch obstacle { fail @no_value(obstacle) }
 }
 
 pub fn Piece.check_tail(self, subtotal: Subtotal) {
-  @plan.check_tail(@book, subtotal) catch obstacle { fail @no_value(obstacle) }
+  survey.check_tail(@plan, @book, subtotal) catch obstacle { fail @no_value(obstacle) }
 }
 
 // Names the end that an open tail runs toward.
@@ -109,7 +110,7 @@ fn Piece.no_value(self, obstacle: Obstacle) -> NoValue {
 
 // The rest of this file is what the claims above mean.
 
-pub spec fn follows(subtotal: Subtotal, plan: Survey) -> Bool {
+pub spec fn follows(subtotal: Subtotal, plan: Plan) -> Bool {
   subtotal.level == plan.level and subtotal.least_reach == plan.least_reach
 }
 

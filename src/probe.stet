@@ -11,7 +11,8 @@ import ./amount
 import ./ball
 import ./float { Precision }
 import ./ledger { Ledger, Position }
-import ./survey { Obstacle, Subtotal, Survey }
+import ./plan { Obstacle, Plan }
+import ./survey { Subtotal }
 import ./verdict { Evidence }
 
 // That distance, in 2^-20 of a spacing. It's near the golden section, whose multiples stay as far
@@ -19,7 +20,7 @@ import ./verdict { Evidence }
 const offset = 400_523
 
 // Returns a level's probes: one in each gap, from its first term that isn't negligible to its last.
-pub fn positions(plan: Survey, book: Ledger, subtotal: Subtotal) -> List<Position> {
+pub fn positions(plan: Plan, book: Ledger, subtotal: Subtotal) -> List<Position> {
   (first, last) = subtotal.ends
   spacing = ledger.spacing(plan.level)
   large = List
@@ -36,7 +37,7 @@ pub fn positions(plan: Survey, book: Ledger, subtotal: Subtotal) -> List<Positio
 
 // Returns the level's subtotal, with how far its estimate is from that of its probes, which have
 // all been taken. Fails with an Obstacle if one has no value.
-pub fn compare(plan: Survey, book: Ledger, subtotal: Subtotal, probes: [Position]) -> Subtotal {
+pub fn compare(plan: Plan, book: Ledger, subtotal: Subtotal, probes: [Position]) -> Subtotal {
   claim if succeeds {
     result == Subtotal {
       ..subtotal,
@@ -88,7 +89,7 @@ pub fn compare(plan: Survey, book: Ledger, subtotal: Subtotal, probes: [Position
 // Returns the precision to take a probe at. Toward the ends, the samples beside it turn out to have
 // had more than their small terms needed, and sparing that keeps the probes cheaper than the
 // levels.
-pub fn precision(plan: Survey, book: Ledger, position: Position) -> Precision {
+pub fn precision(plan: Plan, book: Ledger, position: Position) -> Precision {
   spacing = ledger.spacing(plan.level)
   below = position - position.floor_mod(spacing)
   above = below + spacing
@@ -100,7 +101,7 @@ pub fn precision(plan: Survey, book: Ledger, position: Position) -> Precision {
 }
 
 // A word more than would have kept a sample's error within the tolerance.
-fn needed_words(plan: Survey, book: Ledger, position: Position) -> Int? {
+fn needed_words(plan: Plan, book: Ledger, position: Position) -> Int? {
   some(:known(term)) = book.outcome_at(position) else return none
   if term.radius.is_zero() { return 1 }
   book.precision_at(position) + 1 - (plan.tolerance.top_bit() - term.radius.top_bit()) / 64

@@ -2,10 +2,11 @@ import math
 import ./ball { Ball }
 import ./bound
 import ./fixtures { book_of, plan_at, take_sample, term, terms }
-import ./survey { Level }
+import ./plan { Level, first_level }
+import ./survey
 
 fn probes_of(level: Level, book: Ledger) -> List<Position> {
-  positions(plan_at(level), book, plan_at(level).subtotal(book))
+  positions(plan_at(level), book, survey.add_up(plan_at(level), book))
 }
 
 // Returns the probes in hundredths of a spacing.
@@ -21,7 +22,7 @@ test "there's a probe in each gap between the first large term and the last" {
 
 test "a level's probes are where no sample or probe has been before" {
   var seen = Set<Position>()
-  for level in survey.first_level..=ledger.finest_level {
+  for level in first_level..=ledger.finest_level {
     for position in probes_of(level, book_of(terms([0, 1, 1, 1, 1, 1, 1, 1, 0]), level)) {
       expect position % ledger.spacing(level) != 0 and not seen.has(position)
       seen.add(position)
@@ -41,7 +42,7 @@ test "a wave with m periods in a gap shows in the probes at 1/m² of its size or
 // The level's estimate is 16/8, and it has two probes.
 fn compared(first: ledger.Outcome, second: Ball) -> Subtotal {
   var book = book_of(terms([0, 0, 0, 4, 8, 4, 0, 0, 0]))
-  (subtotal, probes) = (plan_at(3).subtotal(book), probes_of(3, book))
+  (subtotal, probes) = (survey.add_up(plan_at(3), book), probes_of(3, book))
   take_sample(edit book, probes[0], first)
   take_sample(edit book, probes[1], :known(second))
   compare(plan_at(3), book, subtotal, probes)

@@ -8,7 +8,7 @@ import ./levels
 import ./piece { Piece }
 import ./probe
 import ./split { Segment }
-import ./survey { Survey }
+import ./survey
 import ./total
 
 pub fn integrate(
@@ -79,11 +79,11 @@ fn integrate_upward(formula: Formula, segments: [Segment], goal: Goal) -> Integr
   // The parts that are added up are the surveys' own, with or without their probes.
   claim before total.add_up(parts, _) {
     every part in parts {
-      Survey.subtotal(_, _) returned part or probe.compare returned part
+      survey.add_up(_, _) returned part or probe.compare returned part
     }
   }
 
-  claim before probe.compare(_, _, part, _) { Survey.subtotal(_, _) returned part }
+  claim before probe.compare(_, _, part, _) { survey.add_up(_, _) returned part }
 
   var pieces = segments.map(segment => Piece(formula, segment, goal))
   levels.refine(edit pieces, goal, (edit source, requests) => source.measure(requests))

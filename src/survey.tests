@@ -1,3 +1,4 @@
+import ./ball { Trouble }
 import ./fixtures { book_of, plan_at, take_sample, term, terms }
 
 const eighth = 1 << (ledger.position_bits - 3)
@@ -6,7 +7,7 @@ fn run(count: Size, n: Int) -> List<ledger.Outcome> { List.filled(count, term(n)
 
 // Returns the wanted positions in sixteenths.
 fn wanted_at(level: Int, book: Ledger) -> List<Int> {
-  plan_at(level).wanted(book).map(position => position / (eighth / 2))
+  wanted(plan_at(level), book).map(position => position / (eighth / 2))
 }
 
 test "a new level wants only the positions between the old ones" {
@@ -53,7 +54,7 @@ test "a wide or unclear sample is wanted again, until it has the most precision"
   take_sample(edit book, -eighth, wide)
   take_sample(edit book, 8 * eighth, :failed(:unclear))
   expect wanted_at(3, book) == []
-  expect plan_at(3).subtotal(book).open_tail == Obstacle { position: 8 * eighth, trouble: :unclear }
+  expect add_up(plan_at(3), book).open_tail == Obstacle { position: 8 * eighth, trouble: :unclear }
 }
 
 test "no sample is skipped among the terms that matter" {
@@ -76,7 +77,7 @@ test "no sample is skipped among the terms that matter" {
 test "three levels are added up from the same terms" {
   // The levels' sums are 16/2 = 8, (16 + 16)/4 = 8 and (16 + 16 + 8)/8 = 5.
   book = book_of(terms([0, 1, 8, 3, 16, 4, 8, 0, 0]))
-  subtotal = plan_at(3).subtotal(book)
+  subtotal = add_up(plan_at(3), book)
   expect subtotal.estimate == ball.from_int(5)
   expect subtotal.evidence.last_change == ball.from_int(3).middle.size_rounded_up()
   expect subtotal.evidence.earlier_change.is_zero() and subtotal.open_tail is none
@@ -90,7 +91,7 @@ fn is_about(size: Bound, eighths: Int) -> Bool {
 }
 
 test "the mass is the sum of the terms' sizes, whatever their signs" {
-  evidence = plan_at(3).subtotal(book_of(terms([0, -5, 2, 4, 0]))).evidence
+  evidence = add_up(plan_at(3), book_of(terms([0, -5, 2, 4, 0]))).evidence
   expect is_about(evidence.mass, 11)
     and is_about(evidence.least, 1)
     and is_about(evidence.greatest, 1)
@@ -98,7 +99,7 @@ test "the mass is the sum of the terms' sizes, whatever their signs" {
 
 test "the rim is the part of the mass from t = 1 outward" {
   sizes = [0, 3, 5][..] + List.filled(15, 100) + [-7, 2, 0]
-  expect is_about(plan_at(3).subtotal(book_of(terms(sizes))).evidence.rim, 17)
+  expect is_about(add_up(plan_at(3), book_of(terms(sizes))).evidence.rim, 17)
 }
 
 type Height = Int where 50 <= it <= 1000
@@ -112,22 +113,22 @@ test "the odd changes show the terms' odd part, whatever their even part is" (
   // At t = 1/8, 2/8 and 3/8 the odd part is 40, 4 and 8. So the integral of t times it is
   // 2 * (40 + 8 + 24)/64 at this level and 2 * 8/32 at the last. The grids' sums are 16 and -16.
   book = book_of(terms([0, c - 8, b - 4, a - 40, middle, a + 40, b + 4, c + 8, 0]))
-  evidence = plan_at(3).subtotal(book).evidence
+  evidence = add_up(plan_at(3), book).evidence
   expect is_about(evidence.last_odd_change, 14) and is_about(evidence.earlier_odd_change, 128)
 }
 
 test "the noise is the terms' errors, and the last term of each tail" {
   // The last terms are 1 and 2, which count whole and not as eighths, and the error is 3.
-  plan = Survey { ..plan_at(3), tolerance: bound.at_most(4, 0) }
+  plan = Plan { ..plan_at(3), tolerance: bound.at_most(4, 0) }
   wide = ledger.Outcome.known(ball.from_int(50).widened(bound.at_most(3, 0)))
-  evidence = plan.subtotal(book_of([term(-1), term(9), wide, term(9), term(2)])).evidence
+  evidence = add_up(plan, book_of([term(-1), term(9), wide, term(9), term(2)])).evidence
   expect is_about(evidence.noise, 8 + 16 + 3) and not evidence.has_open_tail
 }
 
 test "an obstacle at either end leaves a tail open" {
   outcomes = [ledger.Outcome.failed(:too_large)][..] + run(8, 1) + run(8, 0)
-  expect plan_at(3).subtotal(book_of(outcomes)).evidence.has_open_tail
-  expect plan_at(3).subtotal(book_of(outcomes.reversed())).evidence.has_open_tail
+  expect add_up(plan_at(3), book_of(outcomes)).evidence.has_open_tail
+  expect add_up(plan_at(3), book_of(outcomes.reversed())).evidence.has_open_tail
 }
 
 const hidden = ledger.Outcome.failed(:hidden)
@@ -136,7 +137,7 @@ const hidden = ledger.Outcome.failed(:hidden)
 fn trouble_of_tail(tail: [ledger.Outcome]) -> Trouble? {
   outcomes = List.filled(tail.size, term(0)) + [term(1)] + tail
   book = book_of(if each(false, true) { outcomes.reversed() } else { outcomes })
-  subtotal = Survey { ..plan_at(3), least_reach: tail.size * eighth }.subtotal(book)
+  subtotal = add_up(Plan { ..plan_at(3), least_reach: tail.size * eighth }, book)
   expect subtotal.evidence.has_open_tail == (subtotal.open_tail is not none)
   subtotal.open_tail?.trouble
 }
@@ -170,8 +171,8 @@ fn is_refused(eighths: Size, beyond: [ledger.Outcome]) -> Bool {
   tail = run(eighths - 1, 1) + [ledger.Outcome.failed(trouble)] + beyond
   outcomes = run(tail.size, 0) + [term(1)] + tail
   book = book_of(if each(false, true) { outcomes.reversed() } else { outcomes })
-  plan = Survey { ..plan_at(3), max_precision: 2 }
-  plan.check_tail(book, plan.subtotal(book)) catch obstacle {
+  plan = Plan { ..plan_at(3), max_precision: 2 }
+  check_tail(plan, book, add_up(plan, book)) catch obstacle {
     expect obstacle.position.abs() == eighths * eighth and obstacle.trouble == trouble
     return true
   }

@@ -1,13 +1,13 @@
 part of survey
 
-proof fn Survey.sums_split(self, book: Ledger, first: Int, end: Int) {
+proof fn sums_split(plan: Plan, book: Ledger, first: Int, end: Int) {
   decreases end - first
-  claim @sum(book, first, end, 2, 0)
-    == @sum(book, first, end, 4, 0).plus(@sum(book, first, end, 4, 2))
-  claim @sum(book, first, end, 1, 0)
-    == @sum(book, first, end, 2, 0).plus(@sum(book, first, end, 2, 1))
+  claim sum(plan, book, first, end, 2, 0)
+    == sum(plan, book, first, end, 4, 0).plus(sum(plan, book, first, end, 4, 2))
+  claim sum(plan, book, first, end, 1, 0)
+    == sum(plan, book, first, end, 2, 0).plus(sum(plan, book, first, end, 2, 1))
 
-  if first < end { @sums_split(book, first, end - 1) }
+  if first < end { sums_split(plan, book, first, end - 1) }
 }
 
 proof fn estimate_scales(all: Sum, estimate: Ball, evidence: Evidence, tails: Int, scale: Int) {
@@ -24,11 +24,11 @@ proof fn estimate_scales(all: Sum, estimate: Ball, evidence: Evidence, tails: In
   claim evidence.greatest.amount() * scale >= all.greatest_size()
 }
 
-proof fn Survey.nothing_lies_beyond(self, book: Ledger, direction: Int) {
+proof fn nothing_lies_beyond(plan: Plan, book: Ledger, direction: Int) {
   require direction == 1 or direction == -1
   claim if book.farthest(direction) returns farthest {
-    every steps in farthest / @spacing() + 1..Int.max_value() / @spacing() {
-      book.outcome_at(direction * steps * @spacing()) is none
+    every steps in farthest / plan.spacing() + 1..Int.max_value() / plan.spacing() {
+      book.outcome_at(direction * steps * plan.spacing()) is none
     }
   }
 }
