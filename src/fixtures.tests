@@ -6,6 +6,7 @@ import ./interval { Budget, Interval, Span }
 import ./ledger { Ledger, Outcome, Position }
 import ./parser { parse_limit }
 import ./plan { Level, Plan }
+import ./survey
 
 pub const small_budget = Budget { max_precision: 16, max_length: 64 }
 
@@ -17,6 +18,8 @@ pub fn range_of(from: Str, to: Str, budget: Budget = small_budget) -> Interval {
   :forward(range) = span(from, to, budget) else panic("the test's limits are in order")
   range
 }
+
+pub const eighth = ledger.spacing(3)
 
 // Its tails go at least two spacings, and a term of 1 is large.
 pub fn plan_at(level: Level) -> Plan {
@@ -40,3 +43,9 @@ pub fn take_sample(edit book: Ledger, position: Position, outcome: Outcome) {
 
 pub fn term(n: Int) -> Outcome { :known(ball.from_int(n)) }
 pub fn terms(values: [Int]) -> List<Outcome> { values.map(n => term(n)) }
+pub fn run(count: Size, n: Int) -> List<ledger.Outcome> { List.filled(count, term(n)) }
+
+// Returns the wanted positions in sixteenths.
+pub fn wanted_at(level: Int, book: Ledger) -> List<Int> {
+  survey.wanted(plan_at(level), book).map(position => position / ledger.spacing(4))
+}

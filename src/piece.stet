@@ -10,6 +10,7 @@ import ./probe
 import ./sampler { Sampler }
 import ./split { Segment }
 import ./survey { Subtotal }
+import ./tail
 
 // A part of the range, with samples and levels of its own.
 pub unique type Piece { source: Sampler, book: Ledger, pub plan: Plan }
@@ -93,7 +94,7 @@ pub fn Piece.wanted(self) -> List<Position> {
 }
 
 pub fn Piece.check_tail(self, subtotal: Subtotal) {
-  survey.check_tail(@plan, @book, subtotal) catch obstacle { fail @no_value(obstacle) }
+  tail.check_tail(@plan, @book, subtotal.open_tail) catch obstacle { fail @no_value(obstacle) }
 }
 
 // Names the end that an open tail runs toward.

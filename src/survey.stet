@@ -1,22 +1,13 @@
 // Reads the ledger at one level: which samples it still needs, and what they add up to.
-//
-// The t axis has no ends, so each side is cut off where its terms stop mattering. That's found from
-// the terms themselves, because a formula that shoots upward needs a much longer tail.
 part proofs/survey
 
 import ./amount
 import ./ball { Ball }
 import ./bound { Bound }
 import ./ledger { Ledger, Position }
-import ./plan { Level, Obstacle, Plan, first_level }
+import ./plan { Level, Obstacle, Plan }
+import ./tail { has_died_away, leftover, reach, size_of_last_term }
 import ./verdict { Evidence }
-
-// A tail grows by the first level's spacing. A longer step could land so near an endpoint that the
-// sample would be costly, and not needed.
-const tail_step = ledger.spacing(first_level)
-
-// From t = 1 on, a sample is within about a fortieth of the interval's width from its end.
-const rim_start = ledger.spacing(0)
 
 // What one piece's level adds up to. src/total.stet adds up the pieces.
 pub data Subtotal {
@@ -97,7 +88,7 @@ pub fn add_up(plan: Plan, book: Ledger) -> Subtotal {
     edit part = if index % 2 != 0 { newest } else if index % 4 != 0 { newer } else { oldest }
     part = part.add(term, precision)
     mass = mass.plus(term.least_size())
-    if index.abs() * plan.spacing() >= rim_start { rim = rim.plus(term.least_size()) }
+    if index.abs() * plan.spacing() >= tail.rim_start { rim = rim.plus(term.least_size()) }
   }
 
   earlier = oldest.add(newer, precision)
@@ -105,7 +96,7 @@ pub fn add_up(plan: Plan, book: Ledger) -> Subtotal {
   estimate = whole.shifted(-plan.level)
   last_gap = newest.subtract(earlier, precision).greatest_size()
   earlier_gap = newer.subtract(oldest, precision).greatest_size()
-  open_tail = open_tail_at(plan, book, first) else open_tail_at(plan, book, last)
+  open_tail = tail.open_tail_at(plan, book, first) else tail.open_tail_at(plan, book, last)
   (last_odd_change, earlier_odd_change) = odd_changes(plan, book, first, last)
   evidence = Evidence {
     least: estimate.least_size(),
@@ -173,156 +164,6 @@ fn odd_changes(plan: Plan, book: Ledger, first: Int, last: Int) -> (Bound, Bound
   (moment.greatest_size().shifted(-2 * plan.level), gap.greatest_size().shifted(1 - plan.level))
 }
 
-// Returns how many spacings one side reaches: to the first sample past all the terms that matter,
-// or to an obstacle before it. The direction is 1 or -1.
-fn reach(plan: Plan, book: Ledger, direction: Int) -> Int {
-  require direction == 1 or direction == -1
-  claim if succeeds {
-    result >= 0 and every steps in 0..result { not plan.is_blocked(book, direction * steps) }
-  }
-
-  // The harm: a tail is taken to have died away too near the middle, or short of a term that
-  // matters.
-  claim if succeeds and not plan.is_blocked(book, direction * result) {
-    result * plan.spacing() >= plan.least_reach
-      and every steps in result..Int.max_value() / plan.spacing() {
-        if matters(plan, book, direction * steps * plan.spacing()) returns matters { not matters }
-      }
-  }
-
-  // The harm: a side is cut short by trouble that isn't near its end.
-  claim if succeeds and plan.is_blocked(book, direction * result) {
-    book.outcome_at(direction * result * plan.spacing()) is some(:failed(:hidden))
-      or is_out_in_a_tail(plan, book, direction * result * plan.spacing())
-  }
-
-  var last_that_matters = 0
-  for steps in 0..book.farthest(direction) / plan.spacing() + 1 {
-    invariant every passed in last_that_matters + 1..steps {
-      if matters(plan, book, direction * passed * plan.spacing()) returns matters { not matters }
-    }
-
-    if matters(plan, book, direction * steps * plan.spacing()) { last_that_matters = steps }
-  }
-
-  proof nothing_lies_beyond(plan, book, direction)
-
-  var steps = 0
-  loop {
-    position = direction * steps * plan.spacing()
-    if plan.obstacle_at(book, position) is some(obstacle) {
-      // The terms may yet turn out to have died away before a hidden one, so `check_tail` waits.
-      if obstacle.trouble is :hidden { return steps }
-      if obstacle.trouble is :undefined or not is_in_tail(plan, book, position) { fail obstacle }
-      return steps
-    }
-
-    // Ending at a sample that's been taken lets each level cut the tail a little closer.
-    may_end = book.outcome_at(position) is not none or position % tail_step == 0
-    if may_end and steps > last_that_matters and position.abs() >= plan.least_reach { return steps }
-    steps += 1
-  }
-}
-
-// Whether a sample with no value is out in a tail: near an end, with nothing known between it and
-// that end. A term that can't be told from zero, as after an underflow, counts as nothing.
-fn is_in_tail(plan: Plan, book: Ledger, position: Position) -> Bool {
-  claim if result { is_out_in_a_tail(plan, book, position) }
-
-  if position.abs() < rim_start { return false }
-
-  direction = position.sign()
-  next = position.abs() / plan.spacing() + 1
-  for steps in next..book.farthest(direction) / plan.spacing() + 1 {
-    invariant every passed in next..steps { may_be_nothing(plan, book, direction * passed) }
-
-    some(:known(term)) = book.outcome_at(direction * steps * plan.spacing()) else continue
-    if not term.may_be_zero() { return false }
-  }
-
-  true
-}
-
-// Fails with an Obstacle if what has left a level's tail open isn't out in that tail.
-pub fn check_tail(plan: Plan, book: Ledger, subtotal: Subtotal) {
-  claim if succeeds and subtotal.open_tail is some(open) {
-    is_out_in_a_tail(plan, book, open.position)
-  }
-
-  open = subtotal.open_tail else return
-  if is_in_tail(plan, book, open.position) { return }
-  fail plan.obstacle_at(book, open.position) else panic("a tail is only open at an obstacle")
-}
-
-// Returns what leaves a tail open at its end. A sample that's hidden closes it instead, if the
-// terms have died away by then, and no sample that was taken further out says otherwise.
-fn open_tail_at(plan: Plan, book: Ledger, end: Int) -> Obstacle? {
-  claim if result is not none { plan.is_blocked(book, end) }
-  claim if result is none and plan.is_blocked(book, end) { has_died_away(plan, book, end) }
-
-  obstacle = try plan.obstacle_at(book, end * plan.spacing())
-  if obstacle.trouble is not :hidden { return obstacle }
-
-  direction = end.sign()
-  not_dying = Obstacle { ..obstacle, trouble: :unclear }
-  for steps in end.abs() + 1..book.farthest(direction) / plan.spacing() + 1 {
-    invariant every passed in end.abs() + 1..steps { is_quiet(plan, book, direction * passed) }
-
-    position = direction * steps * plan.spacing()
-    if plan.obstacle_at(book, position) is some(further)
-        and further.trouble is :too_large | :undefined {
-      return further
-    }
-
-    if matters(plan, book, position) { return not_dying }
-  }
-
-  proof if end != 0 { nothing_lies_beyond(plan, book, direction) }
-  prove every later in end.abs() + 1..Int.max_value() / plan.spacing() {
-    end == 0 or is_quiet(plan, book, direction * later)
-  }
-
-  last = (end - direction) * plan.spacing()
-  if last.abs() < tail_step or fails_to_fall(book, last) { return not_dying }
-  if plan.tolerance.is_below(leftover(plan, book, end)) { obstacle } else { none }
-}
-
-// A small term matters too if the tail isn't dying away there, since any amount may lie beyond it.
-fn matters(plan: Plan, book: Ledger, position: Position) -> Bool {
-  if book.outcome_at(position) is not some(:known(_)) { return false }
-  plan.has_large_term(book, position)
-    or (position.abs() >= plan.least_reach and fails_to_fall(book, position))
-}
-
-// Whether the term at a position is too large beside the one a `tail_step` before it. If rounding
-// hides that, the latest step that it doesn't hide decides.
-fn fails_to_fall(book: Ledger, position: Position) -> Bool {
-  for steps_back in 0..position.abs() / tail_step {
-    outer = position - position.sign() * steps_back * tail_step
-    some(:known(term)) = book.outcome_at(outer) else return false
-    some(:known(before)) = book.outcome_at(outer - position.sign() * tail_step) else return false
-    if fallen(before.greatest_size()).is_below(term.least_size()) { return true }
-    if not fallen(before.least_size()).is_below(term.greatest_size()) { return false }
-  }
-
-  false
-}
-
-// If terms lose an eighth of their size at each `tail_step`, then those past one add up to less
-// than it, as `leftover` assumes.
-fn fallen(size: Bound) -> Bound { size.minus_rounding_down(size.shifted(-3)) }
-
-// Terms fall off so fast that all those past a tail's end add up to less than its last one. For an
-// open tail, that's only a guess.
-fn leftover(plan: Plan, book: Ledger, end: Int) -> Bound {
-  claim result.amount() >= size_of_last_term(plan, book, end)
-
-  last = if plan.obstacle_at(book, end * plan.spacing()) is none { end } else { end - end.sign() }
-  some(:known(term)) =
-    book.outcome_at(last * plan.spacing()) else panic("the level has all of its samples")
-  term.greatest_size()
-}
-
 // The rest of this file is what the claims above mean. An index counts spacings from the middle.
 
 // The amounts that a sum may have, wherever in its ball each term's true value is.
@@ -350,49 +191,6 @@ spec fn sum(plan: Plan, book: Ledger, first: Int, end: Int, divisor: Int, remain
   if (end - 1).floor_mod(divisor) != remainder { return earlier }
   term = book.term_at((end - 1) * plan.spacing()) else return earlier
   earlier.plus(Sum { low: term.low(), high: term.high() })
-}
-
-spec fn size_of_term(plan: Plan, book: Ledger, index: Int) -> Int {
-  term = book.term_at(index * plan.spacing()) else return 0
-  max(term.high(), -term.low())
-}
-
-spec fn size_of_last_term(plan: Plan, book: Ledger, end: Int) -> Int {
-  size_of_term(plan, book, if plan.is_blocked(book, end) { end - end.sign() } else { end })
-}
-
-// Whether a place is at t = 1 or beyond, and no term further out is known not to be zero.
-spec fn is_out_in_a_tail(plan: Plan, book: Ledger, position: Int) -> Bool {
-  amount.size(position) >= 1 << ledger.position_bits and every steps: Int {
-    if steps * plan.spacing() > amount.size(position) {
-      may_be_nothing(plan, book, if position < 0 { -steps } else { steps })
-    }
-  }
-}
-
-spec fn may_be_nothing(plan: Plan, book: Ledger, index: Int) -> Bool {
-  term = book.term_at(index * plan.spacing()) else return true
-  term.may_be_zero()
-}
-
-// Whether nothing is known of a sample that should keep a tail open.
-spec fn is_quiet(plan: Plan, book: Ledger, index: Int) -> Bool {
-  position = Int.of(index * plan.spacing()) else return true
-  book.outcome_at(position) is not some(:failed(:too_large))
-    and if matters(plan, book, position) returns matters { not matters }
-}
-
-// Whether a tail ends at a hidden sample, after a term that's falling and negligible, and with
-// nothing further out that matters or overflows.
-spec fn has_died_away(plan: Plan, book: Ledger, end: Int) -> Bool {
-  position = Int.of(end * plan.spacing()) else return false
-  last = Int.of((end - end.sign()) * plan.spacing()) else return false
-  book.outcome_at(position) is some(:failed(:hidden))
-    and size_of_last_term(plan, book, end) <= plan.tolerance.amount()
-    and (if fails_to_fall(book, last) returns is_rising { not is_rising })
-    and every steps in amount.size(end) + 1..Int.max_value() / plan.spacing() {
-      is_quiet(plan, book, end.sign() * steps)
-    }
 }
 
 // A tail is reported as open if any sample from one end to the other has no term, unless that's the
