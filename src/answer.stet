@@ -1,9 +1,10 @@
 // What an integral comes to, and what the claims say that it may rest on.
-import ./ball { Ball, Trouble }
+import ./ball { Ball }
 import ./float { Float }
 import ./goal { Goal }
 import ./interval { Side }
 import ./survey { Subtotal }
+import ./tail { Cause }
 import ./tens
 import ./total { Total }
 import ./verdict { Evidence }
@@ -15,8 +16,8 @@ pub type Status = resolved | zero(power_of_ten: Int) | unresolved(Reason)
 pub type Reason =
   | still_changing
   | rounding
-  | open_tail_at_limit(Side, Trouble)
-  | open_tail_at_point(point: Ball, Trouble)
+  | open_tail_at_limit(Side, Cause)
+  | open_tail_at_point(point: Ball, Cause)
   | indistinct_limits
   | indistinct_points
 
@@ -52,13 +53,13 @@ pub spec fn Integral.is_borne_out_by(
   match @status {
     :resolved => has_true_digits
       and @digits == asked
-      and not evidence.has_open_tail
+      and evidence.open_tail is none
       and evidence.has_settled_odd_part(asked)
     :unresolved(_) =>
       has_true_digits and (@digits == 0 or evidence.vouches_for_odd_part(evidence.least, @digits))
     :zero(power) => @estimate.amount() == 0
       and @digits == 0
-      and not evidence.has_open_tail
+      and evidence.open_tail is none
       and evidence.shows_zero(asked)
       and evidence.has_settled_odd_part(asked)
       and tens.is_below_ten_to(evidence.greatest_with_doubt(), power)

@@ -5,8 +5,9 @@ import ./float { Precision }
 import ./interval { Budget, Interval, Span }
 import ./ledger { Ledger, Outcome, Position }
 import ./parser { parse_limit }
-import ./plan { Level, Plan }
+import ./plan { Level, Obstacle, Plan }
 import ./survey
+import ./tail { OpenTail }
 
 pub const small_budget = Budget { max_precision: 16, max_length: 64 }
 
@@ -20,6 +21,12 @@ pub fn range_of(from: Str, to: Str, budget: Budget = small_budget) -> Interval {
 }
 
 pub const eighth = ledger.spacing(3)
+
+pub const overflowing_tail = OpenTail {
+  obstacle: Obstacle { position: 8 * eighth, trouble: :too_large },
+  cause: :overflow,
+  is_error: false,
+}
 
 // Its tails go at least two spacings, and a term of 1 is large.
 pub fn plan_at(level: Level) -> Plan {

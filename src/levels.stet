@@ -80,21 +80,13 @@ fn decide(reading: Reading, goal: Goal, was_zero: Bool) -> Decision {
   is_early = parts.any(part => part.level < least_level)
   lagging =
     List.filled_by(parts.size, i => i).filter(i => is_early or judged.of_pieces[i] is :unsettled(_))
-  is_hopeless = not is_early and lagging.any(i => is_stuck(parts[i]))
+  is_hopeless = not is_early and lagging.any(i => parts[i].is_stuck())
   Decision {
     verdict: judged.verdict,
     is_over: is_hopeless or lagging.all(i => is_last_level[i]),
     is_zero: not is_early and judged.is_sum_zero,
     lagging,
   }
-}
-
-// Whether what's left is something that more levels can't mend.
-fn is_stuck(subtotal: Subtotal) -> Bool {
-  obstacle = subtotal.open_tail else return subtotal.is_drowned
-
-  // A falling tail that's hidden may yet stop mattering, once there's an estimate to go by.
-  obstacle.trouble is not :hidden or subtotal.evidence.last_change.is_below(subtotal.evidence.noise)
 }
 
 // Takes samples until no piece's level wants more. The tolerances follow the total, so if the terms
@@ -203,7 +195,7 @@ fn conclude(reading: Reading, judged: Verdict, digits: Digits, why: Reason) -> I
 // Why the pieces that are lagging haven't settled. Of several open tails, it's the lowest.
 fn reason(pieces: [Piece], parts: [Subtotal], lagging: [Int]) -> Reason {
   for i in lagging {
-    if parts[i].open_tail is some(obstacle) { return pieces[i].reason_for(obstacle) }
+    if parts[i].evidence.open_tail is some(open) { return pieces[i].reason_for(open) }
   }
 
   if lagging.any(i => parts[i].is_drowned) { :rounding } else { :still_changing }

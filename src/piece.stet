@@ -10,7 +10,7 @@ import ./probe
 import ./sampler { Sampler }
 import ./split { Segment }
 import ./survey { Subtotal }
-import ./tail
+import ./tail { OpenTail }
 
 // A part of the range, with samples and levels of its own.
 pub unique type Piece { source: Sampler, book: Ledger, pub plan: Plan }
@@ -93,15 +93,17 @@ pub fn Piece.wanted(self) -> List<Position> {
   survey.wanted(@plan, @book) catch obstacle { fail @no_value(obstacle) }
 }
 
+// Fails if its last level has left a tail open by trouble that isn't out in that tail.
 pub fn Piece.check_tail(self, subtotal: Subtotal) {
-  tail.check_tail(@plan, @book, subtotal.open_tail) catch obstacle { fail @no_value(obstacle) }
+  if subtotal.evidence.open_tail is some(open) and open.is_error { fail @no_value(open.obstacle) }
 }
 
 // Names the end that an open tail runs toward.
-pub fn Piece.reason_for(self, obstacle: Obstacle) -> Reason {
-  match @source.point_past(obstacle.position) {
-    some(point) => :open_tail_at_point(point, obstacle.trouble)
-    none => :open_tail_at_limit(sampler.side_of(obstacle.position), obstacle.trouble)
+pub fn Piece.reason_for(self, open: OpenTail) -> Reason {
+  position = open.obstacle.position
+  match @source.point_past(position) {
+    some(point) => :open_tail_at_point(point, open.cause)
+    none => :open_tail_at_limit(sampler.side_of(position), open.cause)
   }
 }
 

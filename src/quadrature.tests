@@ -27,9 +27,9 @@ test status {
   "sin(x)", "0", "2*pi"           => :zero(-49)
   "abs(x - 0.3)", "0", "1"        => :unresolved(:still_changing)
   "1/(x - 0.3)", "0", "1"         => :unresolved(:still_changing)
-  "1/x", "0", "1"                 => :unresolved(:open_tail_at_limit(:lower, :unclear))
-  "1/(1 - x)", "0", "1"           => :unresolved(:open_tail_at_limit(:upper, :unclear))
-  "exp(1/x)", "0", "1"            => :unresolved(:open_tail_at_limit(:lower, :too_large))
+  "1/x", "0", "1"                 => :unresolved(:open_tail_at_limit(:lower, :not_dying))
+  "1/(1 - x)", "0", "1"           => :unresolved(:open_tail_at_limit(:upper, :not_dying))
+  "exp(1/x)", "0", "1"            => :unresolved(:open_tail_at_limit(:lower, :overflow))
   "1e9999 + x - 1e9999", "0", "1" => :unresolved(:rounding)
   "1", "0.1", "1/10"              => :unresolved(:indistinct_limits)
 }

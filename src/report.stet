@@ -5,6 +5,7 @@ import ./ball { Ball, Trouble }
 import ./decimal
 import ./interval { BadPlace }
 import ./piece { NoValue }
+import ./tail { Cause }
 
 pub fn text(integral: Integral) -> Text {
   """
@@ -44,18 +45,18 @@ fn explanation(reason: Reason) -> Text {
     :still_changing =>
       "the levels still disagree. Split the interval at any kink or spike, or raise --max-level"
     :rounding => "rounding or underflow hides the formula's value"
-    :open_tail_at_limit(side, trouble) => open_tail("the {side} end", trouble)
-    :open_tail_at_point(point, trouble) => open_tail("x = {place(point)}", trouble)
+    :open_tail_at_limit(side, cause) => open_tail("the {side} end", cause)
+    :open_tail_at_point(point, cause) => open_tail("x = {place(point)}", cause)
     :indistinct_limits => "the limits are too close to tell apart"
     :indistinct_points => "a point and a limit, or two points, are too close to tell apart"
   }
 }
 
-fn open_tail(end: Str, trouble: Trouble) -> Text {
-  match trouble {
-    :too_large => "the formula overflows toward {end}"
+fn open_tail(end: Str, cause: Cause) -> Text {
+  match cause {
+    :overflow => "the formula overflows toward {end}"
     :hidden => "overflow or underflow hides the formula toward {end}, where it still matters"
-    :unclear | :undefined => "the samples don't die away toward {end}, so it may diverge"
+    :not_dying => "the samples don't die away toward {end}, so it may diverge"
   }
 }
 

@@ -5,8 +5,8 @@ fn status_line(status: Status) -> Text {
 
 test status_line {
   :unresolved(:rounding)                               => "status:   unresolved: rounding or underflow hides the formula's value"
-  :unresolved(:open_tail_at_limit(:lower, :too_large)) => "status:   unresolved: the formula overflows toward the lower end"
-  :unresolved(:open_tail_at_limit(:upper, :unclear))   => "status:   unresolved: the samples don't die away toward the upper end, so it may diverge"
+  :unresolved(:open_tail_at_limit(:lower, :overflow))  => "status:   unresolved: the formula overflows toward the lower end"
+  :unresolved(:open_tail_at_limit(:upper, :not_dying)) => "status:   unresolved: the samples don't die away toward the upper end, so it may diverge"
   :unresolved(:indistinct_limits)                      => "status:   unresolved: the limits are too close to tell apart"
 }
 

@@ -5,7 +5,7 @@ import ./amount
 import ./ball { Ball }
 import ./bound { Bound }
 import ./ledger { Ledger, Position }
-import ./plan { Level, Obstacle, Plan }
+import ./plan { Level, Plan }
 import ./tail { has_died_away, leftover, reach, size_of_last_term }
 import ./verdict { Evidence }
 
@@ -17,8 +17,13 @@ pub data Subtotal {
   estimate: Ball,
   evidence: Evidence,
   ends: (Int, Int),  // The first and last samples, in spacings from the middle.
-  open_tail: Obstacle?,
   is_drowned: Bool,  // Some terms ran out of precision, and their errors hide what change is left.
+}
+
+// Whether what's left is something that more levels can't mend.
+pub fn Subtotal.is_stuck(self) -> Bool {
+  open = @evidence.open_tail else return @is_drowned
+  not open.may_close(@evidence.last_change, @evidence.noise)
 }
 
 // Returns the samples that this level lacks, and those that need more precision. Fails with an
@@ -65,6 +70,10 @@ pub fn add_up(plan: Plan, book: Ledger) -> Subtotal {
     result.level == plan.level and result.least_reach == plan.least_reach
   }
 
+  claim if succeeds and result.evidence.open_tail is some(open) and not open.is_error {
+    tail.is_out_in_a_tail(plan, book, open.obstacle.position)
+  }
+
   claim if succeeds { has_right_tails(plan, book, result) }
   claim if succeeds { has_right_estimate(plan, book, result) }
   claim if succeeds { has_right_changes(plan, book, result) }
@@ -96,7 +105,7 @@ pub fn add_up(plan: Plan, book: Ledger) -> Subtotal {
   estimate = whole.shifted(-plan.level)
   last_gap = newest.subtract(earlier, precision).greatest_size()
   earlier_gap = newer.subtract(oldest, precision).greatest_size()
-  open_tail = tail.open_tail_at(plan, book, first) else tail.open_tail_at(plan, book, last)
+  open_tail = tail.fate(plan, book, first) else tail.fate(plan, book, last)
   (last_odd_change, earlier_odd_change) = odd_changes(plan, book, first, last)
   evidence = Evidence {
     least: estimate.least_size(),
@@ -108,7 +117,7 @@ pub fn add_up(plan: Plan, book: Ledger) -> Subtotal {
     last_odd_change,
     earlier_odd_change,
     noise: estimate.radius.plus(leftover(plan, book, first)).plus(leftover(plan, book, last)),
-    has_open_tail: open_tail is not none,
+    open_tail,
   }
 
   proof {
@@ -139,7 +148,6 @@ pub fn add_up(plan: Plan, book: Ledger) -> Subtotal {
     estimate,
     evidence,
     ends: (first, last),
-    open_tail,
     is_drowned,
   }
 }
@@ -197,7 +205,7 @@ spec fn sum(plan: Plan, book: Ledger, first: Int, end: Int, divisor: Int, remain
 // hidden end of a tail that has died away. It's only reported so if a sample has no term.
 pub spec fn has_right_tails(plan: Plan, book: Ledger, subtotal: Subtotal) -> Bool {
   (first, last) = subtotal.ends
-  if subtotal.evidence.has_open_tail {
+  if subtotal.evidence.open_tail is not none {
     return any index in first..=last { book.term_at(index * plan.spacing()) is none }
   }
 

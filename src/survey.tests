@@ -1,4 +1,5 @@
 import ./fixtures { book_of, eighth, plan_at, run, take_sample, term, terms, wanted_at }
+import ./plan { Obstacle }
 
 test "a new level wants only the positions between the old ones" {
   book = book_of([term(0), term(1), term(2), term(1), term(0)])
@@ -15,7 +16,8 @@ test "a wide or unclear sample is wanted again, until it has the most precision"
   take_sample(edit book, -eighth, wide)
   take_sample(edit book, 8 * eighth, :failed(:unclear))
   expect wanted_at(3, book) == []
-  expect add_up(plan_at(3), book).open_tail == Obstacle { position: 8 * eighth, trouble: :unclear }
+  expect add_up(plan_at(3), book).evidence.open_tail?.obstacle
+    == Obstacle { position: 8 * eighth, trouble: :unclear }
 }
 
 test "three levels are added up from the same terms" {
@@ -24,7 +26,7 @@ test "three levels are added up from the same terms" {
   subtotal = add_up(plan_at(3), book)
   expect subtotal.estimate == ball.from_int(5)
   expect subtotal.evidence.last_change == ball.from_int(3).middle.size_rounded_up()
-  expect subtotal.evidence.earlier_change.is_zero() and subtotal.open_tail is none
+  expect subtotal.evidence.earlier_change.is_zero() and subtotal.evidence.open_tail is none
 }
 
 // Whether a bound is this many eighths, but for its own rounding.
@@ -66,5 +68,5 @@ test "the noise is the terms' errors, and the last term of each tail" {
   plan = Plan { ..plan_at(3), tolerance: bound.at_most(4, 0) }
   wide = ledger.Outcome.known(ball.from_int(50).widened(bound.at_most(3, 0)))
   evidence = add_up(plan, book_of([term(-1), term(9), wide, term(9), term(2)])).evidence
-  expect is_about(evidence.noise, 8 + 16 + 3) and not evidence.has_open_tail
+  expect is_about(evidence.noise, 8 + 16 + 3) and evidence.open_tail is none
 }

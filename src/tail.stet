@@ -2,9 +2,13 @@
 //
 // The t axis has no ends, so each side is cut off where its terms stop mattering. That's found from
 // the terms themselves, because a formula that shoots upward needs a much longer tail.
+//
+// A side may run into an obstacle first. `is_fatal` says whether that's an error at once, and if it
+// isn't, `fate` says what becomes of the tail when the level has all of its samples.
 part proofs/tail
 
 import ./amount
+import ./ball { Trouble }
 import ./bound { Bound }
 import ./ledger { Ledger, Position }
 import ./plan { Obstacle, Plan, first_level }
@@ -15,6 +19,16 @@ const tail_step = ledger.spacing(first_level)
 
 // From t = 1 on, a sample is within about a fortieth of the interval's width from its end.
 pub const rim_start = ledger.spacing(0)
+
+// A tail that ran into an obstacle before its terms had died away.
+pub data OpenTail {
+  obstacle: Obstacle,
+  cause: Cause,
+  is_error: Bool,  // The obstacle isn't out in the tail, so no result may come from this level.
+}
+
+// Why a tail is open. One that's only `hidden` is falling, but its terms still matter.
+pub type Cause = overflow | hidden | not_dying
 
 // Returns how many spacings one side reaches: to the first sample past all the terms that matter,
 // or to an obstacle before it. The direction is 1 or -1.
@@ -54,9 +68,7 @@ pub fn reach(plan: Plan, book: Ledger, direction: Int) -> Int {
   loop {
     position = direction * steps * plan.spacing()
     if plan.obstacle_at(book, position) is some(obstacle) {
-      // The terms may yet turn out to have died away before a hidden one, so `check_tail` waits.
-      if obstacle.trouble is :hidden { return steps }
-      if obstacle.trouble is :undefined or not is_in_tail(plan, book, position) { fail obstacle }
+      if is_fatal(plan, book, obstacle) { fail obstacle }
       return steps
     }
 
@@ -65,6 +77,75 @@ pub fn reach(plan: Plan, book: Ledger, direction: Int) -> Int {
     if may_end and steps > last_that_matters and position.abs() >= plan.least_reach { return steps }
     steps += 1
   }
+}
+
+// Whether an obstacle that a side runs into is an error, whatever the other samples turn out to be.
+fn is_fatal(plan: Plan, book: Ledger, obstacle: Obstacle) -> Bool {
+  match obstacle.trouble {
+    :undefined => true
+    :too_large | :unclear => not is_in_tail(plan, book, obstacle.position)
+    :hidden => false  // The terms may yet turn out to have died away before it.
+  }
+}
+
+// Returns the tail that stops at `end` if it's open, and none if it's closed. An obstacle leaves it
+// open, unless that's a hidden sample, the terms have died away by then, and no sample that was
+// taken further out says otherwise.
+pub fn fate(plan: Plan, book: Ledger, end: Int) -> OpenTail? {
+  claim if result is not none { plan.is_blocked(book, end) }
+  claim if result is none and plan.is_blocked(book, end) { has_died_away(plan, book, end) }
+
+  // The harm: trouble that isn't near an end is blamed on one.
+  claim if result is some(open) and not open.is_error {
+    is_out_in_a_tail(plan, book, open.obstacle.position)
+  }
+
+  obstacle = try plan.obstacle_at(book, end * plan.spacing())
+  if obstacle.trouble is not :hidden {
+    return left_open(plan, book, obstacle, cause_of(obstacle.trouble))
+  }
+
+  direction = end.sign()
+  for steps in end.abs() + 1..book.farthest(direction) / plan.spacing() + 1 {
+    invariant every passed in end.abs() + 1..steps { is_quiet(plan, book, direction * passed) }
+
+    position = direction * steps * plan.spacing()
+    if plan.obstacle_at(book, position) is some(further)
+        and further.trouble is :too_large | :undefined {
+      return left_open(plan, book, further, cause_of(further.trouble))
+    }
+
+    if matters(plan, book, position) { return left_open(plan, book, obstacle, :not_dying) }
+  }
+
+  proof if end != 0 { nothing_lies_beyond(plan, book, direction) }
+  prove every later in end.abs() + 1..Int.max_value() / plan.spacing() {
+    end == 0 or is_quiet(plan, book, direction * later)
+  }
+
+  last = (end - direction) * plan.spacing()
+  if last.abs() < tail_step or fails_to_fall(book, last) {
+    return left_open(plan, book, obstacle, :not_dying)
+  }
+
+  if not plan.tolerance.is_below(leftover(plan, book, end)) { return none }
+  left_open(plan, book, obstacle, :hidden)
+}
+
+fn left_open(plan: Plan, book: Ledger, obstacle: Obstacle, cause: Cause) -> OpenTail {
+  OpenTail { obstacle, cause, is_error: not is_in_tail(plan, book, obstacle.position) }
+}
+
+table cause_of(trouble: Trouble) -> Cause {
+  :too_large             => :overflow
+  :hidden                => :hidden
+  :unclear or :undefined => :not_dying
+}
+
+// Whether more levels may close it. A falling tail that's hidden may yet stop mattering once
+// there's an estimate to go by, which is until the levels' last change is lost in their noise.
+pub fn OpenTail.may_close(self, last_change: Bound, noise: Bound) -> Bool {
+  @cause is :hidden and not last_change.is_below(noise)
 }
 
 // Whether a sample with no value is out in a tail: near an end, with nothing known between it and
@@ -84,48 +165,6 @@ fn is_in_tail(plan: Plan, book: Ledger, position: Position) -> Bool {
   }
 
   true
-}
-
-// Fails with an Obstacle if what has left a level's tail open isn't out in that tail.
-pub fn check_tail(plan: Plan, book: Ledger, open_tail: Obstacle?) {
-  claim if succeeds and open_tail is some(open) { is_out_in_a_tail(plan, book, open.position) }
-
-  open = open_tail else return
-  if is_in_tail(plan, book, open.position) { return }
-  fail plan.obstacle_at(book, open.position) else panic("a tail is only open at an obstacle")
-}
-
-// Returns what leaves a tail open at its end. A sample that's hidden closes it instead, if the
-// terms have died away by then, and no sample that was taken further out says otherwise.
-pub fn open_tail_at(plan: Plan, book: Ledger, end: Int) -> Obstacle? {
-  claim if result is not none { plan.is_blocked(book, end) }
-  claim if result is none and plan.is_blocked(book, end) { has_died_away(plan, book, end) }
-
-  obstacle = try plan.obstacle_at(book, end * plan.spacing())
-  if obstacle.trouble is not :hidden { return obstacle }
-
-  direction = end.sign()
-  not_dying = Obstacle { ..obstacle, trouble: :unclear }
-  for steps in end.abs() + 1..book.farthest(direction) / plan.spacing() + 1 {
-    invariant every passed in end.abs() + 1..steps { is_quiet(plan, book, direction * passed) }
-
-    position = direction * steps * plan.spacing()
-    if plan.obstacle_at(book, position) is some(further)
-        and further.trouble is :too_large | :undefined {
-      return further
-    }
-
-    if matters(plan, book, position) { return not_dying }
-  }
-
-  proof if end != 0 { nothing_lies_beyond(plan, book, direction) }
-  prove every later in end.abs() + 1..Int.max_value() / plan.spacing() {
-    end == 0 or is_quiet(plan, book, direction * later)
-  }
-
-  last = (end - direction) * plan.spacing()
-  if last.abs() < tail_step or fails_to_fall(book, last) { return not_dying }
-  if plan.tolerance.is_below(leftover(plan, book, end)) { obstacle } else { none }
 }
 
 // A small term matters too if the tail isn't dying away there, since any amount may lie beyond it.

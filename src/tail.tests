@@ -1,4 +1,3 @@
-import ./ball { Trouble }
 import ./fixtures { book_of, eighth, plan_at, run, term, wanted_at }
 import ./survey { add_up }
 
@@ -50,41 +49,40 @@ test "no sample is skipped among the terms that matter" {
 
 test "an obstacle at either end leaves a tail open" {
   outcomes = [ledger.Outcome.failed(:too_large)][..] + run(8, 1) + run(8, 0)
-  expect add_up(plan_at(3), book_of(outcomes)).evidence.has_open_tail
-  expect add_up(plan_at(3), book_of(outcomes.reversed())).evidence.has_open_tail
+  expect add_up(plan_at(3), book_of(outcomes)).evidence.open_tail is not none
+  expect add_up(plan_at(3), book_of(outcomes.reversed())).evidence.open_tail is not none
 }
 
 const hidden = ledger.Outcome.failed(:hidden)
 
 // Returns what leaves a tail open, on either side, if it goes on from the middle with these.
-fn trouble_of_tail(tail: [ledger.Outcome]) -> Trouble? {
+fn cause_of_tail(tail: [ledger.Outcome]) -> Cause? {
   outcomes = List.filled(tail.size, term(0)) + [term(1)] + tail
   book = book_of(if each(false, true) { outcomes.reversed() } else { outcomes })
   subtotal = add_up(Plan { ..plan_at(3), least_reach: tail.size * eighth }, book)
-  expect subtotal.evidence.has_open_tail == (subtotal.open_tail is not none)
-  subtotal.open_tail?.trouble
+  subtotal.evidence.open_tail?.cause
 }
 
 test "a hidden sample ends a tail whose terms are falling and too small to matter" {
-  expect trouble_of_tail([faint(100), faint(87), hidden, hidden, faint(1)]) is none
+  expect cause_of_tail([faint(100), faint(87), hidden, hidden, faint(1)]) is none
 }
 
 test "a hidden sample leaves a tail open if its terms aren't falling, or still matter" {
-  (tail, trouble): (List<ledger.Outcome>, Trouble) =
-    each(([faint(100), faint(88), hidden], :unclear), ([term(9), term(1), hidden], :hidden))
+  (tail, cause): (List<ledger.Outcome>, Cause) =
+    each(([faint(100), faint(88), hidden], :not_dying), ([term(9), term(1), hidden], :hidden))
 
-  expect trouble_of_tail(tail) == trouble
+  expect cause_of_tail(tail) == cause
 }
 
 test "a hidden sample leaves a tail open if a sample beyond it matters, or overflows" {
-  (beyond, trouble) =
-    each((term(1), Trouble.unclear), (ledger.Outcome.failed(:too_large), Trouble.too_large))
+  (beyond, cause) =
+    each((term(1), Cause.not_dying), (ledger.Outcome.failed(:too_large), Cause.overflow))
 
-  expect trouble_of_tail([faint(9), faint(1), hidden, hidden, beyond, hidden]) == trouble
+  expect cause_of_tail([faint(9), faint(1), hidden, hidden, beyond, hidden]) == cause
 }
 
 test "only a hidden sample can end a tail early" {
-  expect trouble_of_tail(run(5, 0) + [faint(9), faint(1), :failed(:too_large)]) == :too_large
+  expect cause_of_tail(run(5, 0) + [faint(9), faint(1), :failed(:too_large)]) == :overflow
 }
 
 // Whether a level refuses a sample with no value, this many eighths out on either side, if the
@@ -95,12 +93,16 @@ fn is_refused(eighths: Size, beyond: [ledger.Outcome]) -> Bool {
   outcomes = run(tail.size, 0) + [term(1)] + tail
   book = book_of(if each(false, true) { outcomes.reversed() } else { outcomes })
   plan = Plan { ..plan_at(3), max_precision: 2 }
-  check_tail(plan, book, add_up(plan, book).open_tail) catch obstacle {
-    expect obstacle.position.abs() == eighths * eighth and obstacle.trouble == trouble
-    return true
-  }
+  obstacle = refusal(plan, book) else return false
+  expect obstacle.position.abs() == eighths * eighth and obstacle.trouble == trouble
+  true
+}
 
-  false
+// Returns the obstacle that's an error, at once or if this level is the last.
+fn refusal(plan: Plan, book: Ledger) -> Obstacle? {
+  subtotal = add_up(plan, book) catch obstacle { return obstacle }
+  open = try subtotal.evidence.open_tail
+  if open.is_error { open.obstacle } else { none }
 }
 
 test "trouble is only out in a tail from t = 1 on" { expect is_refused(7, []) }

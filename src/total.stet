@@ -158,19 +158,19 @@ pub spec fn Total.is_right_share(self, parts: [Subtotal], i: Int) -> Bool {
       share.probe_gap is some(gaps) and gaps.amount() >= count * gap.amount()
     })
     and share.rim == own.rim
-    and share.has_open_tail == own.has_open_tail
+    and share.open_tail == own.open_tail
 }
 
 // Whether one share is enough for a verdict, when this many digits were asked for.
 pub spec fn bears_out(share: Evidence, judged: Verdict, asked: Int) -> Bool {
   match judged {
     :settled => share.vouches_for(share.least, asked)
-      and not share.has_open_tail
+      and share.open_tail is none
       and share.has_settled_odd_part(asked)
     :unsettled(agreed) => agreed == 0
       or (share.vouches_for(share.least, agreed)
         and share.vouches_for_odd_part(share.least, agreed))
-    :zero(power) => not share.has_open_tail
+    :zero(power) => share.open_tail is none
       and share.shows_zero(asked)
       and share.has_settled_odd_part(asked)
       and tens.is_below_ten_to(share.greatest_with_doubt(), power)

@@ -1,4 +1,5 @@
 import ./ball { Ball }
+import ./fixtures { overflowing_tail }
 
 fn two_to(exponent: Int) -> Ball { ball.from_int(1).shifted(exponent) }
 
@@ -15,7 +16,7 @@ fn piece(estimate: Ball, change: Int) -> Subtotal {
     last_odd_change: bound.zero,
     earlier_odd_change: bound.zero,
     noise: estimate.radius,
-    has_open_tail: false,
+    open_tail: none,
   }
 
   Subtotal {
@@ -25,7 +26,6 @@ fn piece(estimate: Ball, change: Int) -> Subtotal {
     estimate,
     evidence,
     ends: (0, 0),
-    open_tail: none,
     is_drowned: false,
   }
 }
@@ -84,7 +84,7 @@ test cancelled {
 
 test "an open tail in any piece leaves the total unsettled" {
   faint = piece(two_to(-500), 900)
-  open = Subtotal { ..faint, evidence: Evidence { ..faint.evidence, has_open_tail: true } }
+  open = Subtotal { ..faint, evidence: Evidence { ..faint.evidence, open_tail: overflowing_tail } }
   expect judged([piece(two_to(0), 200), open]).verdict == :unsettled(20)
 }
 

@@ -3,6 +3,7 @@ part proofs/verdict
 
 import ./amount { two_to }
 import ./bound { Bound }
+import ./tail { OpenTail }
 import ./tens
 
 // A million digits would take years, so this only keeps the arithmetic on them in range.
@@ -22,7 +23,7 @@ pub data Evidence {
   last_odd_change: Bound,     // These two are for the formula's odd part about the middle,
   earlier_odd_change: Bound,  // which cancels out of the estimate.
   noise: Bound,               // Rounding and the ends of the tails may add this much.
-  has_open_tail: Bool,        // The samples ran out before their terms had died away.
+  open_tail: OpenTail?,       // If both tails are open, it's the lower one.
   probe_gap: Bound? = none,   // Once they're taken, the probes' estimate is this near the level's.
 }
 
@@ -37,7 +38,7 @@ pub fn judge(evidence: Evidence, digits: Digits, was_zero: Bool = false) -> Verd
   // The rule: every digit that was asked for is agreed, and both tails have died away.
   claim if not (was_zero and result is :zero(_)) {
     (result is :settled)
-      == (evidence.agreed(evidence.least, digits) == digits and not evidence.has_open_tail)
+      == (evidence.agreed(evidence.least, digits) == digits and evidence.open_tail is none)
   }
 
   claim if result is :unsettled(agreed) { 0 <= agreed <= digits }
@@ -48,13 +49,13 @@ pub fn judge(evidence: Evidence, digits: Digits, was_zero: Bool = false) -> Verd
     evidence.vouches_for(evidence.least, agreed)
   }
 
-  claim if result is :zero(_) { not evidence.has_open_tail and evidence.shows_zero(digits) }
+  claim if result is :zero(_) { evidence.open_tail is none and evidence.shows_zero(digits) }
 
   // The harm: the bound that's printed for zero is less than what the integral may be.
   claim if result is :zero(power) { tens.is_below_ten_to(evidence.greatest_with_doubt(), power) }
 
   agreed = evidence.agreed(evidence.least, digits)
-  if evidence.has_open_tail { return :unsettled(agreed) }
+  if evidence.open_tail is not none { return :unsettled(agreed) }
   if agreed == digits and not was_zero { return :settled }
 
   depth = zero_digits(digits)

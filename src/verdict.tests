@@ -1,3 +1,5 @@
+import ./fixtures { overflowing_tail }
+
 // An estimate of 1, with changes and noise of 2^-n each.
 fn about_one(last: Int, earlier: Int, noise: Int) -> Evidence {
   one = bound.power_of_two(0)
@@ -11,7 +13,7 @@ fn about_one(last: Int, earlier: Int, noise: Int) -> Evidence {
     last_odd_change: bound.zero,
     earlier_odd_change: bound.zero,
     noise: one.shifted(-noise),
-    has_open_tail: false,
+    open_tail: none,
   }
 }
 
@@ -41,7 +43,8 @@ test with_probe_gap {
 }
 
 test "an open tail is never settled, however well the levels agree" {
-  expect judge(Evidence { ..about_one(500, 500, 500), has_open_tail: true }, 20) == :unsettled(20)
+  expect judge(Evidence { ..about_one(500, 500, 500), open_tail: overflowing_tail }, 20)
+    == :unsettled(20)
 }
 
 test "an integral is called zero only far below the formula's own size" {

@@ -45,14 +45,14 @@ test "mirrored poles are unresolved, and no digit that they disturb is counted" 
   // The tangent has a pole at each odd multiple of C, and the ends may be among them.
   has_poles_at_ends = poles is :periodic and 1000 % (2 * place) == place
   expect found.status == :unresolved(
-    if has_poles_at_ends { :open_tail_at_limit(:lower, :unclear) } else { :still_changing }
+    if has_poles_at_ends { :open_tail_at_limit(:lower, :not_dying) } else { :still_changing }
   )
   expect found.digits <= if backdrop.is_zero { 0 } else { faintness + 1 }
 }
 
 test "mirrored poles at the ends leave a tail open" {
   expect about(0, "1 + 1e30*D + tan(pi/2*D/8e-3)", 4).status
-    == :unresolved(:open_tail_at_limit(:lower, :unclear))
+    == :unresolved(:open_tail_at_limit(:lower, :not_dying))
 }
 
 test "poles where the formula has all but died away aren't resolved as zero" {

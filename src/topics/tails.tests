@@ -19,7 +19,7 @@ test "a tail whose terms are tiny but still growing is followed" {
 
 test "a pole at an end isn't resolved just because its terms start out tiny" {
   expect status("exp(-x^2)/(20 - x)^2", "0", "20")
-    == :unresolved(:open_tail_at_limit(:upper, :unclear))
+    == :unresolved(:open_tail_at_limit(:upper, :not_dying))
 }
 
 test "a pole isn't resolved just because its tiny terms are then lost in rounding" {
@@ -157,7 +157,7 @@ test "a hidden tail that matters at level 5 may stop mattering as samples come n
 test "rounding doesn't end an infinite tail, even beside a part that underflows" {
   expect integral("exp(-x)/(sqrt(x^2 + 1) - x) + 1/(1 + x^2)", "0", "inf", 50).status == :resolved
   expect integral("exp(-x)/(x^100 + 1 - x^100)", "0", "inf", 20).status
-    == :unresolved(:open_tail_at_limit(:upper, :unclear))
+    == :unresolved(:open_tail_at_limit(:upper, :not_dying))
 }
 
 // Formulas that have no value within about 0.01 of D = 0, and do have one further off.
