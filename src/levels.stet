@@ -9,7 +9,7 @@ import ./probe
 import ./sampler { Sampler }
 import ./survey { Subtotal }
 import ./total { Total }
-import ./verdict { Digits, Verdict }
+import ./verdict { Digits, Preference, Verdict }
 
 // What the pieces' levels show, apart and together.
 data Reading { parts: List<Subtotal>, whole: Total }
@@ -22,7 +22,7 @@ data Decision {
   verdict: Verdict,
   lagging: List<Int>,  // The pieces that hold the total back.
   is_over: Bool,       // There are none, or more levels can't help them.
-  is_zero: Bool,       // The sum is zero, whether or not its odd part has settled.
+  next_preference: Preference,
 }
 
 // Goes from level to level, in the pieces that hold the total back. `measure` returns the outcome
@@ -38,28 +38,28 @@ pub fn refine<E>(
     }
   }
 
-  var was_zero = false
+  var preference = Preference.number
   loop {
     invariant pieces.size == (old pieces).size
     invariant if reach_far_enough(old pieces, goal) { reach_far_enough(pieces, goal) }
 
     var reading = complete_levels(edit pieces, goal, measure)
-    var next = decide(reading, goal, was_zero)
+    var decision = decide(reading, goal, preference)
 
     // Probes cost as much as all the levels, so they wait until there's an answer to check.
-    if next.is_over and next.verdict != :unsettled(0) {
+    if decision.is_over and decision.verdict != :unsettled(0) {
       reading = read_pieces(edit pieces, :probes(reading.parts), goal, measure)
-      next = decide(reading, goal, was_zero)
+      decision = decide(reading, goal, preference)
     }
 
-    if next.is_over {
+    if decision.is_over {
       for i, piece in pieces { piece.check_tail(reading.parts[i]) }
-      why = reason(pieces, reading.parts, next.lagging)
-      return conclude(reading, next.verdict, goal.digits, why)
+      why = reason(pieces, reading.parts, decision.lagging)
+      return conclude(reading, decision.verdict, goal.digits, why)
     }
 
-    was_zero = next.is_zero
-    for i in next.lagging {
+    preference = decision.next_preference
+    for i in decision.lagging {
       invariant pieces.size == (old pieces).size
       invariant if reach_far_enough(old pieces, goal) { reach_far_enough(pieces, goal) }
 
@@ -68,7 +68,7 @@ pub fn refine<E>(
   }
 }
 
-fn decide(reading: Reading, goal: Goal, was_zero: Bool) -> Decision {
+fn decide(reading: Reading, goal: Goal, preference: Preference) -> Decision {
   claim every share in reading.whole.shares { total.bears_out(share, result.verdict, goal.digits) }
   claim if result.is_over {
     every part in reading.parts { part.level >= 5 }
@@ -76,7 +76,7 @@ fn decide(reading: Reading, goal: Goal, was_zero: Bool) -> Decision {
 
   parts = reading.parts
   is_last_level = parts.map(part => part.level >= goal.max_level)
-  judged = reading.whole.judge(goal.digits, was_zero, is_last_level)
+  judged = reading.whole.judge(goal.digits, preference, is_last_level)
   is_early = parts.any(part => part.level < least_level)
   lagging =
     List.filled_by(parts.size, i => i).filter(i => is_early or judged.of_pieces[i] is :unsettled(_))
@@ -84,7 +84,7 @@ fn decide(reading: Reading, goal: Goal, was_zero: Bool) -> Decision {
   Decision {
     verdict: judged.verdict,
     is_over: is_hopeless or lagging.all(i => is_last_level[i]),
-    is_zero: not is_early and judged.is_sum_zero,
+    next_preference: if is_early { :number } else { judged.next_preference },
     lagging,
   }
 }

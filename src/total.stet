@@ -10,7 +10,7 @@ import ./bound { Bound }
 import ./float { Float, Precision }
 import ./survey { Subtotal }
 import ./tens
-import ./verdict { Digits, Evidence, Verdict }
+import ./verdict { Digits, Evidence, Preference, Verdict }
 
 // A share is one piece's evidence about the total. It has the total's sizes, and the errors that
 // the total would have if every piece were as bad as this one.
@@ -19,7 +19,7 @@ pub data Total { estimate: Float, shares: List<Evidence> }
 pub data Judgment {
   verdict: Verdict,
   of_pieces: List<Verdict>,
-  is_sum_zero: Bool,  // It's zero, unless a piece's odd part says otherwise.
+  next_preference: Preference,  // It's zero if the sum is, whatever the odd parts say.
 }
 
 pub fn add_up(parts: [Subtotal], precision: Precision) -> Total {
@@ -70,16 +70,19 @@ pub fn Total.tolerance(self, piece: Size, digits: Digits) -> Bound {
 }
 
 // The total only gets a verdict that every piece gives it. `is_last_level` has an item for each.
-pub fn Total.judge(self, digits: Digits, was_zero: Bool, is_last_level: [Bool]) -> Judgment {
+pub fn Total.judge(
+  self,
+  digits: Digits,
+  preference: Preference,
+  is_last_level: [Bool],
+) -> Judgment {
   claim result.of_pieces.size == @shares.size
 
   // The harm: the total has a digit, or is zero, on the word of some other piece.
   claim every share in @shares { bears_out(share, result.verdict, digits) }
 
-  // A piece that's exact has all the digits of any total, even one that the others only show to be
-  // zero.
-  prefers_zero = was_zero or @shares.any(share => verdict.judge(share, digits) is :zero(_))
-  of_sums = @shares.map(share => verdict.judge(share, digits, prefers_zero))
+  shared = @shared_preference(digits, preference)
+  of_sums = @shares.map(share => verdict.judge(share, digits, shared))
   of_pieces = List.filled_by(@shares.size, i => {
     verdict.confirm(of_sums[i], @shares[i], digits, is_last_level[i])
   })
@@ -89,7 +92,21 @@ pub fn Total.judge(self, digits: Digits, was_zero: Bool, is_last_level: [Bool]) 
   Judgment {
     verdict: if is_unanimous { first } else { :unsettled(@agreed_digits(digits)) },
     of_pieces,
-    is_sum_zero: of_sums.all(judged => judged is :zero(_)),
+    next_preference: if of_sums.all(judged => judged is :zero(_)) { :zero } else { :number },
+  }
+}
+
+// Zero is preferred to a number in two cases:
+// - The sum was zero at the level before, which then passed that preference on. It stays zero for
+//   as long as it's that small, and doesn't gain digits from levels that only its odd part needs.
+// - Some piece shows it to be zero now. A piece that's exact has all the digits of any total, so it
+//   would otherwise never agree with the others.
+fn Total.shared_preference(self, digits: Digits, earlier: Preference) -> Preference {
+  if earlier is :zero { return :zero }
+  if @shares.any(share => verdict.judge(share, digits, :number) is :zero(_)) {
+    :zero
+  } else {
+    :number
   }
 }
 

@@ -32,7 +32,7 @@ fn piece(estimate: Ball, change: Int) -> Subtotal {
 
 // Twenty digits take 70 bits, and zero's sixty take 203.
 fn judged(parts: [Subtotal], is_last_level: Bool = false) -> Judgment {
-  add_up(parts, 64).judge(20, was_zero: false, is_last_level: parts.map(_ => is_last_level))
+  add_up(parts, 64).judge(20, preference: :number, is_last_level: parts.map(_ => is_last_level))
 }
 
 test "a single piece is its own total" (n: i32, blur: u8, change: u8, digits: Digits) {

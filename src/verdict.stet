@@ -32,11 +32,15 @@ pub type Verdict =
   | zero(power_of_ten: Int)  // It has no digits, but it's no larger than this.
   | unsettled(digits: Int)
 
-// Judges the sum alone. If it was zero at the level before, and only its odd part needed this one,
-// it stays zero for as long as it's that small.
-pub fn judge(evidence: Evidence, digits: Digits, was_zero: Bool = false) -> Verdict {
+// What to call a sum that has all its digits, and is also small enough to be zero. Zero is
+// preferred if the sum was zero at the level before, or another piece shows it to be
+// (`Total.shared_preference`).
+pub type Preference = number | zero
+
+// Judges the sum alone, without its odd part.
+pub fn judge(evidence: Evidence, digits: Digits, preference: Preference = :number) -> Verdict {
   // The rule: every digit that was asked for is agreed, and both tails have died away.
-  claim if not (was_zero and result is :zero(_)) {
+  claim if not (preference is :zero and result is :zero(_)) {
     (result is :settled)
       == (evidence.agreed(evidence.least, digits) == digits and evidence.open_tail is none)
   }
@@ -56,7 +60,7 @@ pub fn judge(evidence: Evidence, digits: Digits, was_zero: Bool = false) -> Verd
 
   agreed = evidence.agreed(evidence.least, digits)
   if evidence.open_tail is not none { return :unsettled(agreed) }
-  if agreed == digits and not was_zero { return :settled }
+  if agreed == digits and preference is :number { return :settled }
 
   depth = zero_digits(digits)
   if evidence.agreed(evidence.mass, depth) == depth
@@ -128,12 +132,12 @@ pub fn Evidence.agreed_digits(self, most: Digits) -> Int {
 pub proof fn a_quiet_odd_part_changes_nothing(
   evidence: Evidence,
   digits: Digits,
-  was_zero: Bool,
+  preference: Preference,
   is_last_level: Bool,
 ) {
   require evidence.last_odd_change.amount() <= 256 * evidence.last_change.amount()
   require evidence.earlier_odd_change.amount() <= 16 * evidence.greater_change()
-  claim if judge(evidence, digits, was_zero) returns judged
+  claim if judge(evidence, digits, preference) returns judged
       and confirm(judged, evidence, digits, is_last_level) returns confirmed {
     confirmed == judged
   }
