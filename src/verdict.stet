@@ -12,6 +12,12 @@ pub type Digits = Int where 1 <= it <= 1_000_000
 // Two levels can match by luck, so they have to match on this many digits more than are counted.
 const spare_digits = 10
 
+// How far the odd part's change must fall in one level for it to count as smooth. A smooth one's
+// digits about double at each level, so it falls this far once it has about five. A pole's only
+// falls by luck: in some 4,800 levels of mirrored poles, one fell by 16 bits and none of the rest
+// by more than 13. So this is a margin between the two, and not an exact bound.
+const smooth_fall_bits = 16
+
 // What the last three levels show.
 pub data Evidence {
   least: Bound,               // The estimate is at least this large,
@@ -183,7 +189,7 @@ fn Evidence.would_settle(self, digits: Digits) -> Bool {
 
 // A smooth formula's changes fall ever faster from level to level, while a pole's don't fall.
 fn Evidence.has_smooth_odd_part(self) -> Bool {
-  @last_odd_change.shifted(16).is_below(@earlier_odd_change)
+  @last_odd_change.shifted(smooth_fall_bits).is_below(@earlier_odd_change)
 }
 
 // Levels that agree on some digits agree on fewer.
