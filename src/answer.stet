@@ -35,7 +35,7 @@ pub spec fn is_opposite(a: Integral, b: Integral) -> Bool {
 
 pub spec fn Integral.rests_on(self, parts: [Subtotal], whole: Total, goal: Goal) -> Bool {
   (every part in parts {
-    5 <= part.level <= @level and part.least_reach >= goal.least_reach()
+    5 <= part.level <= @level and part.least_reach >= goal.least_reach() and part.has_no_error()
   })
     and (any part in parts { part.level == @level })
     and every share in whole.shares { @is_borne_out_by(whole.estimate, share, goal.digits) }

@@ -53,7 +53,12 @@ pub fn refine<E>(
     }
 
     if decision.is_over {
-      for i, piece in pieces { piece.check_tail(reading.parts[i]) }
+      for i, part in reading.parts {
+        invariant every done in 0..i { reading.parts[done].has_no_error() }
+
+        pieces[i].check_tail(part)
+      }
+
       why = reason(pieces, reading.parts, decision.lagging)
       return conclude(reading, decision.verdict, goal.digits, why)
     }

@@ -201,6 +201,11 @@ spec fn sum(plan: Plan, book: Ledger, first: Int, end: Int, divisor: Int, remain
   earlier.plus(Sum { low: term.low(), high: term.high() })
 }
 
+// Whether any trouble that has left a tail open is out in that tail.
+pub spec fn Subtotal.has_no_error(self) -> Bool {
+  if @evidence.open_tail is some(open) { not open.is_error }
+}
+
 // A tail is reported as open if any sample from one end to the other has no term, unless that's the
 // hidden end of a tail that has died away. It's only reported so if a sample has no term.
 pub spec fn has_right_tails(plan: Plan, book: Ledger, subtotal: Subtotal) -> Bool {
