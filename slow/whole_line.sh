@@ -2,25 +2,7 @@
 # Runs the built program over the whole line to 1,000 digits, which is too slow for the gate. Run it
 # as PROGRAM=tmp/integrate slow/whole_line.sh. The expected digits are from mpmath.
 set -eu
-
-# check EXIT_CODE LINES ARGUMENTS..., where the output has to start with those lines.
-check() {
-  expected_code=$1
-  expected=$2
-  shift 2
-  code=0
-  output=$("$PROGRAM" "$@") || code=$?
-  case "$code $output" in
-    "$expected_code "$expected*) ;;
-    *) echo "wrong answer for $*: exit code $code, $output"; exit 1 ;;
-  esac
-}
-
-# resolves DIGITS ARGUMENTS..., with the expected estimate on standard input.
-resolves() {
-  lines=$(printf 'estimate: %s\ndigits:   %s\nstatus:   resolved\nlevel:' "$(tr -d ' \n')" "$1")
-  check 0 "$lines" --digits "$@"
-}
+. "$(dirname "$0")/../test/helpers.sh"
 
 resolves 1000 'exp(-x^2)' -inf inf <<END
   1.7724538509055160272981674833411451827975494561223871282138077898529112845910321813749506

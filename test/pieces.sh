@@ -2,25 +2,7 @@
 # Runs the built program on infinite ranges and on pieces, at hundreds of digits, and compares every
 # digit with a closed form. The expected digits are from mpmath.
 set -eu
-
-# check EXIT_CODE LINES ARGUMENTS..., where the output has to start with those lines.
-check() {
-  expected_code=$1
-  expected=$2
-  shift 2
-  code=0
-  output=$("$PROGRAM" "$@") || code=$?
-  case "$code $output" in
-    "$expected_code "$expected*) ;;
-    *) echo "wrong answer for $*: exit code $code, $output"; exit 1 ;;
-  esac
-}
-
-# resolves DIGITS ARGUMENTS..., with the expected estimate on standard input.
-resolves() {
-  lines=$(printf 'estimate: %s\ndigits:   %s\nstatus:   resolved\nlevel:' "$(tr -d ' \n')" "$1")
-  check 0 "$lines" --digits "$@"
-}
+. "$(dirname "$0")/helpers.sh"
 
 zeros() { printf "%0$1d" 0; }
 
@@ -59,13 +41,13 @@ echo "-2.$(zeros 299)" | resolves 300 'log(abs(x))' -1 1 --split 0
 echo "2.$(zeros 299)e-60" | resolves 300 'x/abs(x)+1e-60' -1 1 --split 0
 echo "1.$(zeros 299)" | resolves 300 'abs(x)+x' -1 1 --split 0
 
-check 0 '*resolved as zero, to within 1e-619' -d 300 'x*exp(-x^2)' -inf inf
-check 1 '*digits:   0?status:   unresolved' -d 300 'x/(1+x^2)' -inf inf
-check 1 '*digits:   0?status:   unresolved' -d 300 '1+tan(x)' -2 2 --split 0
-check 1 '*unresolved: the formula overflows' -d 300 'exp(-x)+exp(x-1e13)' 0 inf
+check '0 *resolved as zero, to within 1e-619*' -d 300 'x*exp(-x^2)' -inf inf
+check '1 *digits:   0?status:   unresolved*' -d 300 'x/(1+x^2)' -inf inf
+check '1 *digits:   0?status:   unresolved*' -d 300 '1+tan(x)' -2 2 --split 0
+check '1 *unresolved: the formula overflows*' -d 300 'exp(-x)+exp(x-1e13)' 0 inf
 
 # Slow waves, and a formula with a thousand kinks.
-check 1 '*unresolved' 'sin(x)/x' 0 inf
-check 1 '*unresolved' 'cos(x)/(1+x^2)' -inf inf
+check '1 *unresolved*' 'sin(x)/x' 0 inf
+check '1 *unresolved*' 'cos(x)/(1+x^2)' -inf inf
 kinks=$(awk 'BEGIN { for (k = 999; k > 0; k--) print "--split", k "*pi" }')
 echo "2000.$(zeros 46)" | resolves 50 'abs(sin(x))' 0 '1000*pi' $kinks

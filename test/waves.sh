@@ -1,18 +1,7 @@
 #!/bin/sh
 # Runs the built program on waves that are too fast for the first levels.
 set -eu
-
-# check PATTERN ARGUMENTS..., where the exit code and then the output have to match the pattern.
-check() {
-  expected=$1
-  shift
-  code=0
-  output=$("$PROGRAM" "$@") || code=$?
-  case "$code $output" in
-    $expected) ;;
-    *) echo "wrong answer for $*: exit code $code, $output"; exit 1 ;;
-  esac
-}
+. "$(dirname "$0")/helpers.sh"
 
 # The integral is sqrt(pi)/2 * (1 + e^(-k^2)), whose second part is too small to show from 11 on.
 for k in $(seq 11 100); do
