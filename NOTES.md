@@ -1,5 +1,8 @@
 # Notes
 
+## Open questions about the spec
+- Should both of a piece's tails be checked when both are open? Only the lower one is, which falls short of rule 13. So `exp(-x)*sqrt(exp(1e4/(x-3)^4))/x` from 0 to `inf` is unresolved for its pole at 0, and the range beyond its overflow at 3 is dropped, while its mirror image exits with 3. Mending that would change an exit code, so it's left for the owner.
+
 ## Rules that must always hold
 1. The formula is never evaluated exactly at a limit or a point.
 2. The formula is never evaluated twice at one place at the same precision, and each level reuses all the earlier samples.
