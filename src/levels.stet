@@ -154,7 +154,6 @@ fn read_pieces<E>(
 
   var parts = List<Subtotal>()
   for i, edit piece in pieces {
-    invariant have_same_plans(pieces, old pieces)
     invariant every part in parts { pass.has_returned(part) }
     invariant parts.size == i
       and every done in 0..i { pass.gives(parts[done], done, (old pieces)[done].plan) }

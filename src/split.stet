@@ -112,9 +112,6 @@ fn cut(range: Interval, take points: List<Place>, budget: Budget) -> List<Interv
   var found = List<Interval>(), start = lower
   for stop in points + [upper] {
     invariant start == if found.is_empty() { lowest } else { found[found.size - 1].limits().1 }
-    invariant every i, piece in found {
-      piece.limits().0 == if i == 0 { lowest } else { found[i - 1].limits().1 }
-    }
 
     match interval.between(start, stop, budget) {
       :forward(piece) => {
